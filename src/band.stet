@@ -1,0 +1,77 @@
+// A band is the rings that share one profile. It keeps each feeler's extremes in both directions,
+// so a pit is still known when a larger dent takes its place in the profile.
+import ./length { Bounded, Length, Radius }
+
+// A pit is wider than the normal radius, and a dent is narrower.
+pub type Damage = pit | dent
+
+// How far a radius is from the normal one.
+pub type Amount = Bounded where it >= 0
+
+pub spec fn amount_of(damage: Damage, radius: Length, normal: Length) -> Length {
+  if damage is :pit { radius - normal } else { normal - radius }
+}
+
+pub type Band {
+  pub readonly normal: Radius,
+  widest: List<Radius>,
+  narrowest: List<Radius>,
+  pub readonly rings: ProofOnly<List<List<Radius>>> = proof_only([]),
+}
+  claim @narrowest.size == @widest.size
+  claim every f in 0..@widest.size { @narrowest[f] <= @normal <= @widest[f] }
+  claim every ring in @rings {
+    ring.size == @widest.size and every f in 0..ring.size { @narrowest[f] <= ring[f] <= @widest[f] }
+  }
+  claim every f in 0..@widest.size {
+    @widest[f] == @normal or any ring in @rings { ring[f] == @widest[f] }
+  }
+  claim every f in 0..@widest.size {
+    @narrowest[f] == @normal or any ring in @rings { ring[f] == @narrowest[f] }
+  }
+
+pub fn Band.new(feelers: Size, normal: Radius) -> Band {
+  claim result.rings.is_empty() and result.feelers() == feelers and result.normal == normal
+
+  Band { normal, widest: List.filled(feelers, normal), narrowest: List.filled(feelers, normal) }
+}
+
+pub fn Band.feelers(self) -> Size { @widest.size }
+
+pub fn Band.add(edit self, ring: [Radius]) {
+  require ring.size == @feelers()
+  claim @rings == old @rings + [ring] and @normal == old @normal
+  claim never allocates
+
+  for feeler, radius in ring {
+    @widest[feeler] = max(@widest[feeler], radius)
+    @narrowest[feeler] = min(@narrowest[feeler], radius)
+  }
+
+  @rings = proof_only(@rings + [copy ring])
+}
+
+// The largest pit or dent that a feeler met, or 0 if it met none.
+pub fn Band.amount(self, damage: Damage, feeler: Size) -> Amount {
+  require feeler < @feelers()
+  claim every ring in @rings { amount_of(damage, ring[feeler], @normal) <= result }
+  claim result == 0 or any ring in @rings { amount_of(damage, ring[feeler], @normal) == result }
+
+  match damage {
+    :pit => @widest[feeler] - @normal
+    :dent => @normal - @narrowest[feeler]
+  }
+}
+
+// The departure from the normal radius that the profile shows for a feeler. A dent's is negative.
+pub fn Band.departure(self, feeler: Size) -> Bounded {
+  require feeler < @feelers()
+
+  // No reading departs further, and the one that's kept was really measured.
+  claim every ring in @rings { (ring[feeler] - @normal).abs() <= result.abs() }
+  claim @rings.is_empty() or any ring in @rings { ring[feeler] - @normal == result }
+
+  pit = @amount(:pit, feeler)
+  dent = @amount(:dent, feeler)
+  if pit >= dent { pit } else { -dent }
+}

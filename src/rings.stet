@@ -1,0 +1,99 @@
+// Reads a caliper log a line at a time. Each line is a ring: a depth, and then the radius that each
+// feeler measured there. Only the latest ring is kept.
+import ./length { Bounded, Radius }
+
+// Whether the tool was going down the well or coming up.
+pub table Direction | sign: Int {
+  down              | 1
+  up                | -1
+}
+
+// Fields and feelers are counted from 1.
+pub type Problem =
+  | bad_number(field: Int)
+  | negative_radius(feeler: Int)
+  | no_radii
+  | wrong_count(found: Int, expected: Int)
+  | depth_turns_back
+
+pub Problem is Shown {
+  fn text(self) -> Text {
+    match self {
+      :bad_number(field) => "field {field} isn't a plain decimal with at most nine whole digits"
+      :negative_radius(feeler) => "feeler {feeler} has a negative radius"
+      :no_radii => "there's a depth but no radii"
+      :wrong_count(found, expected) => "this ring has {count(found)}, but the first had {expected}"
+      :depth_turns_back => "the depth turns back, but a log has to run one way"
+    }
+  }
+}
+
+fn count(radii: Int) -> Text { radii.with_noun("radius", "radii") }
+
+pub type Parser {
+  pub readonly ring_count: Int = 0,
+  pub readonly depth: Bounded = 0,
+  pub readonly radii: List<Radius> = [],
+  direction: Direction? = none,  // This is unknown until the depth first changes.
+}
+
+pub fn Parser.new() -> Parser { Parser {} }
+
+// Returns true if the line is a ring, which is then in `depth` and `radii`. Returns false for a
+// blank line, a comment, or column names above the first ring.
+pub fn Parser.parse_line(edit self, line: [u8]) -> Bool {
+  text = line.trim()
+  if text.is_empty() or text[0] == '#' { return false }
+
+  // If any line that isn't numbers counted as column names, a garbled first ring would be lost.
+  if @ring_count == 0 and text.starts_with_no_case_ascii("dept") { return false }
+
+  expected = @radii.size
+  depth = parse_fields(text, edit @radii)
+  if @radii.is_empty() { fail Problem.no_radii }
+  if @ring_count > 0 {
+    if @radii.size != expected { fail Problem.wrong_count(@radii.size, expected) }
+    if depth != @depth {
+      direction: Direction = if depth > @depth { :down } else { :up }
+      if @direction is some(before) and before != direction { fail Problem.depth_turns_back }
+      @direction = direction
+    }
+  }
+
+  @depth = depth
+  @ring_count += 1
+  true
+}
+
+// Returns the depth, and replaces `radii` with the rest of the fields.
+fn parse_fields(text: [u8], edit radii: List<Radius>) -> Bounded {
+  radii.clear()
+
+  // A line keeps to one separator, so that "100,5 78,2" isn't taken for four numbers.
+  has_commas = text.has(',')
+  var at: Size = 0
+  depth = next_field(text, edit at, has_commas) else fail Problem.bad_number(1)
+  while at <= text.size {
+    number = next_field(text, edit at, has_commas) else fail Problem.bad_number(radii.size + 2)
+    radii.push(Radius.of(number) else fail Problem.negative_radius(radii.size + 1))
+  }
+
+  depth
+}
+
+// Reads a number and the separator after it. The last field leaves `at` past the end of the text.
+inline fn next_field(text: [u8], edit at: Size, has_commas: Bool) -> Bounded? {
+  (number, number_end) = try length.scan(text, skip_blanks(text, at))
+  end = if has_commas { skip_blanks(text, number_end) } else { number_end }
+  if end < text.size and text[end] != ',' and not is_blank(text[end]) { return none }
+  at = end + 1
+  number
+}
+
+inline fn skip_blanks(text: [u8], start: Size) -> Size {
+  var at = start
+  while at < text.size and is_blank(text[at]) { at += 1 }
+  at
+}
+
+fn is_blank(byte: u8) -> Bool { byte is ' ' | '\t' }

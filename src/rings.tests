@@ -1,0 +1,81 @@
+// Returns each ring as "depth: radius radius".
+fn parse(log: Str) -> List<Text> {
+  var parser = Parser(), found = List<Text>()
+  for line in log.lines() {
+    if parser.parse_line(line) {
+      radii = parser.radii.map(radius => length.format(radius)).join(" ")
+      found.push("{length.format(parser.depth)}: {radii}")
+    }
+  }
+
+  found
+}
+
+test "fields are separated by commas or by blanks" {
+  expect parse(each("1.5,7,8", "1.5 7 8", " 1.5\t 7  8 ", "1.5 , 7,\t8")) == ["1.5: 7 8"]
+}
+
+test "blank lines, comments and column names aren't rings" {
+  expect parse("# well 7\nDEPTH,F1\n\n1,7\n  # stuck\n2,8") == ["1: 7", "2: 8"]
+}
+
+test "a log may run either way, and may pause" {
+  expect parse("-1 7\n-1 7\n2 7\n2 7\n3 7").size == 5
+  expect parse("3 7\n3 7\n2 7\n2 7\n-1 7").size == 5
+  expect parse("1 7\n2 7\n2 7\n1.9 7") fails :depth_turns_back
+  expect parse("2 7\n1 7\n1.1 7") fails :depth_turns_back
+}
+
+test "no line is skipped or guessed at" {
+  expect parse("l00,7,8") fails :bad_number(1)
+  expect parse("1,7\ndepth,f1") fails :bad_number(1)
+  expect parse("1,,8") fails :bad_number(2)
+  expect parse("1,7,") fails :bad_number(3)
+  expect parse("1 7-8") fails :bad_number(2)
+  expect parse("100,5 78,2") fails :bad_number(2)
+  expect parse("1 7\r2 8") fails :bad_number(2)
+  expect parse("1 7 -999.25") fails :negative_radius(2)
+  expect parse("1") fails :no_radii
+  expect parse("1 7 8\n2 7") fails :wrong_count(1, 2)
+  expect parse("1 7 8\n2 7 8 9") fails :wrong_count(3, 2)
+}
+
+// The plain version, which splits the line first and has the library read each number.
+fn plain_fields(line: Str) -> List<length.Length>? {
+  fields = if line.has(',') { line.split(',').list() } else { line.words().list() }
+  if fields.is_empty() { return none }
+  var numbers = List<length.Length>()
+  for field in fields {
+    number = try length.Length.from_float(try field.trim().to_float(), :half_up)
+    if number.abs() >= 1_000_000_000 or (number < 0 and numbers.size > 0) { return none }
+    numbers.push(number)
+  }
+
+  numbers
+}
+
+test "every short line is read as the plain version reads it" {
+  alphabet = "07.-, "
+  for code in 0..alphabet.size.pow(6) {
+    var padded = ""
+    for place in 0..6 {
+      padded.push(alphabet[code / alphabet.size.pow(place) % alphabet.size])
+    }
+
+    line = padded.trim()
+    var radii = List<Radius>()
+    if plain_fields(line) is some(numbers) {
+      expect parse_fields(line, edit radii) == numbers[0]
+      expect radii.map(radius => radius.units) == numbers[1..].map(number => number.units)
+    } else {
+      expect parse_fields(line, edit radii) fails _
+    }
+  }
+}
+
+test "no bytes make the parser panic" (lines: List<List<u8>>) {
+  var parser = Parser()
+  for line in lines {
+    _ = parser.parse_line(line) catch _ { return }
+  }
+}
