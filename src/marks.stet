@@ -1,0 +1,68 @@
+// Decides what a profile's margin says. A mark comes from the readings, so the view can't take it
+// away. The view only decides whether the mark says that something is hidden.
+import ./band { Amount, Band, Damage, amount_of }
+import ./length { Bounded, Positive }
+
+pub data Mark {
+  feeler: Size,    // where the damage is worst, counting from 0
+  amount: Amount,  // how bad it is there
+  hidden: Size?,   // the worst feeler whose damage can't be seen
+}
+
+pub fn damage_of(departure: Bounded, limit: Positive) -> Damage? {
+  if departure > limit { :pit } else if departure < -limit { :dent } else { none }
+}
+
+// Whether any of the band's readings from this feeler is past the limit.
+pub spec fn is_damaged(band: Band, damage: Damage, feeler: Int, limit: Positive) -> Bool {
+  require 0 <= feeler < band.feelers()
+
+  any ring in band.rings { amount_of(damage, ring[feeler], band.normal) > limit }
+}
+
+// `in_view` says whether each feeler's point on the profile can be seen.
+pub fn mark_for(band: Band, damage: Damage, limit: Positive, in_view: [Bool]) -> Mark? {
+  require in_view.size == band.feelers()
+
+  // There's a mark exactly when a reading is past the limit, whatever is in view.
+  claim (result is none) == every f in 0..band.feelers() { not is_damaged(band, damage, f, limit) }
+
+  // It gives a real reading, and none is worse.
+  claim if result is some(mark) {
+    mark.feeler < band.feelers() and any ring in band.rings {
+      amount_of(damage, ring[mark.feeler], band.normal) == mark.amount
+    }
+  }
+
+  claim if result is some(mark) {
+    every ring in band.rings {
+      every f in 0..ring.size { amount_of(damage, ring[f], band.normal) <= mark.amount }
+    }
+  }
+
+  // Unless it says otherwise, all of the damage is in the profile and can be seen.
+  claim if result is some(mark) and mark.hidden is none {
+    every f in 0..band.feelers() {
+      if is_damaged(band, damage, f, limit) {
+        in_view[f] and amount_of(damage, band.departure(f), 0) == band.amount(damage, f)
+      }
+    }
+  }
+
+  amounts = List.filled_by(band.feelers(), f => band.amount(damage, f))
+  feeler = try worst_past(limit, amounts)
+  prove is_damaged(band, damage, feeler, limit)
+
+  hidden_amounts = List.filled_by(band.feelers(), f => {
+    is_seen = in_view[f] and damage_of(band.departure(f), limit) == damage
+    if is_seen { Amount(0) } else { amounts[f] }
+  })
+
+  Mark { feeler, amount: amounts[feeler], hidden: worst_past(limit, hidden_amounts) }
+}
+
+// Returns the position of the first of the largest amounts, if that's past the limit.
+fn worst_past(limit: Positive, amounts: [Amount]) -> Size? {
+  worst = try amounts.find_max_by(amount => amount)
+  if amounts[worst] > limit { worst } else { none }
+}
