@@ -1,0 +1,57 @@
+// Where things go on a page, in pixels. From the left, a page has the depth axis, the plot, and a
+// margin with three columns: a marked profile's depth, its pit mark and its dent mark.
+import ./band { Damage }
+import ./font
+import ./horizon { Frame }
+import ./profile { Projection }
+
+pub const rows_per_page = 100
+
+// A profile's place on its page. Row 0 is the nearest, at the bottom.
+pub type Row = Int where 0 <= it < rows_per_page
+
+// This is more than a line of text, so one profile's marks can't cover another's.
+const row_pitch = 10
+
+// Past the last row and the first, there's room for tall pits and deep dents.
+const headroom = 80
+
+const plot_top = 110
+
+pub const frame = Frame {
+  left: 140,
+  top: plot_top,
+  bottom: plot_top + (rows_per_page - 1) * row_pitch + 2 * headroom,
+}
+
+pub const page_height = frame.bottom + 70
+
+// A mark's amount is cut to this many characters, which always includes its whole part.
+pub const max_amount_size = 9
+const max_depth_size = "-1999999999.999999".size
+pub const gap = 12
+
+pub fn baseline(row: Row) -> Int { frame.bottom - headroom - row * row_pitch }
+
+// The top of a line of text that's centered on a row's baseline.
+pub fn text_top(row: Row, scale: Int = 1) -> Int { baseline(row) - font.glyph_height * scale / 2 }
+
+pub type Layout { pub readonly margin_left: Int, pub readonly mark_width: Int }
+
+pub fn Layout.new(projection: Projection) -> Layout {
+  feeler = "F{projection.feelers}"
+  Layout {
+    margin_left: frame.left + max(projection.columns(), profile.usual_width + 1) + gap,
+    mark_width: font.width("▲ {"9".repeat(max_amount_size)} {feeler} HIDDEN {feeler}"),
+  }
+}
+
+pub fn Layout.mark_left(self, damage: Damage) -> Int {
+  pits_left = @margin_left + (max_depth_size + 1) * font.advance
+  match damage {
+    :pit => pits_left
+    :dent => pits_left + @mark_width + gap
+  }
+}
+
+pub fn Layout.page_width(self) -> Size { @mark_left(:dent) + @mark_width + gap }

@@ -1,0 +1,47 @@
+import ./length { Radius }
+import ./pictures { read_text }
+
+// Plots a ring on each row, and reads the margin back from the pixels. The normal radius is 50, and
+// the limit is 2. A departure of 1 is as high as a row.
+fn margin(rings: [List<Radius>], depth: Str = "7.5") -> List<Text> {
+  projection = Projection { feelers: rings[0].size, limit: 2, relief: 20 }
+  var page = Page(projection)
+  for row, ring in rings {
+    var band = Band(ring.size, 50)
+    band.add(ring)
+    page.add(band, row, depth)
+  }
+
+  List.filled_by(rings.size, row => {
+    read_text(page.canvas, Layout(projection).margin_left, page.canvas.width, layout.text_top(row))
+  })
+}
+
+test "damage in plain view is marked, and sound pipe isn't" {
+  expect margin([[50, 52.5, 47], [50, 52, 48]]) == ["7.5 ▲ 2.5 F2 ▼ 3 F3", ""]
+}
+
+test "a pit behind a taller one is marked as hidden, until it clears it by a pixel" {
+  expect margin([[50], [56], [53], [54], [53.1]])[1..]
+    == ["7.5 ▲ 6 F1", "7.5 ▲ 3 F1 HIDDEN F1", "7.5 ▲ 4 F1 HIDDEN F1", "7.5 ▲ 3.1 F1"]
+}
+
+test "the ground starts at the first profile, so a pit can be seen under that one's arch" {
+  expect margin([[56], [53]]) == ["7.5 ▲ 6 F1", "7.5 ▲ 3 F1"]
+}
+
+test "a dent is hidden by the ground in front, unless it comes out underneath" {
+  expect margin([[50], [50], [50], [47.5], [45]])[3..] == ["7.5 ▼ 2.5 F1 HIDDEN F1", "7.5 ▼ 5 F1"]
+}
+
+test "damage that runs off the plot is marked as hidden" {
+  expect margin([[500, 0]]) == ["7.5 ▲ 450 F1 HIDDEN F1 ▼ 50 F2 HIDDEN F2"]
+}
+
+test "the longest marks fit in the margin" {
+  var ring = List.filled(1001, Radius(50))
+  ring[999] = 999_999_999.999999
+  ring[1000] = 0.000001
+  expect margin([ring], "-1999999999.999999")
+    == ["-1999999999.999999 ▲ 999999949 F1000 HIDDEN F1000 ▼ 49.999999 F1001 HIDDEN F1001"]
+}
