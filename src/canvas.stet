@@ -52,6 +52,10 @@ pub fn Canvas.fill(edit self, left: Int, top: Int, width: Int, height: Int, ink:
   }
 }
 
+pub fn Canvas.clear(edit self) {
+  for edit row in @rows { row.fill(0) }
+}
+
 fn code_in(byte: u8, slot: Slot) -> u8 { (byte >> shift_of(slot)) & 3 }
 
 fn with_code(byte: u8, slot: Slot, code: u8) -> u8 {

@@ -54,3 +54,9 @@ inline fn digit_at(text: [u8], at: Int) -> Int? {
 }
 
 pub fn format(value: Length) -> Text { value.text().without_trailing_zeros() }
+
+// Writes a multiple of `step` with as many places as `step` has, so that a column of them lines up.
+pub fn format_like(value: Length, step: Positive) -> Text {
+  text = value.text()
+  text[..text.size - (step.text().size - format(step).size)]
+}

@@ -27,3 +27,8 @@ test "a scan stops at the end of the number" { expect scan("1,22.5,3", 2) == (22
 test "what's written reads back the same" (value: Bounded) {
   expect parse(format(value)) == value and parse(value.text()) == value
 }
+
+test "a depth has as many places as the step" {
+  expect format_like(100, 0.05) == "100.00" and format_like(-0.5, 0.1) == "-0.5"
+  expect format_like(100, 10) == "100"
+}

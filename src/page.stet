@@ -24,6 +24,14 @@ pub fn Page.new(projection: Projection) -> Page {
   }
 }
 
+// Starts again with the same canvas, so that two are never held at once.
+pub fn Page.clear(edit self) {
+  @canvas.clear()
+  @horizon = Horizon(layout.frame, @projection.columns())
+  @mark_count = 0
+  @hidden_count = 0
+}
+
 // Draws a band's profile and its marks. Rows have to be added from front to back.
 pub fn Page.add(edit self, band: Band, row: Row, depth: Str) {
   // A reading past the limit has a mark of its kind drawn on this row.

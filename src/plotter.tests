@@ -1,0 +1,122 @@
+import ./layout { Layout }
+import ./length { Length }
+import ./pictures { read_text }
+
+const settings = Settings { normal: 50, limit: 2, step: 0.5, relief: 20 }
+
+data Ring { depth: Bounded, radii: List<Radius> }
+
+fn plot(log: [Ring], emit: fn(Page, Extent)) {
+  var plotter = Plotter(settings, log[0].depth, log[0].radii)
+  for ring in log[1..] { plotter.add(ring.depth, ring.radii, emit) }
+  plotter.finish(emit)
+}
+
+fn pages_for(depths: [Bounded]) -> List<Text> {
+  var pages = List<Text>()
+  plot(depths.map(depth => Ring { depth, radii: [53] }), (page, extent) => {
+    (first, last) = (length.format(extent.first_depth), length.format(extent.last_depth))
+    pages.push("{extent.page_number}: {first} to {last}, {page.mark_count} marked")
+  })
+
+  pages
+}
+
+test "a page holds a hundred steps" {
+  expect pages_for([0.4, 49.999999]) == ["1: 0.4 to 49.999999, 2 marked"]
+  expect pages_for([0.4, 50]) == ["1: 0.4 to 0.4, 1 marked", "2: 50 to 50, 1 marked"]
+  expect pages_for([0, -49.5, -49.6]) == ["1: 0 to -49.5, 2 marked", "2: -49.6 to -49.6, 1 marked"]
+}
+
+test "a long gap makes no empty pages" { expect pages_for([-999_999_999, 999_999_999]).size == 2 }
+
+// Reads every line of the margins back from the pixels.
+fn margins(log: [Ring]) -> List<Text> {
+  var lines = List<Text>()
+  plot(log, (page, extent) => {
+    left = Layout(page.projection).margin_left
+    for row in 0..layout.rows_per_page {
+      top = layout.text_top(row)
+      if page.canvas.rows[top + 1][left / 4..].all(byte => byte == 0) { continue }
+      lines.push(
+        "{extent.page_number}/{row} {read_text(page.canvas, left, page.canvas.width, top)}"
+      )
+    }
+  })
+
+  lines
+}
+
+// The model has whole numbers: a depth in tenths, and departures from the normal radius.
+data Reading { tenths: Int, feeler: Int, departure: Int }
+
+// Works out the margins from the whole log at once, with no horizon. Heights are in rows above the
+// page's first, since with these settings a departure of 1 is as high as a row.
+fn model_margins(readings: [Reading]) -> List<Text> {
+  var lines = List<Text>(), page = 1, start = readings[0].tenths.floor_div(5)
+  var nearer = List<(Int, Int)>()  // A feeler and a height, for each point in front.
+  for index, shared in readings.group_by(reading => reading.tenths.floor_div(5)) {
+    if (index - start).abs() >= 100 {
+      (page, start) = (page + 1, index)
+      nearer.clear()
+    }
+
+    row = (index - start).abs()
+    kept = List.filled_by(3, feeler => {
+      departures = shared.filter(each => each.feeler == feeler).map(each => each.departure)
+      departures.sorted_by(departure => (-departure.abs(), -departure))[0]
+    })
+
+    var line = ""
+    for (sign, symbol) in [(1, '▲'), (-1, '▼')] {
+      damaged = shared
+        .filter(each => each.departure * sign > 2)
+        .sorted_by(each => (-each.departure.abs(), each.feeler))
+      worst = damaged.first() else continue
+      line.add(" {symbol} {worst.departure.abs()} F{worst.feeler + 1}")
+      hidden = damaged.first_where(each => {
+        height = row + kept[each.feeler]
+        is_behind = nearer.any(((f, h)) => f == each.feeler and h >= height)
+          and nearer.any(((f, h)) => f == each.feeler and h <= height)
+        is_behind or height < -8 or height > 107 or kept[each.feeler].sign() != sign
+      })
+
+      if hidden is some(each) { line.add(" HIDDEN F{each.feeler + 1}") }
+    }
+
+    if not line.is_empty() {
+      lines.push("{page}/{row} {(F64(index) / 2.0).to_fixed(1)}{line}")
+    }
+
+    for feeler, departure in kept { nearer.push((feeler, row + departure)) }
+  }
+
+  lines
+}
+
+table Move | tenths: Int {
+  stall    | 0
+  creep    | 2
+  step     | 5
+  skip     | 13
+  jump     | 480
+}
+
+type Departure = Int where -10 <= it <= 10
+
+test "the margins agree with a model" (
+  start: i8,
+  is_upward: Bool,
+  first: [Departure; 3],
+  rest: List<(Move, [Departure; 3])>,
+) {
+  var log = List<Ring>(), readings = List<Reading>(), tenths = Int(start)
+  for (move, departures) in [(Move.stall, first)] + rest {
+    tenths += if is_upward { -move.tenths } else { move.tenths }
+    radii = departures.map(departure => Radius(50 + departure))
+    log.push(Ring { depth: Length.units(tenths * 100_000), radii })
+    for feeler, departure in departures { readings.push(Reading { tenths, feeler, departure }) }
+  }
+
+  expect margins(log) == model_margins(readings)
+}
