@@ -5,7 +5,7 @@ pub type Length = Decimal(6)
 
 // Nine whole digits leave room in 64 bits to scale a length to pixels.
 pub type Bounded = Length where -1_000_000_000 < it < 1_000_000_000
-pub type Positive = Bounded where it > 0
+pub type Positive = Length where 0 < it < 1_000_000_000
 pub type Radius = Bounded where it >= 0
 
 const max_whole = 999_999_999

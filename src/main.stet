@@ -2,14 +2,31 @@
 import cli
 import io
 import system
+import ./length { Positive }
+import ./page { Page }
+import ./plotter { Extent, Plotter, Settings }
+import ./png
+import ./profile { Relief }
 import ./rings
 
-// Checks a well casing's caliper log.
+// Draws a well pipe's inner wall as stacked profiles, and marks its damage in the margin.
 data Options {
-  log: cli.FileOrDash,  // lines of a depth and then each feeler's radius, or - for standard input
+  log: cli.FileOrDash,   // lines of a depth and then each feeler's radius, or - for standard input
+  out: cli.File,         // the folder for the pages, which mustn't have any yet
+  normal: Positive,      // the inner radius of sound pipe
+  warn: Positive,        // mark any radius that's further than this from normal
+  step: Positive = 0.1,  // the depth that one profile covers. A page has 100
+  relief: Relief = 20,   // how many pixels high the warning limit is drawn
 }
 
-Options is cli.Cli { log as "LOG" }
+Options is cli.Cli {
+  log as "LOG",
+  out as "-o --out FOLDER",
+  normal as "--normal RADIUS",
+  warn as "--warn LIMIT",
+  step as "--step DEPTH",
+  relief as "--relief PIXELS"
+}
 
 type BadLog = bad_line(number: Int, rings.Problem) | no_rings
 
@@ -23,15 +40,50 @@ BadLog is Shown {
 }
 
 fn run(options: Options) {
+  folder = options.out.path()
+  settings = Settings {
+    normal: options.normal,
+    limit: options.warn,
+    step: options.step,
+    relief: options.relief,
+  }
+
   input = io.reader_or_stdin(options.log.path())
+  prepare_folder(folder)
+
   var parser = rings.Parser(), line_number = 0
+  var plot: Plotter? = none
   input.each_line(line => {
     line_number += 1
-    _ = parser.parse_line(line) catch problem { fail BadLog.bad_line(line_number, problem) }
+    is_ring = parser.parse_line(line) catch problem { fail BadLog.bad_line(line_number, problem) }
+    if not is_ring { return }
+    if edit plot is some(started) {
+      started.add(parser.depth, parser.radii, (page, extent) => save_page(folder, page, extent))
+    } else {
+      plot = Plotter(settings, parser.depth, parser.radii)
+    }
   })
 
-  if parser.ring_count == 0 { fail BadLog.no_rings }
-  Console.print(parser.ring_count.with_noun("ring", "rings"))
+  last = plot else fail BadLog.no_rings
+  last.finish((page, extent) => save_page(folder, page, extent))
+}
+
+type FolderInUse { page: Text }
+
+// Pages that were left by a longer log would pass for this one's.
+fn prepare_folder(folder: Path) {
+  io.make_folders(folder)
+  for name in io.list_names(folder) {
+    if name.starts_with("page-") and name.ends_with(".png") { fail FolderInUse { page: name } }
+  }
+}
+
+fn save_page(folder: Path, page: Page, extent: Extent) {
+  name = "page-{extent.page_number.zero_pad(4)}.png"
+  io.save_new("{folder}/{name}", png.encode(page.canvas))
+  depths = "{length.format(extent.first_depth)} to {length.format(extent.last_depth)}"
+  marks = page.mark_count.with_noun("mark", "marks")
+  Console.print("{name}: depth {depths}, {marks}, {page.hidden_count} hidden")
 }
 
 fn report(exit_code: u8, message: Str) -> u8 {
@@ -43,6 +95,7 @@ fn main() -> u8 {
   run(options) catch failure {
     return match failure {
       BadLog(reason) => report(1, "{reason}")
+      FolderInUse(used) => report(2, "the output folder already has {used.page}")
       io.Error(reason) => report(2, "{reason}")
     }
   }

@@ -1,26 +1,84 @@
 // These tests run the real main on a simulated machine.
-import server/scenarios { CommandResult, run_command }
+import server/scenarios {
+  CommandResult, check_concurrent, read_file, read_file_bytes, run_command, write_file,
+}
+
+const options = "--normal 50 --warn 2 --out plots"
 
 fn with_tool(scene: fn()) {
-  scenarios.run(main, autostart: false, files: [("log", "100 50 50\n100.1 53 50\n")], scene)
+  log = "100 50 50\n100.1 56 50\n100.2 53 50\n110 50 50\n"
+  scenarios.run(main, autostart: false, files: [("log", log), ("other", "7 40\n")], scene)
 }
 
 fn refusal(exit_code: u8, message: Str) -> CommandResult {
   CommandResult { exit_code, stderr: "ridge-plot: {message}\n" }
 }
 
-test "a log is read from a file or standard input" with scenarios {
+test "each page is saved and listed" with scenarios {
   with_tool(() => {
-    expect run_command("log") == CommandResult { stdout: "2 rings\n" }
-    expect run_command("-", input: "1,50\r\n") == CommandResult { stdout: "1 ring\n" }
+    stdout = "page-0001.png: depth 100 to 100.2, 2 marks, 1 hidden\n"
+      + "page-0002.png: depth 110 to 110, 0 marks, 0 hidden\n"
+    expect run_command("log {options}") == CommandResult { stdout }
+    for number in 1..=2 {
+      expect read_file_bytes("plots/page-000{number}.png") is some(page)
+        and page[1..4] == "PNG".bytes
+    }
+  })
+}
+
+test "a longer step makes rings share a profile" with scenarios {
+  with_tool(() => {
+    expect run_command("log {options} --step 0.5")
+      == CommandResult { stdout: "page-0001.png: depth 100 to 110, 1 mark, 0 hidden\n" }
+  })
+}
+
+test "a lower relief hides less" with scenarios {
+  with_tool(() => {
+    expect run_command("log {options} --relief 4").stdout.contains("2 marks, 0 hidden")
+  })
+}
+
+test "a log can come from standard input, as Windows writes it" with scenarios {
+  with_tool(() => {
+    expect run_command("- {options}", input: "\u{feff}Depth,F1\r\n1,47\r\n")
+      == CommandResult { stdout: "page-0001.png: depth 1 to 1, 1 mark, 0 hidden\n" }
   })
 }
 
 test "a bad log is refused with its reason" with scenarios {
   with_tool(() => {
-    expect run_command("-", input: "# nothing\n") == refusal(1, "the log has no rings")
-    expect run_command("-", input: "1 50 50\n\n2 50\n")
+    expect run_command("- {options}", input: "# nothing\n") == refusal(1, "the log has no rings")
+    expect run_command("- {options}", input: "1 50 50\n\n2 50\n")
       == refusal(1, "line 3: this ring has 1 radius, but the first had 2")
-    expect run_command("x") == refusal(2, "\"x\": no such file or folder")
+    expect run_command("x {options}") == refusal(2, "\"x\": no such file or folder")
   })
+}
+
+test "an option that's out of range is refused" with scenarios {
+  with_tool(() => {
+    for (good, bad) in [
+      ("--warn 2", "--normal 0"),
+      ("--warn 2", "--normal 1000000000"),
+      ("--normal 50", "--warn -2"),
+      ("--normal 50 --warn 2", "--step 0"),
+      ("--normal 50 --warn 2", "--relief 0"),
+    ] {
+      outcome = run_command("log --out plots {good} {bad}")
+      expect outcome.exit_code == 2 and outcome.stderr.starts_with("ridge-plot: {bad.cut(' ').0}")
+    }
+  })
+}
+
+test "new pages are never mixed with old ones" with scenarios {
+  with_tool(() => {
+    write_file("plots/page-0009.png", "old")
+    expect run_command("log {options}") == refusal(2, "the output folder already has page-0009.png")
+    expect read_file("plots/page-0009.png") == "old"
+    expect read_file_bytes("plots/page-0001.png") is none
+  })
+}
+
+test "of two runs into one folder, only one writes pages" with scenarios {
+  with_tool(() => check_concurrent("log {options}", "other {options}"))
 }

@@ -18,12 +18,18 @@ expect_text() {
   grep -qF -- "$2" "$1" || { echo "expected '$2' in $1, but got: $(cat "$1")"; exit 1; }
 }
 
-printf '1 50\n2 50\n' > in
-printf '2 rings\n' > expected
-expect_exit 0 "$PROGRAM" in
+printf '1 50\n2 53\n' > in
+printf 'page-0001.png: depth 1 to 2, 1 mark, 0 hidden\n' > expected
+expect_exit 0 "$PROGRAM" in --normal 50 --warn 2 --out plots
 diff expected out
 
-expect_exit 2 "$PROGRAM" missing
+cat in | expect_exit 0 "$PROGRAM" --normal 50 --warn 2 -o well/piped -
+cmp plots/page-0001.png well/piped/page-0001.png
+
+expect_exit 2 "$PROGRAM" in --normal 50 --warn 2 --out plots
+expect_text err 'already has page-0001.png'
+
+expect_exit 2 "$PROGRAM" missing --normal 50 --warn 2 --out other
 expect_text err 'no such file or folder'
 
 expect_exit 0 "$PROGRAM" --help
