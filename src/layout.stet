@@ -11,7 +11,7 @@ pub const rows_per_page = 100
 pub type Row = Int where 0 <= it < rows_per_page
 
 // This is more than a line of text, so one profile's marks can't cover another's.
-const row_pitch = 10
+pub const row_pitch = 10
 
 // Past the last row and the first, there's room for tall pits and deep dents.
 const headroom = 80

@@ -17,6 +17,7 @@ data Options {
   warn: Positive,        // mark any radius that's further than this from normal
   step: Positive = 0.1,  // the depth that one profile covers. A page has 100
   relief: Relief = 20,   // how many pixels high the warning limit is drawn
+  title: Text?,          // the heading of each page, in place of the log's file name
 }
 
 Options is cli.Cli {
@@ -42,6 +43,7 @@ BadLog is Shown {
 fn run(options: Options) {
   folder = options.out.path()
   settings = Settings {
+    title: options.title else default_title(options.log),
     normal: options.normal,
     limit: options.warn,
     step: options.step,
@@ -66,6 +68,11 @@ fn run(options: Options) {
 
   last = plot else fail BadLog.no_rings
   last.finish((page, extent) => save_page(folder, page, extent))
+}
+
+fn default_title(log: cli.FileOrDash) -> Text {
+  if log.file() is none { return "Standard input" }
+  log.text().cut_last('/').1 else log.text()
 }
 
 type FolderInUse { page: Text }

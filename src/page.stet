@@ -3,9 +3,11 @@ import ./band { Band, Damage }
 import ./canvas { Canvas }
 import ./font
 import ./horizon { Horizon }
+import ./labels
 import ./layout { Layout, Row }
 import ./length
 import ./marks { Mark }
+import ./plotter { Extent, Settings }
 import ./profile { Projection }
 
 pub type Page {
@@ -56,6 +58,10 @@ pub fn Page.add(edit self, band: Band, row: Row, depth: Str) {
       @draw_mark(row, damage, mark, depth)
     }
   }
+}
+
+pub fn Page.label(edit self, settings: Settings, extent: Extent) {
+  labels.draw(edit @canvas, @projection, settings, extent)
 }
 
 table symbol_for(damage: Damage) -> Str {

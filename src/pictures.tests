@@ -31,6 +31,15 @@ pub fn read_text(canvas: Canvas, left: Int, right: Int, top: Int) -> Text {
   text
 }
 
+// Whether the text is at this place, in black, with nothing else drawn over it.
+pub fn has_text(canvas: Canvas, left: Int, top: Int, text: Str, scale: Int) -> Bool {
+  var sample = Canvas(font.width(text, scale), font.glyph_height * scale)
+  font.draw(edit sample, 0, 0, text, scale: scale)
+  every y in 0..sample.height() {
+    every x in 0..sample.width { canvas.get(left + x, top + y) == sample.get(x, y) }
+  }
+}
+
 const shapes = Map.of("0123456789.-▲▼FHIDEN".char_list(), c => (shape_of(c), c))
 
 fn shape_of(character: Char) -> u64 {

@@ -7,11 +7,22 @@ import ./layout { Row }
 import ./length { Bounded, Positive, Radius }
 import ./page { Page }
 import ./profile { Projection, Relief }
+import ./rings { Direction }
 
-pub data Settings { normal: Positive, limit: Positive, step: Positive, relief: Relief }
+pub data Settings { title: Text, normal: Positive, limit: Positive, step: Positive, relief: Relief }
+
+pub fn Settings.band_at(self, depth: Bounded) -> Int { depth.units.floor_div(@step.units) }
+
+pub fn Settings.depth_label(self, band: Int) -> Text { length.format_like(@step * band, @step) }
 
 // The part of the log that's on a page. Its depths are those of its first and last rings.
-pub data Extent { page_number: Int, first_depth: Bounded, last_depth: Bounded }
+pub data Extent {
+  page_number: Int,
+  first_depth: Bounded,
+  last_depth: Bounded,
+  direction: Direction = :down,
+  is_last: Bool = false,
+}
 
 pub type Plotter { settings: Settings, extent: Extent, band: Band, page: Page }
 
@@ -29,16 +40,15 @@ pub fn Plotter.new(settings: Settings, depth: Bounded, ring: [Radius]) -> Plotte
 
 // Depths have to run one way. If this ring starts a new page, the full one is passed to `emit`.
 pub fn Plotter.add<E>(edit self, depth: Bounded, ring: [Radius], emit: fn(Page, Extent) fails E) {
-  if @band_at(depth) != @band_at(@extent.last_depth) {
+  if depth < @extent.last_depth { @extent.direction = :up }
+  if @settings.band_at(depth) != @settings.band_at(@extent.last_depth) {
     @draw_band()
     if @row_at(depth) is none {
+      @page.label(@settings, @extent)
       emit(@page, @extent)
       @page.clear()
-      @extent = Extent {
-        page_number: @extent.page_number + 1,
-        first_depth: depth,
-        last_depth: depth,
-      }
+      @extent.page_number += 1
+      @extent.first_depth = depth
     }
   }
 
@@ -48,19 +58,18 @@ pub fn Plotter.add<E>(edit self, depth: Bounded, ring: [Radius], emit: fn(Page, 
 
 pub fn Plotter.finish<E>(take self, emit: fn(Page, Extent) fails E) {
   @draw_band()
+  @extent.is_last = true
+  @page.label(@settings, @extent)
   emit(@page, @extent)
 }
 
-fn Plotter.band_at(self, depth: Bounded) -> Int { depth.units.floor_div(@settings.step.units) }
-
 // Returns none for a depth that's beyond this page.
 fn Plotter.row_at(self, depth: Bounded) -> Row? {
-  Row.of((@band_at(depth) - @band_at(@extent.first_depth)).abs())
+  Row.of((@settings.band_at(depth) - @settings.band_at(@extent.first_depth)).abs())
 }
 
 fn Plotter.draw_band(edit self) {
   row = @row_at(@extent.last_depth) else panic("a page's last ring is on that page")
-  depth = @settings.step * @band_at(@extent.last_depth)
-  @page.add(@band, row, length.format_like(depth, @settings.step))
+  @page.add(@band, row, @settings.depth_label(@settings.band_at(@extent.last_depth)))
   @band = Band(@band.feelers(), @settings.normal)
 }

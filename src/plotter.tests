@@ -2,7 +2,7 @@ import ./layout { Layout }
 import ./length { Length }
 import ./pictures { read_text }
 
-const settings = Settings { normal: 50, limit: 2, step: 0.5, relief: 20 }
+const settings = Settings { title: "", normal: 50, limit: 2, step: 0.5, relief: 20 }
 
 data Ring { depth: Bounded, radii: List<Radius> }
 

@@ -20,10 +20,10 @@ expect_text() {
 
 printf '1 50\n2 53\n' > in
 printf 'page-0001.png: depth 1 to 2, 1 mark, 0 hidden\n' > expected
-expect_exit 0 "$PROGRAM" in --normal 50 --warn 2 --out plots
+expect_exit 0 "$PROGRAM" ./in --normal 50 --warn 2 --out plots
 diff expected out
 
-cat in | expect_exit 0 "$PROGRAM" --normal 50 --warn 2 -o well/piped -
+cat in | expect_exit 0 "$PROGRAM" --normal 50 --warn 2 --title in -o well/piped -
 cmp plots/page-0001.png well/piped/page-0001.png
 
 expect_exit 2 "$PROGRAM" in --normal 50 --warn 2 --out plots

@@ -1,0 +1,121 @@
+// Draws what's around the plot: the heading, the two axes and the key. None of it is in the frame,
+// where it would seem to show through the ground.
+import ./band { Damage }
+import ./canvas { Canvas }
+import ./font
+import ./layout { Layout, frame, gap }
+import ./length
+import ./plotter { Extent, Settings }
+import ./profile { Projection }
+
+const large = 2
+const line_height = 12
+const rows_per_depth_label = 10
+const short_tick = 3
+const long_tick = 8
+
+pub fn draw(edit canvas: Canvas, projection: Projection, settings: Settings, extent: Extent) {
+  draw_heading(edit canvas, settings, extent)
+  draw_depth_axis(edit canvas, settings, extent)
+  draw_feeler_axis(edit canvas, projection)
+  draw_key(edit canvas, projection)
+}
+
+fn draw_heading(edit canvas: Canvas, settings: Settings, extent: Extent) {
+  // A run that stops early leaves no page that says "last", so its pages can't pass for a whole
+  // log.
+  number = "Page {extent.page_number} {if extent.is_last { "(last)" } else { "(more follow)" }}"
+  number_left = canvas.width - gap - font.width(number, large)
+  font.draw(edit canvas, number_left, 30, number, scale: large)
+
+  title_room = (number_left - gap - frame.left) / (font.advance * large)
+  font.draw(edit canvas, frame.left, 30, shorten(settings.title, title_room), scale: large)
+
+  depths = "Depth {length.format(extent.first_depth)} to {length.format(extent.last_depth)}"
+  font.draw(edit canvas, frame.left, 54, depths, scale: large)
+
+  sizes = "Normal radius {length.format(settings.normal)}, "
+    + "warning limit {length.format(settings.limit)}, "
+    + "one profile for each {length.format(settings.step)} of depth"
+  font.draw(edit canvas, frame.left, 78, sizes)
+}
+
+fn shorten(text: Str, room: Int) -> Text {
+  if text.char_count() <= room { return text }
+  var start = ""
+  for character in text.char_list()[..room - 3] { start.push_char(character) }
+  start + "..."
+}
+
+// Every row has a tick, and those at round depths have labels.
+fn draw_depth_axis(edit canvas: Canvas, settings: Settings, extent: Extent) {
+  axis = frame.left - 4
+  for row in 0..layout.rows_per_page {
+    band = settings.band_at(extent.first_depth) + row * extent.direction.sign
+    has_label = band % rows_per_depth_label == 0
+    tick = if has_label { long_tick } else { short_tick }
+    canvas.fill(axis - tick, layout.baseline(row), tick, 1, :black)
+    if not has_label { continue }
+
+    label = settings.depth_label(band)
+    right = axis - long_tick - 2
+    scale = if font.width(label, large) <= right { large } else { 1 }
+    font.draw(
+      edit canvas,
+      right - font.width(label, scale),
+      layout.text_top(row, scale),
+      label,
+      scale: scale,
+    )
+  }
+}
+
+// Feelers are numbered along the bottom, above their angles from the first.
+fn draw_feeler_axis(edit canvas: Canvas, projection: Projection) {
+  axis = frame.bottom + 2
+  canvas.fill(frame.left, axis, projection.columns(), 1, :black)
+  stride = (font.width("F{projection.feelers}") + 4).ceil_div(projection.column_of(1))
+  for feeler in 0..projection.feelers by stride {
+    x = frame.left + projection.column_of(feeler)
+    canvas.fill(x, axis + 1, 1, short_tick, :black)
+    draw_centered(edit canvas, x, axis + 8, "F{feeler + 1}", 1)
+  }
+
+  for degrees in 0..=360 by 90 {
+    x = frame.left + (projection.columns() - 1) * degrees / 360
+    canvas.fill(x, axis + 19, 1, long_tick, :black)
+    draw_centered(edit canvas, x, axis + 31, " {degrees}°", large)
+  }
+}
+
+fn draw_centered(edit canvas: Canvas, middle: Int, top: Int, text: Str, scale: Int) {
+  font.draw(edit canvas, middle + scale - font.width(text, scale) / 2, top, text, scale: scale)
+}
+
+table heading_for(damage: Damage) -> Str {
+  :pit  => "▲ Pits"
+  :dent => "▼ Dents"
+}
+
+const key: List<Text> = [
+  "A mark gives the profile's worst departure, and its feeler.",
+  "Hidden: that feeler has damage that this view doesn't show.",
+]
+
+fn draw_key(edit canvas: Canvas, projection: Projection) {
+  places = Layout(projection)
+  top = layout.baseline(layout.rows_per_page - 1) - 32
+  font.draw(edit canvas, places.margin_left, top, "Depth", scale: large)
+  for damage in Damage.all {
+    left = places.mark_left(damage)
+    font.draw(edit canvas, left, top, heading_for(damage), profile.ink_for(damage), large)
+  }
+
+  canvas.fill(places.margin_left, top + 19, canvas.width - gap - places.margin_left, 1, :black)
+  key_top = layout.baseline(0) + 2 * line_height
+  canvas.fill(places.margin_left, key_top - 10, canvas.width - gap - places.margin_left, 1, :black)
+  scale = "The warning limit is drawn {projection.relief} pixels high, and rows are {layout.row_pitch} apart."
+  for index, line in key + [scale] {
+    font.draw(edit canvas, places.margin_left, key_top + index * line_height, line)
+  }
+}
