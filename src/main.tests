@@ -82,3 +82,25 @@ test "new pages are never mixed with old ones" with scenarios {
 test "of two runs into one folder, only one writes pages" with scenarios {
   with_tool(() => check_concurrent("log {options}", "other {options}"))
 }
+
+test "a bad line stops the run, and leaves the pages that were finished" with scenarios {
+  with_tool(() => {
+    expect run_command("- {options}", input: "0 50\n10 50\n9 50\n") == CommandResult {
+      ..refusal(1, "line 3: the depth turns back, but a log has to run one way"),
+      stdout: "page-0001.png: depth 0 to 0, 0 marks, 0 hidden\n",
+    }
+
+    expect read_file_bytes("plots/page-0001.png") is not none
+    expect read_file_bytes("plots/page-0002.png") is none
+  })
+}
+
+test "a full disk is reported, and leaves no part of a page" with scenarios {
+  with_tool(() => {
+    scenarios.main_host().edit_disk(disk => { disk.free_bytes = 1000 })
+    outcome = run_command("log {options}")
+    expect outcome.exit_code == 2 and outcome.stdout == ""
+    expect outcome.stderr.contains("page-0001.png")
+    expect read_file_bytes("plots/page-0001.png") is none
+  })
+}

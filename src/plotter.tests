@@ -1,3 +1,4 @@
+import tasks
 import ./layout { Layout }
 import ./length { Length }
 import ./pictures { read_text }
@@ -119,4 +120,19 @@ test "the margins agree with a model" (
   }
 
   expect margins(log) == model_margins(readings)
+}
+
+test "a long log needs less memory than two pages would" {
+  pages = tasks.isolated(limits: tasks.Limits { memory: 1_000_000 }, () => {
+    ring = List.filled(60, Radius(53))
+    var plotter = Plotter(settings, 0, ring), count = 0
+    for index in 1..10_000 {
+      plotter.add(Length.units(index * 20_000), ring, (_, _) => { count += 1 })
+    }
+
+    plotter.finish((_, _) => { count += 1 })
+    count
+  })
+
+  expect pages == 4
 }

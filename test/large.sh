@@ -1,0 +1,24 @@
+#!/bin/sh
+# Runs a whole well, and a very wide ring, through the built program.
+set -eu
+
+# 5 km of 60 feelers, with a ring every 2.5 mm. One reading of the 120 million is past the limit.
+awk 'BEGIN {
+  for (feeler = 1; feeler < 60; feeler++) sound = sound ",78.51"
+  for (ring = 0; ring < 2000000; ring++)
+    printf "%.4f%s,%s\n", ring / 400, sound, ring == 1234567 ? "76.49" : "78.49"
+}' | "$PROGRAM" - --normal 78.5 --warn 2 --out well > listing
+
+[ "$(ls well | wc -l)" -eq 500 ]
+grep -v ' 0 marks' listing > marked
+echo 'page-0309.png: depth 3080 to 3089.9975, 1 mark, 1 hidden' | diff - marked
+
+awk 'BEGIN {
+  for (ring = 0; ring < 100; ring++) {
+    printf "%d", ring
+    for (feeler = 1; feeler <= 20000; feeler++) printf " %d", feeler == ring * 200 ? 53 : 50
+    print ""
+  }
+}' | "$PROGRAM" - --normal 50 --warn 2 --step 1 --out wide > listing
+
+echo 'page-0001.png: depth 0 to 99, 99 marks, 0 hidden' | diff - listing
