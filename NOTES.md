@@ -4,6 +4,7 @@
 - **What do the logs look like?** SPEC.md names no format. The command reads plain text, with a depth and then one radius for each feeler on each line. A LAS or DLIS file has to be exported to that first.
 - **What should a missing reading look like?** A log that has one (an empty field, or a negative stand-in such as -999.25) is refused, since any value drawn in its place would pass for a measurement.
 - **Which reading is kept when a pit and a dent are equally large?** The pit, since lost metal is what leaks. The dent still gets its mark.
+- **Should depth always increase down the page?** The first ring is drawn nearest, at the bottom, so that the log is read once and never held. A log that was recorded going down therefore gets deeper up the page. Reversing its lines gives the other view.
 
 ## Rules that must always hold
 1. A farther profile never shows through nearer ground, and whatever isn't behind nearer ground is drawn.
@@ -12,3 +13,15 @@
 4. If I can't see the damage in the plot, its mark says so.
 5. Every ring is plotted beside its own depth, or the log is refused. No line is skipped or guessed at.
 6. A longer log takes no more memory.
+
+## Other rules
+- A number is a plain decimal, with at most nine whole digits, and no exponent or plus sign. In a log, digits past the sixth place are rounded off.
+- Every ring has as many radii as the first. Column names may only come above the first ring.
+- A profile covers the depths from a multiple of the step up to the next, and is labeled with the smaller one.
+- A step with no rings leaves its row empty. A new page starts at its first ring's step, so a long gap makes no empty pages.
+- The ground starts afresh at each page's first profile, and its underside can be seen below that one.
+- When several feelers have hidden damage, the mark names the worst. Of equal feelers, a mark names the first.
+- A mark's amount is cut to nine characters.
+- With more than 960 feelers the page gets wider, so that each has its own pixel column.
+- A title is drawn in capitals, with "?" for a character that the font lacks, and is shortened to fit.
+- A page is saved whole or not at all, and never replaces a file. A run that fails leaves the pages that it had finished, and none of them is headed "last".
