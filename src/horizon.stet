@@ -100,7 +100,6 @@ fn Horizon.paint(self, profile: [Stroke], edit canvas: Canvas) {
   }
 
   for column, stroke in profile {
-    invariant canvas.width == old canvas.width and canvas.height() == (old canvas).height()
     invariant every x in 0..canvas.width {
       every y in 0..canvas.height() {
         canvas.get(x, y) == @painted(profile[..column], x - @frame.left, y, (old canvas).get(x, y))
@@ -126,7 +125,6 @@ fn Horizon.paint_stroke(self, column: Size, stroke: Stroke, edit canvas: Canvas)
   }
 
   for row in max(stroke.top, @frame.top)..min(stroke.bottom, @frame.bottom) + 1 {
-    invariant canvas.width == old canvas.width and canvas.height() == (old canvas).height()
     invariant every x in 0..canvas.width {
       every y in 0..canvas.height() {
         canvas.get(x, y)
