@@ -24,4 +24,4 @@
 - A mark's amount is cut to nine characters.
 - With more than 960 feelers the page gets wider, so that each has its own pixel column.
 - A title is drawn in capitals, with "?" for a character that the font lacks, and is shortened to fit.
-- A page is saved whole or not at all, and never replaces a file. A run that fails leaves the pages that it had finished, and none of them is headed "last".
+- A page is saved whole or not at all, and never replaces a file. A run that stops early leaves the pages that it had finished, and none of them is headed "last".

@@ -47,14 +47,15 @@ It holds one page, at two bits a pixel, with two horizon arrays and the current 
 
 ## What's proved
 
-- Drawing a profile inks exactly those of its pixels that are in the plot and not behind a nearer profile's ground, and changes no other pixel.
+- Drawing a profile inks exactly those of its pixels that are in the plot and not behind the ground of those drawn before it, and changes no other pixel.
 - The departure that a shared profile keeps for a feeler is a real reading's, and none of its rings has a greater one.
-- A profile is given a pit or a dent mark exactly when one of its readings is past the limit that way, whatever is in view. The mark gives the worst reading, and the page calls the code that draws it.
+- The rule for marks gives a profile a pit or a dent mark exactly when one of its readings is past the limit that way, whatever is in view, and picks the worst reading.
+- When a profile with such a reading is added to a page, the page calls the code that draws that kind of mark on its row.
 - If a mark doesn't say HIDDEN, each feeler's worst damage of that kind is in the profile, at a point that was found to be in view. Finding those points is only tested.
 
 ## What's only tested
 
-- Reading the log, putting each ring in the right profile and page, and the lines between feelers.
+- Reading the log, putting each ring in the right profile and page, the front-to-back order, and the lines between feelers.
 - The marks' pixels, which are read back as text and compared with a model, and the labels.
 - The PNG files, which are decoded by Python's zlib and compared with a back-to-front painting.
 - Memory use, failures, and two runs into one folder.
