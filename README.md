@@ -26,7 +26,7 @@ It exits with 0 when the whole log is plotted, damaged or not, with 1 for a bad 
 
 ## The log
 
-Each line is a ring: a depth, and then each feeler's radius, in order around the pipe. Separate them with commas or with blanks. Name `-` as the log to read standard input.
+Each line is a ring: a depth, and then each feeler's radius, in order around the pipe. Separate them with commas or with blanks. A line may end in LF, CR LF or CR. Name `-` as the log to read standard input.
 
     # Comments, blank lines, and column names that begin with "dept" are ignored.
     depth,f1,f2,f3,f4

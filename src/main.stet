@@ -3,6 +3,7 @@ import cli
 import io
 import system
 import ./length { Positive }
+import ./lines
 import ./page { Page }
 import ./plotter { Extent, Plotter, Settings }
 import ./png
@@ -53,21 +54,30 @@ fn run(options: Options) {
   input = io.reader_or_stdin(options.log.path())
   prepare_folder(folder)
 
-  var parser = rings.Parser(), line_number = 0
+  var parser = rings.Parser(), splitter = lines.Splitter()
   var plot: Plotter? = none
-  input.each_line(line => {
-    line_number += 1
-    is_ring = parser.parse_line(line) catch problem { fail BadLog.bad_line(line_number, problem) }
-    if not is_ring { return }
+  each_line(input, edit splitter, line => {
+    if not parser.parse_line(line) { return }
     if edit plot is some(started) {
       started.add(parser.depth, parser.radii, (page, extent) => save_page(folder, page, extent))
     } else {
       plot = Plotter(settings, parser.depth, parser.radii)
     }
-  })
+  }) catch rings.Problem(problem) {
+    fail BadLog.bad_line(splitter.line_number, problem)
+  }
 
   last = plot else fail BadLog.no_rings
   last.finish((page, extent) => save_page(folder, page, extent))
+}
+
+fn each_line<E>(take input: io.Reader, edit splitter: lines.Splitter, handle: fn([u8]) fails E) {
+  while input.fill(1) > 0 {
+    splitter.add(input.buffered(), handle)
+    input.skip(input.buffered().size)
+  }
+
+  splitter.finish(handle)
 }
 
 fn default_title(log: cli.FileOrDash) -> Text {

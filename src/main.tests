@@ -46,6 +46,22 @@ test "a log can come from standard input, as Windows writes it" with scenarios {
   })
 }
 
+test "a carriage return alone ends a line, so a comment can't swallow rings" with scenarios {
+  with_tool(() => {
+    expect run_command("- {options}", input: "# c\r1 50\r2 56\r\n3 50\n")
+      == CommandResult { stdout: "page-0001.png: depth 1 to 3, 1 mark, 0 hidden\n" }
+  })
+}
+
+test "lines are counted alike whatever they end in" with scenarios {
+  with_tool(() => {
+    for end in ["\n", "\r\n", "\r"] {
+      expect run_command("- {options}", input: "depth{end}1 50{end}{end}2")
+        == refusal(1, "line 4: there's a depth but no radii")
+    }
+  })
+}
+
 test "a bad log is refused with its reason" with scenarios {
   with_tool(() => {
     expect run_command("- {options}", input: "# nothing\n") == refusal(1, "the log has no rings")

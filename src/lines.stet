@@ -1,0 +1,48 @@
+// Splits a log into lines as its chunks arrive. A line ends in LF, CR LF or CR alone. io's
+// `each_line` doesn't end one at CR alone, which would let a comment swallow the rings after it.
+
+const line_ends = ascii_set("\r\n")
+const byte_order_mark = "\u{feff}"
+
+pub type Splitter {
+  pub readonly line_number: Int = 1,  // of the line that's being read or handled
+  partial: List<u8> = [],             // the part of that line that was in earlier chunks
+  is_after_cr: Bool = false,
+}
+
+pub fn Splitter.new() -> Splitter { Splitter {} }
+
+// Calls `handle` with each line that ends in this chunk, without its line end.
+pub fn Splitter.add<E>(edit self, chunk: [u8], handle: fn([u8]) fails E) {
+  var start: Size = 0
+  while start < chunk.size {
+    if replace(edit @is_after_cr, false) and chunk[start] == '\n' {
+      start += 1
+      continue
+    }
+
+    end = start + chunk[start..].find_in_or_end(line_ends)
+    if end == chunk.size {
+      @partial.extend(chunk[start..])
+      return
+    }
+
+    @end_line(chunk[start..end], handle)
+    @is_after_cr = chunk[end] == '\r'
+    start = end + 1
+  }
+}
+
+// The last line needs no line end.
+pub fn Splitter.finish<E>(edit self, handle: fn([u8]) fails E) {
+  if not @partial.is_empty() { @end_line([], handle) }
+}
+
+// `rest` is the part of the line that's in this chunk. That's usually all of it, and isn't copied.
+fn Splitter.end_line<E>(edit self, rest: [u8], handle: fn([u8]) fails E) {
+  if not @partial.is_empty() { @partial.extend(rest) }
+  line = if @partial.is_empty() { rest } else { @partial[..] }
+  handle(if @line_number == 1 { line.strip_prefix(byte_order_mark) else line } else { line })
+  @partial.clear()
+  @line_number += 1
+}

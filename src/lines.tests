@@ -1,0 +1,36 @@
+fn split(chunks: [[u8]]) -> List<Text> {
+  var splitter = Splitter(), found = List<Text>()
+  for chunk in chunks { splitter.add(chunk, line => found.push(line.utf8_lossy())) }
+  splitter.finish(line => found.push(line.utf8_lossy()))
+  expect splitter.line_number == found.size + 1
+  found
+}
+
+test "a line ends in LF, CR LF or CR, and the last needs no end" {
+  expect split(["a\nb\r\nc\rd\n\re".bytes]) == ["a", "b", "c", "d", "", "e"]
+}
+
+test "a byte-order mark is dropped only at the start, even if it comes in pieces" {
+  log = "\u{feff}a\n\u{feff}b".bytes
+  cut = each(0..=log.size)
+  expect split([log[..cut], log[cut..]]) == ["a", "\u{feff}b"]
+}
+
+test "every short log is split as the plain version splits it, wherever its chunks end" {
+  alphabet = "a\r\n"
+  for code in 0..alphabet.size.pow(6) {
+    var log = ""
+    for place in 0..6 {
+      log.push(alphabet[code / alphabet.size.pow(place) % alphabet.size])
+    }
+
+    plain = log.replace("\r\n", "\n").replace("\r", "\n")
+    expected = plain.trim_suffix("\n").split('\n').map(line => "{line}")
+    for first in 0..=6 {
+      for second in first..=6 {
+        bytes = log.bytes
+        expect split([bytes[..first], bytes[first..second], bytes[second..]]) == expected
+      }
+    }
+  }
+}
