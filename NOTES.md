@@ -3,6 +3,7 @@
 ## Open questions
 - **What do the logs look like?** SPEC.md names no format. The command reads plain text, with a depth and then one radius for each feeler on each line. A LAS or DLIS file has to be exported to that first.
 - **What should a missing reading look like?** A log that has one (an empty field, or a negative stand-in such as -999.25) is refused, since any value drawn in its place would pass for a measurement.
+- **How long can a line be?** One of over 1,000,000 bytes is refused, even a comment. That's room for about 100,000 feelers. With no limit, a log that had lost its line ends would be held whole, against rule 6.
 - **Which reading is kept when a pit and a dent are equally large?** The pit, since lost metal is what leaks. The dent still gets its mark.
 - **Should depth always increase down the page?** The first ring is drawn nearest, at the bottom, so that the log is read once and never held. A log that was recorded going down therefore gets deeper up the page. Reversing its lines gives the other view.
 

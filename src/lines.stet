@@ -4,11 +4,18 @@
 const line_ends = ascii_set("\r\n")
 const byte_order_mark = "\u{feff}"
 
+// A line is held whole, so without a limit a log that had lost its line ends would be too. This
+// leaves room for a hundred thousand feelers.
+pub const max_line_bytes = 1_000_000
+
+pub type TooLong {}
+
 pub type Splitter {
   pub readonly line_number: Int = 1,  // of the line that's being read or handled
   partial: List<u8> = [],             // the part of that line that was in earlier chunks
   is_after_cr: Bool = false,
 }
+  claim @partial.size <= max_line_bytes
 
 pub fn Splitter.new() -> Splitter { Splitter {} }
 
@@ -22,6 +29,7 @@ pub fn Splitter.add<E>(edit self, chunk: [u8], handle: fn([u8]) fails E) {
     }
 
     end = start + chunk[start..].find_in_or_end(line_ends)
+    if @partial.size + (end - start) > max_line_bytes { fail TooLong {} }
     if end == chunk.size {
       @partial.extend(chunk[start..])
       return
@@ -40,6 +48,8 @@ pub fn Splitter.finish<E>(edit self, handle: fn([u8]) fails E) {
 
 // `rest` is the part of the line that's in this chunk. That's usually all of it, and isn't copied.
 fn Splitter.end_line<E>(edit self, rest: [u8], handle: fn([u8]) fails E) {
+  proved require @partial.size + rest.size <= max_line_bytes
+
   if not @partial.is_empty() { @partial.extend(rest) }
   line = if @partial.is_empty() { rest } else { @partial[..] }
   handle(if @line_number == 1 { line.strip_prefix(byte_order_mark) else line } else { line })

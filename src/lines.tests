@@ -34,3 +34,11 @@ test "every short log is split as the plain version splits it, wherever its chun
     }
   }
 }
+
+test "a line may be as long as the limit and no longer, wherever its chunks end" {
+  longest = "7".repeat(max_line_bytes)
+  cut = each(0, 1, max_line_bytes)
+  end = each("", "\r\n")
+  expect split([longest[..cut].bytes, "{longest[cut..]}{end}".bytes]) == [longest]
+  expect split([longest[..cut].bytes, "{longest[cut..]}7{end}".bytes]) fails TooLong {}
+}

@@ -30,12 +30,13 @@ Options is cli.Cli {
   relief as "--relief PIXELS"
 }
 
-type BadLog = bad_line(number: Int, rings.Problem) | no_rings
+type BadLog = bad_line(number: Int, rings.Problem) | long_line(number: Int) | no_rings
 
 BadLog is Shown {
   fn text(self) -> Text {
     match self {
       :bad_line(number, problem) => "line {number}: {problem}"
+      :long_line(number) => "line {number}: it's over {lines.max_line_bytes.with_commas()} bytes"
       :no_rings => "the log has no rings"
     }
   }
@@ -63,15 +64,23 @@ fn run(options: Options) {
     } else {
       plot = Plotter(settings, parser.depth, parser.radii)
     }
-  }) catch rings.Problem(problem) {
-    fail BadLog.bad_line(splitter.line_number, problem)
+  }) catch failure {
+    match failure {
+      rings.Problem(problem) => fail BadLog.bad_line(splitter.line_number, problem)
+      lines.TooLong(_) => fail BadLog.long_line(splitter.line_number)
+      io.Error(reason) => fail reason
+    }
   }
 
   last = plot else fail BadLog.no_rings
   last.finish((page, extent) => save_page(folder, page, extent))
 }
 
-fn each_line<E>(take input: io.Reader, edit splitter: lines.Splitter, handle: fn([u8]) fails E) {
+fn each_line<E>(
+  take input: io.Reader,
+  edit splitter: lines.Splitter,
+  handle: fn([u8]) fails E | io.Error,
+) {
   while input.fill(1) > 0 {
     splitter.add(input.buffered(), handle)
     input.skip(input.buffered().size)

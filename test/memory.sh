@@ -1,0 +1,55 @@
+#!/bin/sh
+# Checks that a longer log takes no more memory, by the peak size of the built program.
+set -eu
+
+if ! env time -f %M true 2> /dev/null; then
+  echo "GNU time is needed to measure memory" > "$SKIP_FILE"
+  exit 0
+fi
+
+# Plots a log into a new folder, checks the exit code, and prints the peak in KB.
+peak() {
+  expected_code=$1
+  log=$2
+  rm -rf plots
+  code=0
+  env time -o peak -f %M "$PROGRAM" "$log" --normal 50 --warn 2 --step 1000 --out plots \
+    > listing 2> errors || code=$?
+  [ "$code" = "$expected_code" ] || { echo "exit code $code: $(cat errors)" >&2; exit 1; }
+  tail -n 1 peak
+}
+
+# Prints a log with this many rings, this far apart, and this line end. Each ring has a pit and a
+# dent, and a comment above it.
+log() {
+  awk -v rings="$1" -v pitch="$2" -v ORS="$3" 'BEGIN {
+    for (ring = 0; ring < rings; ring++) {
+      print "# ring"
+      print ring * pitch " 53 50 " (40 + ring % 7)
+    }
+  }'
+}
+
+# The peak varies by a few hundred KB from run to run. Keeping one byte for each ring of a long log
+# would take 2 MB, and keeping each page's file would take more.
+slack=1024
+short=$(log 300 1000 '\n' | peak 0 -)
+
+expect_peak() {
+  name=$1
+  most=$2
+  shift 2
+  found=$(peak "$@")
+  [ "$found" -le "$most" ] || { echo "$name took $found KB, and a short log $short KB"; exit 1; }
+}
+
+log 2000000 1 '\n' > long
+expect_peak "a long file" $((short + slack)) 0 long
+log 2000000 1 '\r' | expect_peak "a long pipe with CR line ends" $((short + slack)) 0 -
+log 2000000 0 '\r\n' | expect_peak "a long stall at one depth" $((short + slack)) 0 -
+log 30000 1000 '\n' | expect_peak "a log of 300 pages" $((short + slack)) 0 -
+
+# This is refused once a line's limit of 1 MB has been read, into a list that grows by doubling.
+log 2000000 1 ' ' > one-line
+expect_peak "a log with no line ends" $((short + slack + 2048)) 1 one-line
+echo "ridge-plot: line 1: it's over 1,000,000 bytes" | diff - errors
