@@ -1,13 +1,16 @@
-import ./length { Bounded, Positive }
+import ./length { Bounded, Positive, Radius }
 import ./pictures { has_text }
 import ./plotter { Plotter }
 import ./rings { Direction }
 
-fn pages_for(depths: [Bounded], step: Positive) -> List<Canvas> {
+fn pages_for(depths: [Bounded], step: Positive, radius: Radius = 50) -> List<Canvas> {
   var pages = List<Canvas>()
   var plot =
-    Plotter(Settings { title: "", normal: 50, limit: 2, step, relief: 20 }, depths[0], [50])
-  for depth in depths[1..] { plot.add(depth, [50], (page, _) => pages.push(page.canvas)) }
+    Plotter(Settings { title: "", normal: 50, limit: 2, step, relief: 20 }, depths[0], [radius])
+  for depth in depths[1..] {
+    plot.add(depth, [radius], (page, _) => pages.push(page.canvas))
+  }
+
   plot.finish((page, _) => pages.push(page.canvas))
   pages
 }
@@ -34,6 +37,97 @@ test "only the last page says that it's the last" {
     left = pages[index].width - gap - font.width(number, large)
     expect has_text(pages[index], left, 30, number, large)
   }
+}
+
+test "the heading gives the title, the page's depths and each of the settings" {
+  settings = Settings { title: "Well 7", normal: 78.5, limit: 2.25, step: 0.05, relief: 30 }
+  var plot = Plotter(settings, 1500.01, [78.5]), pages = List<Canvas>()
+  plot.add(1502.37, [78.5], (page, _) => pages.push(page.canvas))
+  plot.finish((page, _) => pages.push(page.canvas))
+  page = pages[0]
+
+  // The blanks show that nothing follows a line's last number.
+  expect has_text(page, frame.left, 30, "Well 7  ", large)
+  expect has_text(page, frame.left, 54, "Depth 1500.01 to 1502.37  ", large)
+  sizes = "Normal radius 78.5, warning limit 2.25, one profile for each 0.05 of depth"
+  expect has_text(page, frame.left, 78, sizes, 1)
+
+  margin_left = Layout(Projection { feelers: 1, limit: 2.25, relief: 30 }).margin_left
+  scale = "The warning limit is drawn 30 pixels high, and rows are 10 apart."
+  expect has_text(page, margin_left, layout.baseline(0) + 48, scale, 1)
+}
+
+// A page of one ring, which is sound but for a pit at this feeler, counting from 1.
+fn page_with_pit(feelers: Int, pitted: Int) -> Canvas {
+  ring = List.filled_by(feelers, index => Radius(if index + 1 == pitted { 56 } else { 50 }))
+  var pages = List<Canvas>()
+  plot = Plotter(Settings { title: "", normal: 50, limit: 2, step: 1, relief: 20 }, 0, ring)
+  plot.finish((page, _) => pages.push(page.canvas))
+  pages[0]
+}
+
+// The columns that have ink in this row, from the plot's left edge up to the margin.
+fn inked_columns(canvas: Canvas, y: Int, width: Int) -> List<Int> {
+  List.filled_by(width, column => frame.left + column).filter(x => canvas.get(x, y) != 0)
+}
+
+fn has_centered(canvas: Canvas, middle: Int, top: Int, text: Str, scale: Int) -> Bool {
+  has_text(canvas, middle + scale - font.width(text, scale) / 2, top, text, scale)
+}
+
+test "the feeler axis starts at F1, and a pit stands over its own feeler's number" {
+  (feelers, spacing, stride) = each((3, 320, 1), (56, 17, 2), (1001, 1, 34))
+  pitted = 1 + 2 * stride
+  page = page_with_pit(feelers, pitted)
+  width = feelers * spacing + 1
+  ticks = inked_columns(page, frame.bottom + 4, width)
+  expect ticks == List.filled_by(feelers.ceil_div(stride), n => frame.left + n * stride * spacing)
+  for index, x in ticks {
+    expect has_centered(page, x, frame.bottom + 10, "F{1 + index * stride}", 1)
+  }
+
+  // A gentle slope has a tip that's several pixels wide.
+  tip = inked_columns(page, layout.baseline(0) - 60, width)
+  expect tip.size % 2 == 1 and tip[tip.size / 2] == ticks[2]
+}
+
+test "the angles go once around the pipe, from feeler 1 back to it" {
+  (feelers, width) = each((4, 960), (56, 952))
+  page = page_with_pit(feelers, 1)
+  ticks = inked_columns(page, frame.bottom + 24, width + 1)
+  expect ticks == [0, 1, 2, 3, 4].map(quarter => frame.left + quarter * width / 4)
+  for index, label in [" 0°", " 90°", " 180°", " 270°", " 360°"] {
+    expect has_centered(page, ticks[index], frame.bottom + 33, label, large)
+  }
+}
+
+test "every row has a depth tick, and every tenth a long one with its depth" {
+  (last, sign) = each((Bounded(203), 1), (Bounded(201), -1))
+  page = pages_for([202, last], 0.25)[0]
+  var ticks = List<Int>(), long_ticks = List<Int>()
+  for y in frame.top..=frame.bottom {
+    if page.get(frame.left - 5, y) != 0 { ticks.push(y) }
+    if page.get(frame.left - 12, y) != 0 { long_ticks.push(y) }
+  }
+
+  expect ticks.reversed() == List.filled_by(100, row => layout.baseline(row))
+  rows = List.filled_by(10, n => 10 * n + if sign == 1 { 2 } else { 8 })
+  expect long_ticks.reversed() == rows.map(row => layout.baseline(row))
+  for row in rows {
+    expect has_depth(page, row, (202.0 + F64(sign * row) / 4.0).to_fixed(2))
+  }
+}
+
+test "each column of marks is under its own heading, in its own ink" {
+  page = page_with_pit(1, 1)
+  places = Layout(Projection { feelers: 1, limit: 2, relief: 20 })
+  top = layout.baseline(99) - 32
+  expect has_text(page, places.margin_left, top, "Depth", large)
+  expect has_text(page, places.mark_left(:pit), top, "▲ Pits", large, :red)
+  expect has_text(page, places.mark_left(:dent), top, "▼ Dents", large, :blue)
+  expect has_text(page, places.mark_left(:pit), layout.text_top(0), "▲ 6 F1", 1, :red)
+  dented = pages_for([0], 1, radius: 44)[0]
+  expect has_text(dented, places.mark_left(:dent), layout.text_top(0), "▼ 6 F1", 1, :blue)
 }
 
 test "the longest labels stay on the page and out of the frame" {

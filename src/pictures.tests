@@ -1,5 +1,5 @@
 // Lets a test see what is on a canvas.
-import ./canvas { Canvas }
+import ./canvas { Canvas, Ink }
 import ./font
 
 // Paper is ".", black is "#", and red and blue are "r" and "b".
@@ -31,10 +31,17 @@ pub fn read_text(canvas: Canvas, left: Int, right: Int, top: Int) -> Text {
   text
 }
 
-// Whether the text is at this place, in black, with nothing else drawn over it.
-pub fn has_text(canvas: Canvas, left: Int, top: Int, text: Str, scale: Int) -> Bool {
+// Whether the text is at this place, in this ink, with nothing else drawn over it.
+pub fn has_text(
+  canvas: Canvas,
+  left: Int,
+  top: Int,
+  text: Str,
+  scale: Int,
+  ink: Ink = :black,
+) -> Bool {
   var sample = Canvas(font.width(text, scale), font.glyph_height * scale)
-  font.draw(edit sample, 0, 0, text, scale: scale)
+  font.draw(edit sample, 0, 0, text, ink, scale)
   every y in 0..sample.height() {
     every x in 0..sample.width { canvas.get(left + x, top + y) == sample.get(x, y) }
   }

@@ -2,7 +2,7 @@
 """Decodes the built program's pages with zlib, and compares them with another way to hide lines.
 
 That's the painter's method: go from back to front, and paint the ground over whatever is behind it.
-It's done in each feeler's pixel column, where a profile's height needs no interpolation.
+Every pixel of the plot is compared, on the slopes between feelers too.
 """
 import os
 import random
@@ -11,13 +11,14 @@ import subprocess
 import zlib
 
 PAPER, BLACK, RED, BLUE = range(4)
-LEFT, TOP, BOTTOM, FRONT_BASELINE = 140, 110, 1260, 1180
+LEFT, TOP, BOTTOM, FRONT_BASELINE, WIDTH = 140, 110, 1260, 1180, 960
 
-# Each value is given to three neighboring feelers, so the line is level at the middle one.
-VALUES, SPACING = 8, 40
+# For each of a byte's four pixels, a table from the byte to that pixel's ink.
+INKS = [bytes(byte >> shift & 3 for byte in range(256)) for shift in (6, 4, 2, 0)]
 
 
 def read_png(path):
+    """Returns a function that gives a column's inks by row."""
     with open(path, "rb") as file:
         assert file.read(8) == b"\x89PNG\r\n\x1a\n"
         chunks = {}
@@ -30,42 +31,82 @@ def read_png(path):
     stride = 1 + (width + 3) // 4
     rows = zlib.decompress(chunks[b"IDAT"])
     assert len(rows) == stride * height and not any(rows[::stride])
-    return lambda x, y: rows[y * stride + 1 + x // 4] >> (6 - 2 * (x % 4)) & 3
+    return lambda x: rows[1 + x // 4 :: stride].translate(INKS[x % 4])
 
 
-def paint(departures):
-    """Returns a column's inks by row. A departure is in tenths, each of which is one pixel."""
-    inks, behind = {}, None
-    for row, departure in reversed(list(enumerate(departures))):
-        y = FRONT_BASELINE - 10 * row - departure
+def trace(departures, baseline, spacing):
+    """Returns each column's top, bottom and ink. A departure is in tenths, which are pixels."""
+    closed = departures + departures[:1]
+    points = [(baseline - closed[0], closed[0])]
+    for left, right in zip(closed, closed[1:]):
+        for step in range(1, spacing + 1):
+            # This is the nearest pixel to the straight line. A tie goes to the right feeler's side.
+            climb = int(abs(right - left) * step / spacing + 0.5)
+            y = baseline - left - (climb if right > left else -climb)
+            points.append((y, left if step <= spacing / 2 else right))
+
+    # The rows between two columns' points are shared out, and the left one gets any odd row.
+    reached = [[y] for y, _ in points]
+    for x in range(1, len(points)):
+        start, end = points[x - 1][0], points[x][0]
+        between = range(start, end, 1 if end > start else -1)[1:]
+        middle = (len(between) + 1) // 2
+        reached[x - 1] += between[:middle][-1:]
+        reached[x] += between[middle:][:1]
+    return [
+        (min(rows), max(rows), RED if departure > 20 else BLUE if departure < -20 else BLACK)
+        for rows, (_, departure) in zip(reached, points)
+    ]
+
+
+def paint(strokes):
+    """Returns a column's inks by row, from the top of the plot. The first stroke is the nearest."""
+    inks = bytearray(BOTTOM + 1 - TOP)
+
+    def fill(top, bottom, ink):
+        rows = range(max(top, TOP) - TOP, min(bottom, BOTTOM) + 1 - TOP)
+        if rows:
+            inks[rows.start : rows.stop] = bytes([ink]) * len(rows)
+
+    behind = None
+    for top, bottom, ink in reversed(strokes):
         if behind is not None:
-            inks.update(dict.fromkeys(range(min(y, behind) + 1, max(y, behind)), PAPER))
-        inks[y] = RED if departure > 20 else BLUE if departure < -20 else BLACK
-        behind = y
+            fill(min(bottom, behind[1]) + 1, max(top, behind[0]) - 1, PAPER)
+        fill(top, bottom, ink)
+        behind = top, bottom
     return inks
 
 
-# Four pages, each rougher than the last, with three rings to a profile.
-rng = random.Random(1)
-rings = [
-    [rng.randint(-spread, spread) for _ in range(VALUES)]
-    for spread in (6, 25, 100, 500)
-    for _ in range(300)
-]
-log = "".join(
-    f"{index} " + " ".join(f"{50 + value / 10:.1f}" for value in ring for _ in range(3)) + "\n"
-    for index, ring in enumerate(rings)
-)
-command = [os.environ["PROGRAM"], *"- --normal 50 --warn 2 --step 3 --out plots".split()]
-subprocess.run(command, input=log.encode(), check=True)
+def check(values, repeats):
+    """Plots four pages, each rougher than the last, with three rings to a profile."""
+    rng = random.Random(1)
+    rings = [
+        [value for _ in range(values) for value in [rng.randint(-spread, spread)] * repeats]
+        for spread in (6, 25, 100, 500)
+        for _ in range(300)
+    ]
+    log = "".join(
+        f"{index} " + " ".join(f"{50 + value / 10:.1f}" for value in ring) + "\n"
+        for index, ring in enumerate(rings)
+    )
+    feelers = values * repeats
+    folder = f"{feelers}-feelers"
+    command = [os.environ["PROGRAM"], *f"- --normal 50 --warn 2 --step 3 --out {folder}".split()]
+    subprocess.run(command, input=log.encode(), check=True)
 
-assert len(os.listdir("plots")) == 4
-for page in range(4):
-    pixel = read_png(f"plots/page-{page + 1:04}.png")
-    bands = [rings[start : start + 3] for start in range(page * 300, (page + 1) * 300, 3)]
-    for value in range(VALUES):
-        kept = [max((ring[value] for ring in band), key=lambda d: (abs(d), d)) for band in bands]
-        inks = paint(kept)
-        x = LEFT + (3 * value + 1) * SPACING
-        for y in range(TOP, BOTTOM + 1):
-            assert pixel(x, y) == inks.get(y, PAPER), f"page {page + 1} differs at {x}, {y}"
+    assert len(os.listdir(folder)) == 4
+    for page in range(4):
+        path = f"{folder}/page-{page + 1:04}.png"
+        column = read_png(path)
+        profiles = []
+        for row in range(100):
+            band = rings[page * 300 + row * 3 :][:3]
+            kept = [max(readings, key=lambda d: (abs(d), d)) for readings in zip(*band)]
+            profiles.append(trace(kept, FRONT_BASELINE - 10 * row, max(WIDTH // feelers, 1)))
+        for x, strokes in enumerate(zip(*profiles), LEFT):
+            assert column(x)[TOP : BOTTOM + 1] == paint(strokes), f"{path} differs in column {x}"
+
+
+check(8, repeats=3)  # Level stretches join slopes, and feelers are 40 columns apart.
+check(56, repeats=1)  # They're 17 apart, which leaves the plot a little narrower.
+check(1001, repeats=1)  # They're in neighboring columns, on a wider page.
