@@ -71,6 +71,11 @@ pub fn Band.departure(self, feeler: Size) -> Bounded {
   claim every ring in @rings { (ring[feeler] - @normal).abs() <= result.abs() }
   claim @rings.is_empty() or any ring in @rings { ring[feeler] - @normal == result }
 
+  // A pit is kept over an equal dent.
+  claim every ring in @rings {
+    if ring[feeler] - @normal == result.abs() { result >= 0 }
+  }
+
   pit = @amount(:pit, feeler)
   dent = @amount(:dent, feeler)
   if pit >= dent { pit } else { -dent }

@@ -10,6 +10,8 @@ pub data Mark {
 }
 
 pub fn damage_of(departure: Bounded, limit: Positive) -> Damage? {
+  claim every kind: Damage { (result == kind) == (amount_of(kind, departure, 0) > limit) }
+
   if departure > limit { :pit } else if departure < -limit { :dent } else { none }
 }
 
@@ -18,6 +20,21 @@ pub spec fn is_damaged(band: Band, damage: Damage, feeler: Int, limit: Positive)
   require 0 <= feeler < band.feelers()
 
   any ring in band.rings { amount_of(damage, ring[feeler], band.normal) > limit }
+}
+
+// Whether a feeler has damage that can't be seen. Either its point is out of view, or the profile
+// keeps a departure the other way.
+pub spec fn is_hidden(
+  band: Band,
+  damage: Damage,
+  feeler: Int,
+  limit: Positive,
+  in_view: [Bool],
+) -> Bool {
+  require 0 <= feeler < band.feelers() and in_view.size == band.feelers()
+
+  is_kept = amount_of(damage, band.departure(feeler), 0) == band.amount(damage, feeler)
+  is_damaged(band, damage, feeler, limit) and not (in_view[feeler] and is_kept)
 }
 
 // `in_view` says whether each feeler's point on the profile can be seen.
@@ -37,6 +54,25 @@ pub fn mark_for(band: Band, damage: Damage, limit: Positive, in_view: [Bool]) ->
   claim if result is some(mark) {
     every ring in band.rings {
       every f in 0..ring.size { amount_of(damage, ring[f], band.normal) <= mark.amount }
+    }
+  }
+
+  // Of equal feelers, it names the first.
+  claim if result is some(mark) {
+    every f in 0..mark.feeler { band.amount(damage, f) < mark.amount }
+  }
+
+  // If it says that a feeler's damage is hidden, it is. That's the first of the worst that are.
+  claim if result is some(mark) and mark.hidden is some(named) {
+    named < band.feelers() and is_hidden(band, damage, named, limit, in_view)
+  }
+
+  claim if result is some(mark) and mark.hidden is some(named) {
+    every f in 0..band.feelers() {
+      if f != named and is_hidden(band, damage, f, limit, in_view) {
+        band.amount(damage, f) < band.amount(damage, named)
+          or (band.amount(damage, f) == band.amount(damage, named) and named < f)
+      }
     }
   }
 
