@@ -18,6 +18,8 @@ pub type Canvas { pub readonly width: Size, pub readonly rows: List<List<u8>> }
   claim every row in @rows { row.size == (@width + 3) / pixels_per_byte }
 
 pub fn Canvas.new(width: Size, height: Size) -> Canvas {
+  claim result.width == width and result.height() == height and result.is_blank()
+
   Canvas { width, rows: List.filled(height, List.filled((width + 3) / pixels_per_byte, u8(0))) }
 }
 
@@ -30,6 +32,28 @@ pub fn Canvas.get(self, x: Int, y: Int) -> u8 {
   require @has(x, y)
 
   code_in(@rows[y][x / pixels_per_byte], x % pixels_per_byte)
+}
+
+pub spec fn Canvas.is_blank(self) -> Bool {
+  every x in 0..@width {
+    every y in 0..@height() { @get(x, y) == Ink.paper.code }
+  }
+}
+
+// Whether this is the same as `before`, outside a box whose right and bottom edges are exclusive.
+pub spec fn Canvas.is_same_outside(
+  self,
+  before: Canvas,
+  left: Int,
+  top: Int,
+  right: Int,
+  bottom: Int,
+) -> Bool {
+  @width == before.width and @height() == before.height() and every x in 0..@width {
+    every y in 0..@height() {
+      (left <= x < right and top <= y < bottom) or @get(x, y) == before.get(x, y)
+    }
+  }
 }
 
 pub fn Canvas.set(edit self, x: Int, y: Int, ink: Ink) {
@@ -47,12 +71,22 @@ pub fn Canvas.set(edit self, x: Int, y: Int, ink: Ink) {
 }
 
 pub fn Canvas.fill(edit self, left: Int, top: Int, width: Int, height: Int, ink: Ink) {
+  claim @is_same_outside(old self, left, top, left + width, top + height)
+
   for y in top..top + height {
-    for x in left..left + width { @set(x, y, ink) }
+    invariant @is_same_outside(old self, left, top, left + width, top + height)
+
+    for x in left..left + width {
+      invariant @is_same_outside(old self, left, top, left + width, top + height)
+
+      @set(x, y, ink)
+    }
   }
 }
 
 pub fn Canvas.clear(edit self) {
+  claim @width == old @width and @height() == (old self).height() and @is_blank()
+
   for edit row in @rows { row.fill(0) }
 }
 

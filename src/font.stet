@@ -97,10 +97,20 @@ pub fn draw(
   ink: Ink = :black,
   scale: Int = 1,
 ) {
+  spec right = left + text.char_count() * advance * scale
+  spec bottom = top + glyph_height * scale
+  claim canvas.is_same_outside(old canvas, left, top, right, bottom)
+
   for index, character in text.char_list() {
+    invariant canvas.is_same_outside(old canvas, left, top, right, bottom)
+
     glyph = glyph_for(character)
     for y in 0..glyph_height {
+      invariant canvas.is_same_outside(old canvas, left, top, right, bottom)
+
       for x in 0..glyph_width {
+        invariant canvas.is_same_outside(old canvas, left, top, right, bottom)
+
         if (glyph & pixel_bit(x, y)) != 0 {
           canvas.fill(left + (index * advance + x) * scale, top + y * scale, scale, scale, ink)
         }

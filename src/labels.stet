@@ -15,6 +15,8 @@ const short_tick = 3
 const long_tick = 8
 
 pub fn draw(edit canvas: Canvas, projection: Projection, settings: Settings, extent: Extent) {
+  claim layout.has_same_plot(canvas, old canvas, projection)
+
   draw_heading(edit canvas, settings, extent)
   draw_depth_axis(edit canvas, settings, extent)
   draw_feeler_axis(edit canvas, projection)
@@ -22,6 +24,8 @@ pub fn draw(edit canvas: Canvas, projection: Projection, settings: Settings, ext
 }
 
 fn draw_heading(edit canvas: Canvas, settings: Settings, extent: Extent) {
+  claim canvas.is_same_outside(old canvas, 0, 0, canvas.width, frame.top)
+
   // A run that stops early leaves no page that says "last", so its pages can't pass for a whole
   // log.
   number = "Page {extent.page_number} {if extent.is_last { "(last)" } else { "(more follow)" }}"
@@ -49,8 +53,12 @@ fn shorten(text: Str, room: Int) -> Text {
 
 // Every row has a tick, and those at round depths have labels.
 fn draw_depth_axis(edit canvas: Canvas, settings: Settings, extent: Extent) {
+  claim canvas.is_same_outside(old canvas, 0, 0, frame.left, canvas.height())
+
   axis = frame.left - 4
   for row in 0..layout.rows_per_page {
+    invariant canvas.is_same_outside(old canvas, 0, 0, frame.left, canvas.height())
+
     band = settings.band_at(extent.first_depth) + row * extent.direction.sign
     has_label = band % rows_per_depth_label == 0
     tick = if has_label { long_tick } else { short_tick }
@@ -72,16 +80,22 @@ fn draw_depth_axis(edit canvas: Canvas, settings: Settings, extent: Extent) {
 
 // Feelers are numbered along the bottom, above their angles from the first.
 fn draw_feeler_axis(edit canvas: Canvas, projection: Projection) {
+  claim layout.has_same_plot(canvas, old canvas, projection)
+
   axis = frame.bottom + 2
   canvas.fill(frame.left, axis, projection.columns(), 1, :black)
   stride = (font.width("F{projection.feelers}") + 4).ceil_div(projection.column_of(1))
   for feeler in 0..projection.feelers by stride {
+    invariant layout.has_same_plot(canvas, old canvas, projection)
+
     x = frame.left + projection.column_of(feeler)
     canvas.fill(x, axis + 1, 1, short_tick, :black)
     draw_centered(edit canvas, x, axis + 8, "F{feeler + 1}", 1)
   }
 
   for degrees in 0..=360 by 90 {
+    invariant layout.has_same_plot(canvas, old canvas, projection)
+
     x = frame.left + (projection.columns() - 1) * degrees / 360
     canvas.fill(x, axis + 19, 1, long_tick, :black)
     draw_centered(edit canvas, x, axis + 31, " {degrees}°", large)
@@ -103,10 +117,14 @@ const key: List<Text> = [
 ]
 
 fn draw_key(edit canvas: Canvas, projection: Projection) {
+  claim layout.has_same_plot(canvas, old canvas, projection)
+
   places = Layout(projection)
   top = layout.baseline(layout.rows_per_page - 1) - 32
   font.draw(edit canvas, places.margin_left, top, "Depth", scale: large)
   for damage in Damage.all {
+    invariant layout.has_same_plot(canvas, old canvas, projection)
+
     left = places.mark_left(damage)
     font.draw(edit canvas, left, top, heading_for(damage), profile.ink_for(damage), large)
   }
@@ -116,6 +134,8 @@ fn draw_key(edit canvas: Canvas, projection: Projection) {
   canvas.fill(places.margin_left, key_top - 10, canvas.width - gap - places.margin_left, 1, :black)
   scale = "The warning limit is drawn {projection.relief} pixels high, and rows are {layout.row_pitch} apart."
   for index, line in key + [scale] {
+    invariant layout.has_same_plot(canvas, old canvas, projection)
+
     font.draw(edit canvas, places.margin_left, key_top + index * line_height, line)
   }
 }

@@ -1,6 +1,7 @@
 // Where things go on a page, in pixels. From the left, a page has the depth axis, the plot, and a
 // margin with three columns: a marked profile's depth, its pit mark and its dent mark.
 import ./band { Damage }
+import ./canvas { Canvas }
 import ./font
 import ./horizon { Frame }
 import ./profile { Projection }
@@ -35,6 +36,19 @@ pub fn baseline(row: Row) -> Int { frame.bottom - headroom - row * row_pitch }
 
 // The top of a line of text that's centered on a row's baseline.
 pub fn text_top(row: Row, scale: Int = 1) -> Int { baseline(row) - font.glyph_height * scale / 2 }
+
+// Whether the plot is the same on two canvases, whatever has been drawn around it.
+pub spec fn has_same_plot(canvas: Canvas, before: Canvas, projection: Projection) -> Bool {
+  canvas.width == before.width
+    and canvas.height() == before.height()
+    and every x in 0..canvas.width {
+      every y in 0..canvas.height() {
+        if frame.left <= x < frame.left + projection.columns() and frame.top <= y <= frame.bottom {
+          canvas.get(x, y) == before.get(x, y)
+        }
+      }
+    }
+}
 
 pub type Layout { pub readonly margin_left: Int, pub readonly mark_width: Int }
 

@@ -61,6 +61,8 @@ pub fn Page.add(edit self, band: Band, row: Row, depth: Str) {
 }
 
 pub fn Page.label(edit self, settings: Settings, extent: Extent) {
+  claim layout.has_same_plot(@canvas, old @canvas, @projection)
+
   labels.draw(edit @canvas, @projection, settings, extent)
 }
 
@@ -70,6 +72,8 @@ table symbol_for(damage: Damage) -> Str {
 }
 
 fn Page.draw_mark(edit self, row: Row, damage: Damage, mark: Mark, depth: Str) {
+  claim layout.has_same_plot(@canvas, old @canvas, @projection)
+
   places = Layout(@projection)
   (left, top, ink) = (places.mark_left(damage), layout.text_top(row), profile.ink_for(damage))
   amount = length.format(mark.amount)
