@@ -1,10 +1,10 @@
 // A page of profiles, with their marks in the margin.
 import ./band { Band, Damage }
-import ./canvas { Canvas }
+import ./canvas { Canvas, Ink }
 import ./font
-import ./horizon { Horizon }
+import ./horizon { Horizon, Stroke }
 import ./labels
-import ./layout { Layout, Row }
+import ./layout { Layout, Row, frame }
 import ./length
 import ./marks { Mark }
 import ./plotter { Extent, Settings }
@@ -17,25 +17,81 @@ pub type Page {
   pub readonly mark_count: Int = 0,
   pub readonly hidden_count: Int = 0,  // how many of the marks say that damage is hidden
 }
+  claim @horizon.frame == frame and @horizon.columns() == @projection.columns()
+  claim @canvas.width >= frame.left + @projection.columns() and @canvas.height() > frame.bottom
+
+  // Nothing has been drawn beyond the ground.
+  claim every column in 0..@projection.columns() {
+    every y in frame.top..=frame.bottom {
+      @horizon.is_behind_ground(column, y) or @canvas.get(frame.left + column, y) == Ink.paper.code
+    }
+  }
 
 pub fn Page.new(projection: Projection) -> Page {
+  claim result.projection == projection and result.is_empty()
+
   Page {
     projection,
     canvas: Canvas(Layout(projection).page_width(), layout.page_height),
-    horizon: Horizon(layout.frame, projection.columns()),
+    horizon: Horizon(frame, projection.columns()),
   }
 }
 
+pub spec fn Page.is_empty(self) -> Bool { @canvas.is_blank() and @horizon.drawn.is_empty() }
+
 // Starts again with the same canvas, so that two are never held at once.
 pub fn Page.clear(edit self) {
+  claim @projection == old @projection and @is_empty()
+
   @canvas.clear()
-  @horizon = Horizon(layout.frame, @projection.columns())
+  @horizon = Horizon(frame, @projection.columns())
   @mark_count = 0
   @hidden_count = 0
 }
 
+// Whether the plot has gained a profile wherever that shows, and nothing that was inked has
+// changed.
+pub spec fn Page.has_gained(self, before: Page, strokes: [Stroke]) -> Bool {
+  @projection == before.projection
+    and strokes.size == @horizon.columns()
+    and @horizon.drawn == before.horizon.drawn + [strokes]
+    and every column in 0..strokes.size {
+      every y in frame.top..=frame.bottom {
+        was = before.canvas.get(frame.left + column, y)
+        now = @canvas.get(frame.left + column, y)
+        now == before.horizon.painted(strokes, column, y, was)
+          and (was == Ink.paper.code or now == was)
+      }
+    }
+}
+
+// Whether the pixel at a feeler's point is in the plot, and has gone from paper to the damage's
+// ink.
+pub spec fn Page.has_inked(
+  self,
+  before: Page,
+  band: Band,
+  row: Row,
+  feeler: Int,
+  damage: Damage,
+) -> Bool {
+  require 0 <= feeler < band.feelers()
+
+  x = frame.left + @projection.column_of(feeler)
+  y = @projection.tip(band, layout.baseline(row), feeler)
+  frame.top <= y <= frame.bottom
+    and before.canvas.has(x, y)
+    and @canvas.has(x, y)
+    and before.canvas.get(x, y) == Ink.paper.code
+    and @canvas.get(x, y) == profile.ink_for(damage).code
+}
+
 // Draws a band's profile and its marks. Rows have to be added from front to back.
 pub fn Page.add(edit self, band: Band, row: Row, depth: Str) {
+  spec projection = old @projection
+  require band.feelers() == @projection.feelers
+  claim @has_gained(old self, projection.trace(band, layout.baseline(row)))
+
   // A reading past the limit has a mark of its kind drawn on this row.
   claim every kind: Damage {
     every f in 0..band.feelers() {
@@ -45,19 +101,67 @@ pub fn Page.add(edit self, band: Band, row: Row, depth: Str) {
     }
   }
 
-  // This has to be asked before the profile is drawn and becomes part of the ground.
-  baseline = layout.baseline(row)
-  in_view = List.filled_by(band.feelers(), feeler => {
-    y = baseline - @projection.rise(band.departure(feeler))
-    @horizon.shows(@projection.column_of(feeler), y)
-  })
+  // Each mark that's drawn is the one that the readings call for, beside this row's depth.
+  claim before Page.draw_mark(_, mark_row, kind, mark, mark_depth) {
+    mark_row == row
+      and mark_depth == depth
+      and marks.mark_for(band, kind, projection.limit, (old self).in_view(band, row)) == mark
+  }
 
-  @horizon.draw(@projection.trace(band, baseline), edit @canvas)
+  // A mark says HIDDEN exactly when a damaged feeler's point didn't get that damage's ink.
+  claim before Page.draw_mark(page, _, kind, mark, _) {
+    match mark.hidden {
+      some(f) => f < band.feelers()
+        and marks.is_damaged(band, kind, f, projection.limit)
+        and not page.has_inked(old self, band, row, f, kind)
+      none => every f in 0..band.feelers() {
+        if marks.is_damaged(band, kind, f, projection.limit) {
+          page.has_inked(old self, band, row, f, kind)
+        }
+      }
+    }
+  }
+
+  // This has to be asked before the profile is drawn and becomes part of the ground.
+  in_view = @in_view(band, row)
+  @draw_profile(band, row)
   for damage in Damage.all {
     if marks.mark_for(band, damage, @projection.limit, in_view) is some(mark) {
       @draw_mark(row, damage, mark, depth)
     }
   }
+}
+
+// Whether each feeler's point would be seen, if the band's profile were drawn next.
+fn Page.in_view(self, band: Band, row: Row) -> List<Bool> {
+  require band.feelers() == @projection.feelers
+  claim result.size == band.feelers() and every f in 0..band.feelers() {
+    result[f]
+      == @horizon.shows(@projection.column_of(f), @projection.tip(band, layout.baseline(row), f))
+  }
+
+  List.filled_by(band.feelers(), feeler => {
+    y = layout.baseline(row) - @projection.rise(band.departure(feeler))
+    @horizon.shows(@projection.column_of(feeler), y)
+  })
+}
+
+fn Page.draw_profile(edit self, band: Band, row: Row) {
+  spec projection = old @projection
+  require band.feelers() == @projection.feelers
+  claim @has_gained(old self, projection.trace(band, layout.baseline(row)))
+
+  // A damaged feeler's point gets that damage's ink exactly when it isn't hidden.
+  claim every kind: Damage {
+    every f in 0..band.feelers() {
+      if marks.is_damaged(band, kind, f, projection.limit) {
+        @has_inked(old self, band, row, f, kind)
+          != marks.is_hidden(band, kind, f, projection.limit, (old self).in_view(band, row))
+      }
+    }
+  }
+
+  @horizon.draw(@projection.trace(band, layout.baseline(row)), edit @canvas)
 }
 
 pub fn Page.label(edit self, settings: Settings, extent: Extent) {
