@@ -5,7 +5,7 @@ import system
 import ./length { Positive }
 import ./lines
 import ./page { Page }
-import ./plotter { Extent, Plotter, Settings }
+import ./plotter { Extent, Plotter, Ring, Settings }
 import ./png
 import ./profile { Relief }
 import ./rings
@@ -43,6 +43,10 @@ BadLog is Shown {
 }
 
 fn run(options: Options) {
+  // A run only succeeds if no line was refused, and the last page was emitted.
+  claim if succeeds { plot_line never failed }
+  claim if succeeds { Plotter.finish returned _ }
+
   folder = options.out.path()
   settings = Settings {
     title: options.title else default_title(options.log),
@@ -58,12 +62,9 @@ fn run(options: Options) {
   var parser = rings.Parser(), splitter = lines.Splitter()
   var plot: Plotter? = none
   each_line(input, edit splitter, line => {
-    if not parser.parse_line(line) { return }
-    if edit plot is some(started) {
-      started.add(parser.depth, parser.radii, (page, extent) => save_page(folder, page, extent))
-    } else {
-      plot = Plotter(settings, parser.depth, parser.radii)
-    }
+    invariant is_in_step(parser, plot)
+
+    plot_line(line, edit parser, edit plot, settings, folder)
   }) catch failure {
     match failure {
       rings.Problem(problem) => fail BadLog.bad_line(splitter.line_number, problem)
@@ -74,6 +75,45 @@ fn run(options: Options) {
 
   last = plot else fail BadLog.no_rings
   last.finish((page, extent) => save_page(folder, page, extent))
+}
+
+// Whether the plotter has got as far as the parser, and agrees about the way that the log runs.
+spec fn is_in_step(parser: rings.Parser, plot: Plotter?) -> Bool {
+  started = plot else return parser.ring_count == 0 and parser.direction is none
+  extent = started.extent
+  started.is_open()
+    and parser.ring_count > 0
+    and extent.last_depth == parser.depth
+    and extent.direction == (parser.direction else :down)
+    and (parser.direction is not none or extent.first_depth == extent.last_depth)
+}
+
+fn plot_line(
+  line: [u8],
+  edit parser: rings.Parser,
+  edit plot: Plotter?,
+  settings: Settings,
+  folder: Path,
+) {
+  proved require is_in_step(parser, plot)
+  claim if succeeds { is_in_step(parser, plot) }
+
+  // A line that isn't skipped or refused gives the plotter its ring, and the plotter is never
+  // replaced.
+  claim if succeeds and not rings.is_skipped(line.trim(), old parser.ring_count) {
+    plot is some(started)
+      and started.rings.last() == Ring { depth: parser.depth, radii: parser.radii }
+  }
+
+  claim if (old plot) is not none { Plotter.new never called }
+  claim if succeeds { save_page never failed }
+
+  if not parser.parse_line(line) { return }
+  if edit plot is some(started) {
+    started.add(parser.depth, parser.radii, (page, extent) => save_page(folder, page, extent))
+  } else {
+    plot = Plotter(settings, parser.depth, parser.radii)
+  }
 }
 
 fn each_line<E>(

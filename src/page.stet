@@ -4,8 +4,8 @@ import ./canvas { Canvas, Ink }
 import ./font
 import ./horizon { Horizon, Stroke }
 import ./labels
-import ./layout { Layout, Row, frame }
-import ./length
+import ./layout { Layout, Row, frame, rows_per_page }
+import ./length { Radius }
 import ./marks { Mark }
 import ./plotter { Extent, Settings }
 import ./profile { Projection }
@@ -16,7 +16,11 @@ pub type Page {
   horizon: Horizon,
   pub readonly mark_count: Int = 0,
   pub readonly hidden_count: Int = 0,  // how many of the marks say that damage is hidden
+
+  // For each row, the rings that share its profile.
+  pub readonly rows: ProofOnly<List<List<List<Radius>>>> = proof_only(empty_rows()),
 }
+  claim @rows.size == rows_per_page
   claim @horizon.frame == frame and @horizon.columns() == @projection.columns()
   claim @canvas.width >= frame.left + @projection.columns() and @canvas.height() > frame.bottom
 
@@ -26,6 +30,8 @@ pub type Page {
       @horizon.is_behind_ground(column, y) or @canvas.get(frame.left + column, y) == Ink.paper.code
     }
   }
+
+spec fn empty_rows() -> [List<List<Radius>>] { range_list(0, rows_per_page).map(_ => []) }
 
 pub fn Page.new(projection: Projection) -> Page {
   claim result.projection == projection and result.is_empty()
@@ -37,7 +43,13 @@ pub fn Page.new(projection: Projection) -> Page {
   }
 }
 
-pub spec fn Page.is_empty(self) -> Bool { @canvas.is_blank() and @horizon.drawn.is_empty() }
+pub spec fn Page.is_empty(self) -> Bool {
+  @canvas.is_blank() and @horizon.drawn.is_empty() and @is_free_from(0)
+}
+
+pub spec fn Page.is_free_from(self, first: Int) -> Bool {
+  every row, rings in @rows { row < first or rings.is_empty() }
+}
 
 // Starts again with the same canvas, so that two are never held at once.
 pub fn Page.clear(edit self) {
@@ -47,6 +59,7 @@ pub fn Page.clear(edit self) {
   @horizon = Horizon(frame, @projection.columns())
   @mark_count = 0
   @hidden_count = 0
+  @rows = proof_only(empty_rows())
 }
 
 // Whether the plot has gained a profile wherever that shows, and nothing that was inked has
@@ -90,7 +103,9 @@ pub spec fn Page.has_inked(
 pub fn Page.add(edit self, band: Band, row: Row, depth: Str) {
   spec projection = old @projection
   require band.feelers() == @projection.feelers
+  proved require @is_free_from(row) and not band.rings.is_empty()
   claim @has_gained(old self, projection.trace(band, layout.baseline(row)))
+  claim @rows == (old @rows).with_item_at(row, band.rings)
 
   // A reading past the limit has a mark of its kind drawn on this row.
   claim every kind: Damage {
@@ -130,6 +145,8 @@ pub fn Page.add(edit self, band: Band, row: Row, depth: Str) {
       @draw_mark(row, damage, mark, depth)
     }
   }
+
+  @rows = proof_only(@rows.with_item_at(row, band.rings))
 }
 
 // Whether each feeler's point would be seen, if the band's profile were drawn next.
@@ -165,7 +182,7 @@ fn Page.draw_profile(edit self, band: Band, row: Row) {
 }
 
 pub fn Page.label(edit self, settings: Settings, extent: Extent) {
-  claim layout.has_same_plot(@canvas, old @canvas, @projection)
+  claim layout.has_same_plot(@canvas, old @canvas, @projection) and @rows == old @rows
 
   labels.draw(edit @canvas, @projection, settings, extent)
 }

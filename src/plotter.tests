@@ -5,8 +5,6 @@ import ./pictures { read_text }
 
 const settings = Settings { title: "", normal: 50, limit: 2, step: 0.5, relief: 20 }
 
-data Ring { depth: Bounded, radii: List<Radius> }
-
 fn plot(log: [Ring], emit: fn(Page, Extent)) {
   var plotter = Plotter(settings, log[0].depth, log[0].radii)
   for ring in log[1..] { plotter.add(ring.depth, ring.radii, emit) }

@@ -34,14 +34,36 @@ pub type Parser {
   pub readonly ring_count: Int = 0,
   pub readonly depth: Bounded = 0,
   pub readonly radii: List<Radius> = [],
-  direction: Direction? = none,  // This is unknown until the depth first changes.
+  pub readonly direction: Direction? = none,  // This is unknown until the depth first changes.
 }
+  claim @ring_count >= 0
 
 pub fn Parser.new() -> Parser { Parser {} }
+
+pub spec fn is_skipped(text: [u8], rings_so_far: Int) -> Bool {
+  text.is_empty()
+    or text[0] == '#'
+    or (rings_so_far == 0 and text.starts_with_no_case_ascii("dept"))
+}
 
 // Returns true if the line is a ring, which is then in `depth` and `radii`. Returns false for a
 // blank line, a comment, or column names above the first ring.
 pub fn Parser.parse_line(edit self, line: [u8]) -> Bool {
+  // Any other line is a ring or is refused.
+  claim (succeeds and not result) == is_skipped(line.trim(), old @ring_count)
+  claim if succeeds and not result { identical(self, old self) }
+  claim if succeeds and result { @ring_count == old @ring_count + 1 and not @radii.is_empty() }
+
+  // The depth never turns back.
+  claim if succeeds and result {
+    if old @ring_count == 0 or @depth == old @depth {
+      @direction == old @direction
+    } else {
+      @direction == (if @depth > old @depth { :down } else { :up })
+        and (old @direction is none or @direction == old @direction)
+    }
+  }
+
   text = line.trim()
   if text.is_empty() or text[0] == '#' { return false }
 
