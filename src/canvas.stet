@@ -74,13 +74,7 @@ pub fn Canvas.fill(edit self, left: Int, top: Int, width: Int, height: Int, ink:
   claim @is_same_outside(old self, left, top, left + width, top + height)
 
   for y in top..top + height {
-    invariant @is_same_outside(old self, left, top, left + width, top + height)
-
-    for x in left..left + width {
-      invariant @is_same_outside(old self, left, top, left + width, top + height)
-
-      @set(x, y, ink)
-    }
+    for x in left..left + width { @set(x, y, ink) }
   }
 }
 

@@ -106,11 +106,7 @@ pub fn draw(
 
     glyph = glyph_for(character)
     for y in 0..glyph_height {
-      invariant canvas.is_same_outside(old canvas, left, top, right, bottom)
-
       for x in 0..glyph_width {
-        invariant canvas.is_same_outside(old canvas, left, top, right, bottom)
-
         if (glyph & pixel_bit(x, y)) != 0 {
           canvas.fill(left + (index * advance + x) * scale, top + y * scale, scale, scale, ink)
         }

@@ -109,6 +109,7 @@ pub fn Projection.trace(self, band: Band, baseline: Int) -> List<Stroke> {
   strokes.push(Stroke { top: from.y, bottom: from.y, ink: from.ink })
   proof line_at(self, band, baseline, 0, 0)
   for feeler in 1..@feelers + 1 {
+    // The line is traced as far as the previous feeler's column, and `from` is its point.
     invariant strokes.size == (feeler - 1) * spacing + 1 and @is_traced(band, baseline, strokes)
     invariant from.y == @tip(band, baseline, (feeler - 1) % @feelers)
     invariant from.y == @line(band, baseline, strokes.size - 1)
