@@ -26,7 +26,7 @@ It exits with 0 when the whole log is plotted, damaged or not, with 1 for a bad 
 
 ## The log
 
-Each line is a ring: a depth, and then each feeler's radius, in order around the pipe. Separate them with commas or with blanks. A line may end in LF, CR LF or CR. Name `-` as the log to read standard input.
+Each line is a ring: a depth, and then each feeler's radius, in order around the pipe. Separate them with commas or with blanks. A line may end in LF, CR LF or CR, and may have up to a million bytes. Name `-` as the log to read standard input.
 
     # Comments, blank lines, and column names that begin with "dept" are ignored.
     depth,f1,f2,f3,f4
@@ -47,17 +47,31 @@ It holds one page, at two bits a pixel, with two horizon arrays and the current 
 
 ## What's proved
 
+The proofs run from a line that has been read as a ring to the pixels of the plot, and to the call that letters each mark.
+
+**Rings**
+- A line is only skipped if it's blank, a comment, or column names above the first ring. Any other is added to the plot as the ring that was read from it, or the run fails. Splitting the log into lines and reading their numbers are only tested.
+- A finished page has every ring that was added since it began, on the row that stands for its depth, and no others. Its rows were drawn from front to back, each once. The depths that are written beside the rows are only tested.
+- A page is only cleared once it has been handed over to be saved, and a run only succeeds if the last one was too. Saving it is only tested.
+- The departure that a shared profile keeps for a feeler is a real reading's, and none of its rings has a greater one. A pit is kept over an equal dent.
+
+**The plot**
+- A profile passes through each feeler's departure, to the nearest pixel, in red or blue exactly when that's past the limit. Between feelers it follows the straight line, with no gaps. Its ink there, and just where a steep line steps to the next column, are only tested.
 - Drawing a profile inks exactly those of its pixels that are in the plot and not behind the ground of those drawn before it, and changes no other pixel.
-- The departure that a shared profile keeps for a feeler is a real reading's, and none of its rings has a greater one.
-- The rule for marks gives a profile a pit or a dent mark exactly when one of its readings is past the limit that way, whatever is in view, and picks the worst reading.
-- When a profile with such a reading is added to a page, the page calls the code that draws that kind of mark on its row.
-- If a mark doesn't say HIDDEN, each feeler's worst damage of that kind is in the profile, at a point that was found to be in view. Finding those points is only tested.
+- No later profile, mark or label changes a pixel of the plot that's been inked, and marks and labels ink none.
+
+**Marks**
+- A row gets a pit or a dent mark exactly when one of its readings is past the limit that way, whatever is in view. The mark has the worst reading, and the first feeler that met it.
+- A mark says HIDDEN exactly when some feeler has damage of that kind and this profile didn't ink that feeler's point in that kind's color. It names the worst such feeler.
+- That's the mark that the page passes to its lettering code, for that row. The lettering is only tested.
 
 ## What's only tested
 
-- Reading the log, putting each ring in the right profile and page, the front-to-back order, and the lines between feelers.
-- The marks' pixels, which are read back as text and compared with a model, and the labels.
-- The PNG files, which are decoded by Python's zlib and compared with a back-to-front painting.
-- Memory use, failures, and two runs into one folder.
+- Splitting lines and reading numbers, which are compared with plain versions, and passing the options on to the plot.
+- The marks' lettering, which is read back from the pixels and compared with a model, and the counts in the listing.
+- The heading, both axes and the key, which are read back from the pixels.
+- The PNG files, which are decoded by Python's zlib. Every pixel of the plot is compared with a back-to-front painting.
+- Memory use. test/memory.sh compares the built command's peak on long logs with a short one's. It needs GNU time, and is skipped without it.
+- Failures, and two runs into one folder.
 
-Indexes and arithmetic that the compiler couldn't prove safe are checked at run time.
+Indexes and arithmetic that the compiler couldn't prove safe are checked at run time, and so is each ring's number of feelers as it joins a profile. The proofs don't rule out a panic.
