@@ -52,7 +52,7 @@ The proofs run from a line that has been read as a ring to the pixels of the plo
 **Rings**
 - A line is only skipped if it's blank, a comment, or column names above the first ring. Any other is added to the plot as the ring that was read from it, or the run fails. Splitting the log into lines and reading their numbers are only tested.
 - A finished page has every ring that was added since it began, on the row that stands for its depth, and no others. Its rows were drawn from front to back, each once. The depths that are written beside the rows are only tested.
-- A page is only cleared once it has been handed over to be saved, and a run only succeeds if the last one was too. Saving it is only tested.
+- Rings only leave a page once it has been passed to the code that labels and saves it, and a run only succeeds if the last page was too. That code is only tested.
 - The departure that a shared profile keeps for a feeler is a real reading's, and none of its rings has a greater one. A pit is kept over an equal dent.
 
 **The plot**

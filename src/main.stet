@@ -101,7 +101,8 @@ fn plot_line(
   // A line that isn't skipped or refused gives the plotter its ring, and the plotter is never
   // replaced.
   claim if succeeds and not rings.is_skipped(line.trim(), old parser.ring_count) {
-    plot is some(started)
+    (Plotter.add returned _ or Plotter.new returned _)
+      and plot is some(started)
       and started.rings.last() == Ring { depth: parser.depth, radii: parser.radii }
   }
 
