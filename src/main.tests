@@ -39,6 +39,19 @@ test "a lower relief hides less" with scenarios {
   })
 }
 
+test "a second hidden pit on a row doesn't pass for sound pipe" with scenarios {
+  with_tool(() => {
+    ridge = "1 50 50 50 50\n1.1 56 56 56 56\n"
+    for (folder, ring) in [("one", "1.2 54 50 50 50"), ("two", "1.2 54 50 53.9 50")] {
+      expect run_command("- --normal 50 --warn 2 --out {folder}", input: "{ridge}{ring}\n")
+        == CommandResult { stdout: "page-0001.png: depth 1 to 1.2, 2 marks, 1 hidden\n" }
+    }
+
+    are_alike = read_file_bytes("one/page-0001.png") == read_file_bytes("two/page-0001.png")
+    expect not are_alike
+  })
+}
+
 test "a log can come from standard input, as Windows writes it" with scenarios {
   with_tool(() => {
     expect run_command("- {options}", input: "\u{feff}Depth,F1\r\n1,47\r\n")
