@@ -45,3 +45,41 @@ test "the longest marks fit in the margin" {
   expect margin([ring], "-1999999999.999999")
     == ["-1999999999.999999 ▲ 999999949 F1000 HIDDEN F1000 ▼ 49.999999 F1001 HIDDEN F1001"]
 }
+
+// How many feelers a row's mark says are hidden: the one that it names, and any after a plus sign.
+fn said_to_be_hidden(page: Page, row: Row, damage: Damage) -> Int {
+  places = Layout(page.projection)
+  left = places.mark_left(damage)
+  mark = read_text(page.canvas, left, left + places.mark_width, layout.text_top(row))
+  tag = mark.cut_text("HIDDEN F").1 else return 0
+  others = tag.cut('+').1 else return 1
+  1 + (others.to_int() else panic("a count follows the plus sign"))
+}
+
+type Departure = Int where -10 <= it <= 10
+
+// Each profile has two rings of four feelers.
+type Profiles = List<[[Departure; 4]; 2]> where it.size <= 8
+
+test "every damaged feeler is either seen in the plot or owned up to in the margin" (
+  profiles: Profiles,
+) {
+  var page = Page(Projection { feelers: 4, limit: 2, relief: 20 })
+  for row, rings in profiles {
+    var band = Band(4, 50)
+    for ring in rings { band.add(ring.map(departure => Radius(50 + departure))) }
+    before = page.canvas
+    page.add(band, row, "7.5")
+    for (damage, sign, ink) in [(Damage.pit, 1, Ink.red), (Damage.dent, -1, Ink.blue)] {
+      var unseen = 0
+      for feeler in 0..4 {
+        amount = max(sign * rings[0][feeler], sign * rings[1][feeler])
+        (x, y) = (frame.left + 240 * feeler, layout.baseline(row) - 10 * sign * amount)
+        is_seen = before.get(x, y) == Ink.paper.code and page.canvas.get(x, y) == ink.code
+        if amount > 2 and not is_seen { unseen += 1 }
+      }
+
+      expect said_to_be_hidden(page, row, damage) == unseen
+    }
+  }
+}
