@@ -1,6 +1,7 @@
 # Notes
 
 ## Open questions
+- **Should each damaged place have a mark of its own?** A row has one mark for its pits and one for its dents. Each names the worst feeler and the worst hidden one, and only counts the other hidden ones. Saying where those are would take a map of the feelers in the margin, or a list beside the pages.
 - **What do the logs look like?** SPEC.md names no format. The command reads plain text, with a depth and then one radius for each feeler on each line. A LAS or DLIS file has to be exported to that first.
 - **What should a missing reading look like?** A log that has one (an empty field, or a negative stand-in such as -999.25) is refused, since any value drawn in its place would pass for a measurement.
 - **How long can a line be?** One of over 1,000,000 bytes is refused, even a comment. That's room for about 100,000 feelers. With no limit, a log that had lost its line ends would be held whole, against rule 6.
@@ -11,7 +12,7 @@
 1. A farther profile never shows through nearer ground, and whatever isn't behind nearer ground is drawn.
 2. When readings share a profile, each feeler keeps its greatest departure from the normal radius.
 3. Damage past the warning limit always gets a margin mark, even when the view hides it. Sound pipe gets none.
-4. If I can't see the damage in the plot, its mark says so.
+4. If I can't see a feeler's damage in the plot, its row's mark names that feeler or counts it.
 5. Every ring is plotted beside its own depth, or the log is refused. No line is skipped or guessed at.
 6. A longer log takes no more memory.
 
@@ -21,7 +22,7 @@
 - A profile covers the depths from a multiple of the step up to the next, and is labeled with the smaller one.
 - A step with no rings leaves its row empty. A new page starts at its first ring's step, so a long gap makes no empty pages.
 - The ground starts afresh at each page's first profile, and its underside can be seen below that one.
-- When several feelers have hidden damage, the mark names the worst. Of equal feelers, a mark names the first.
+- When several feelers have hidden damage, the mark names the worst and counts the others. Of equal feelers, a mark names the first.
 - A mark's amount is cut to nine characters.
 - With more than 960 feelers the page gets wider, so that each has its own pixel column.
 - A title is drawn in capitals, with "?" for a character that the font lacks, and is shortened to fit.

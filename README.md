@@ -42,6 +42,7 @@ Any units will do, if the options use the same ones. Depths may rise or fall, an
 - Past the limit, a pit is red and a dent is blue.
 - `▲ 3.27 F14` in the margin says that this profile's worst pit is 3.27 deep, at feeler 14. `▼` is its worst dent.
 - `HIDDEN F14` says that feeler 14 has damage of that kind whose tip you can't see. It's behind nearer ground, runs off the plot, or lost its place in the profile to a departure the other way.
+- `HIDDEN F14 +2` says that two more feelers have such damage, which may be anywhere around the pipe. To see them, try a lower `--relief` or a shorter `--step`.
 
 It holds one page, at two bits a pixel, with two horizon arrays and the current profile. A 5 km log with 120 million readings (740 MB, 500 pages) took 2.2 seconds and 1.4 MB of memory.
 
@@ -62,7 +63,7 @@ The proofs run from a line that has been read as a ring to the pixels of the plo
 
 **Marks**
 - A row gets a pit or a dent mark exactly when one of its readings is past the limit that way, whatever is in view. The mark has the worst reading, and the first feeler that met it.
-- A mark says HIDDEN exactly when some feeler has damage of that kind and this profile didn't ink that feeler's point in that kind's color. It names the worst such feeler.
+- A mark says HIDDEN exactly when some feeler has damage of that kind and this profile didn't ink that feeler's point in that kind's color. It names the worst such feeler, and counts them all.
 - That's the mark that the page passes to its lettering code, for that row. The lettering is only tested.
 
 ## What's only tested

@@ -113,7 +113,7 @@ table heading_for(damage: Damage) -> Str {
 
 const key: List<Text> = [
   "A mark gives the profile's worst departure, and its feeler.",
-  "Hidden: that feeler has damage that this view doesn't show.",
+  "Hidden F9 +2: this view doesn't show the damage at F9 and 2 more feelers.",
 ]
 
 fn draw_key(edit canvas: Canvas, projection: Projection) {

@@ -57,6 +57,17 @@ test "the heading gives the title, the page's depths and each of the settings" {
   expect has_text(page, margin_left, layout.baseline(0) + 48, scale, 1)
 }
 
+test "the key explains the marks, and fits in the narrowest margin" {
+  page = page_with_pit(1, 1)
+  margin_left = Layout(Projection { feelers: 1, limit: 2, relief: 20 }).margin_left
+  for (below, line) in [
+    (24, "A mark gives the profile's worst departure, and its feeler."),
+    (36, "Hidden F9 +2: this view doesn't show the damage at F9 and 2 more feelers."),
+  ] {
+    expect has_text(page, margin_left, layout.baseline(0) + below, line, 1)
+  }
+}
+
 // A page of one ring, which is sound but for a pit at this feeler, counting from 1.
 fn page_with_pit(feelers: Int, pitted: Int) -> Canvas {
   ring = List.filled_by(feelers, index => Radius(if index + 1 == pitted { 56 } else { 50 }))

@@ -50,13 +50,19 @@ pub spec fn has_same_plot(canvas: Canvas, before: Canvas, projection: Projection
     }
 }
 
-pub type Layout { pub readonly margin_left: Int, pub readonly mark_width: Int }
+pub type Layout {
+  pub readonly margin_left: Int,
+  pub readonly tag_offset: Int,  // from the left of a mark to its HIDDEN tag
+  pub readonly mark_width: Int,
+}
 
 pub fn Layout.new(projection: Projection) -> Layout {
   feeler = "F{projection.feelers}"
+  tag_offset = font.width("▲ {"9".repeat(max_amount_size)} {feeler} ")
   Layout {
     margin_left: frame.left + max(projection.columns(), profile.usual_width + 1) + gap,
-    mark_width: font.width("▲ {"9".repeat(max_amount_size)} {feeler} HIDDEN {feeler}"),
+    tag_offset,
+    mark_width: tag_offset + font.width("HIDDEN {feeler} +{projection.feelers - 1}"),
   }
 }
 

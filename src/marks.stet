@@ -4,9 +4,10 @@ import ./band { Amount, Band, Damage, amount_of }
 import ./length { Bounded, Positive }
 
 pub data Mark {
-  feeler: Size,    // where the damage is worst, counting from 0
-  amount: Amount,  // how bad it is there
-  hidden: Size?,   // the worst feeler whose damage can't be seen
+  feeler: Size,          // where the damage is worst, counting from 0
+  amount: Amount,        // how bad it is there
+  hidden: Size?,         // the worst feeler whose damage can't be seen
+  hidden_feelers: Size,  // how many have such damage, including that one
 }
 
 pub fn damage_of(departure: Bounded, limit: Positive) -> Damage? {
@@ -76,6 +77,12 @@ pub fn mark_for(band: Band, damage: Damage, limit: Positive, in_view: [Bool]) ->
     }
   }
 
+  // Every feeler whose damage is hidden is counted.
+  claim if result is some(mark) {
+    mark.hidden_feelers
+      == range_list(0, band.feelers()).count(f => is_hidden(band, damage, f, limit, in_view))
+  }
+
   // Unless it says otherwise, all of the damage is in the profile and can be seen.
   claim if result is some(mark) and mark.hidden is none {
     every f in 0..band.feelers() {
@@ -94,7 +101,12 @@ pub fn mark_for(band: Band, damage: Damage, limit: Positive, in_view: [Bool]) ->
     if is_seen { Amount(0) } else { amounts[f] }
   })
 
-  Mark { feeler, amount: amounts[feeler], hidden: worst_past(limit, hidden_amounts) }
+  Mark {
+    feeler,
+    amount: amounts[feeler],
+    hidden: worst_past(limit, hidden_amounts),
+    hidden_feelers: hidden_amounts.count(amount => amount > limit),
+  }
 }
 
 // Returns the position of the first of the largest amounts, if that's past the limit.

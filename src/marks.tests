@@ -9,17 +9,22 @@ fn mark(rings: [List<Radius>], damage: Damage, in_view: [Bool]) -> Mark? {
 
 test "a reading on the limit isn't damage, and one just past it is" {
   expect mark([[52, 48]], each(Damage.all), [false, false]) is none
-  expect mark([[52.000001]], :pit, [true]) == Mark { feeler: 0, amount: 2.000001, hidden: none }
-  expect mark([[47.999999]], :dent, [true]) == Mark { feeler: 0, amount: 2.000001, hidden: none }
+  expect mark([[52.000001]], :pit, [true])
+    == Mark { feeler: 0, amount: 2.000001, hidden: none, hidden_feelers: 0 }
+  expect mark([[47.999999]], :dent, [true])
+    == Mark { feeler: 0, amount: 2.000001, hidden: none, hidden_feelers: 0 }
 }
 
 test "a mark gives the worst damage, and the worst that's hidden" {
   expect mark([[53, 56, 54, 56, 51]], :pit, [false, true, false, true, false])
-    == Mark { feeler: 1, amount: 6, hidden: 2 }
+    == Mark { feeler: 1, amount: 6, hidden: 2, hidden_feelers: 2 }
 }
 
 test "damage that loses its place in the profile is marked as hidden" {
-  expect mark([[53], [46]], :pit, [true]) == Mark { feeler: 0, amount: 3, hidden: 0 }
-  expect mark([[53], [46]], :dent, [true]) == Mark { feeler: 0, amount: 4, hidden: none }
-  expect mark([[53], [47]], :dent, [true]) == Mark { feeler: 0, amount: 3, hidden: 0 }
+  expect mark([[53], [46]], :pit, [true])
+    == Mark { feeler: 0, amount: 3, hidden: 0, hidden_feelers: 1 }
+  expect mark([[53], [46]], :dent, [true])
+    == Mark { feeler: 0, amount: 4, hidden: none, hidden_feelers: 0 }
+  expect mark([[53], [47]], :dent, [true])
+    == Mark { feeler: 0, amount: 3, hidden: 0, hidden_feelers: 1 }
 }

@@ -205,8 +205,9 @@ fn Page.draw_mark(edit self, row: Row, damage: Damage, mark: Mark, depth: Str) {
 
   // This is white on a solid tag, so that it stands out on a black and white print too.
   if mark.hidden is some(feeler) {
-    tag = "HIDDEN F{feeler + 1}"
-    tag_left = left + places.mark_width - font.width(tag)
+    others = if mark.hidden_feelers > 1 { " +{mark.hidden_feelers - 1}" } else { "" }
+    tag = "HIDDEN F{feeler + 1}{others}"
+    tag_left = left + places.tag_offset
     @canvas.fill(tag_left - 2, top - 1, font.width(tag) + 3, font.glyph_height + 2, ink)
     font.draw(edit @canvas, tag_left, top, tag, :paper)
     @hidden_count += 1

@@ -44,6 +44,12 @@ test "the longest marks fit in the margin" {
   ring[1000] = 0.000001
   expect margin([ring], "-1999999999.999999")
     == ["-1999999999.999999 ▲ 999999949 F1000 HIDDEN F1000 ▼ 49.999999 F1001 HIDDEN F1001"]
+
+  ring[..999].fill(500)
+  expect margin([ring])
+    == ["7.5 ▲ 999999949 F1000 HIDDEN F1000 +999 ▼ 49.999999 F1001 HIDDEN F1001"]
+  ring[..1000].fill(1)
+  expect margin([ring]) == ["7.5 ▼ 49.999999 F1001 HIDDEN F1001 +1000"]
 }
 
 // How many feelers a row's mark says are hidden: the one that it names, and any after a plus sign.

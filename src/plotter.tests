@@ -73,14 +73,16 @@ fn model_margins(readings: [Reading]) -> List<Text> {
         .sorted_by(each => (-each.departure.abs(), each.feeler))
       worst = damaged.first() else continue
       line.add(" {symbol} {worst.departure.abs()} F{worst.feeler + 1}")
-      hidden = damaged.first_where(each => {
+      hidden = damaged.filter(each => {
         height = row + kept[each.feeler]
         is_behind = nearer.any(((f, h)) => f == each.feeler and h >= height)
           and nearer.any(((f, h)) => f == each.feeler and h <= height)
         is_behind or height < -8 or height > 107 or kept[each.feeler].sign() != sign
       })
 
-      if hidden is some(each) { line.add(" HIDDEN F{each.feeler + 1}") }
+      if hidden.first() is some(each) { line.add(" HIDDEN F{each.feeler + 1}") }
+      others = Set.of(hidden.map(each => each.feeler)).size - 1
+      if others > 0 { line.add(" +{others}") }
     }
 
     if not line.is_empty() {
