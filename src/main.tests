@@ -133,3 +133,14 @@ test "a full disk is reported, and leaves no part of a page" with scenarios {
     expect read_file_bytes("plots/page-0001.png") is none
   })
 }
+
+test "a run that's cut short by a closed pipe says so" with scenarios {
+  with_tool(() => {
+    tool = scenarios.start_command("- {options}")
+    tool.close_output()
+    tool.type_text("0 50\n10 50\n20 56\n")
+    tool.close_input()
+    expect tool.wait_for_exit(10s) == 2
+    expect tool.stderr() == "ridge-plot: \"standard output\": it's closed\n"
+  })
+}

@@ -32,5 +32,10 @@ expect_text err 'already has page-0001.png'
 expect_exit 2 "$PROGRAM" missing --normal 50 --warn 2 --out other
 expect_text err 'no such file or folder'
 
+if [ -c /dev/full ]; then
+  expect_exit 2 sh -c '"$PROGRAM" in --normal 50 --warn 2 --out unlisted > /dev/full'
+  expect_text err 'standard output'
+fi
+
 expect_exit 0 "$PROGRAM" --help
 expect_text out usage
