@@ -22,7 +22,7 @@ That saves two pages in out/well-7, and lists them:
 | `--relief PIXELS` | How high the warning limit is drawn, from 1 to 1000, and 20 by default. Less relief hides less. |
 | `--title TEXT` | The pages' heading, in place of the log's file name. |
 
-It exits with 0 when the whole log is plotted, damaged or not, with 1 for a bad log, and with 2 for a bad option or a file that can't be read or written.
+It exits with 0 when the whole log is plotted, damaged or not, with 1 for a bad log, and with 2 for a bad option or a file that can't be read or written. That includes standard output, so `| head` stops the run with a message.
 
 ## The log
 

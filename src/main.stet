@@ -150,7 +150,7 @@ fn save_page(folder: Path, page: Page, extent: Extent) {
   io.save_new("{folder}/{name}", png.encode(page.canvas))
   depths = "{length.format(extent.first_depth)} to {length.format(extent.last_depth)}"
   marks = page.mark_count.with_noun("mark", "marks")
-  Console.print("{name}: depth {depths}, {marks}, {page.hidden_count} hidden")
+  io.write_stdout("{name}: depth {depths}, {marks}, {page.hidden_count} hidden\n")
 }
 
 fn report(exit_code: u8, message: Str) -> u8 {
