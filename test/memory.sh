@@ -1,5 +1,5 @@
 #!/bin/sh
-# Checks that a longer log takes no more memory, by the peak size of the built program.
+# Checks that a longer or rougher log takes no more memory, by the peak size of the built program.
 set -eu
 
 if ! env time -f %M true 2> /dev/null; then
@@ -40,7 +40,7 @@ expect_peak() {
   most=$2
   shift 2
   found=$(peak "$@")
-  [ "$found" -le "$most" ] || { echo "$name took $found KB, and a short log $short KB"; exit 1; }
+  [ "$found" -le "$most" ] || { echo "$name took $found KB, and may take $most KB"; exit 1; }
 }
 
 log 2000000 1 '\n' > long
@@ -53,3 +53,18 @@ log 30000 1000 '\n' | expect_peak "a log of 300 pages" $((short + slack)) 0 -
 log 2000000 1 ' ' > one-line
 expect_peak "a log with no line ends" $((short + slack + 2048)) 1 one-line
 echo "ridge-plot: line 1: it's over 1,000,000 bytes" | diff - errors
+
+# Prints a page of rings whose radii vary by this much. They're wide, so that the page takes 7 MB,
+# and anything that grows with it stands out.
+wide_page() {
+  awk -v spread="$1" 'BEGIN {
+    for (ring = 0; ring < 100; ring++) {
+      printf "%d", ring * 1000
+      for (feeler = 0; feeler < 20000; feeler++) printf " %.1f", 50 + spread * (rand() - 0.5)
+      print ""
+    }
+  }'
+}
+
+smooth=$(wide_page 0 | peak 0 -)
+wide_page 6 | expect_peak "a page of rough pipe" $((smooth + slack)) 0 -
