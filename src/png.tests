@@ -1,4 +1,5 @@
 import codec
+import tasks
 
 // The expected bytes were put together with Python's struct and zlib.
 test "a picture with a pixel of each ink" {
@@ -13,4 +14,22 @@ test "a picture with a pixel of each ink" {
   ]
 
   expect codec.hex(encode(canvas)) == chunks.join("")
+}
+
+type Pattern = List<Ink> where not it.is_empty()
+
+// This takes 100 KB.
+fn tiled(pattern: Pattern) -> Canvas {
+  var canvas = Canvas(1000, 400)
+  for y in 0..canvas.height() {
+    for x in 0..canvas.width { canvas.set(x, y, pattern[(x + y) % pattern.size]) }
+  }
+
+  canvas
+}
+
+test "writing a picture takes little memory, whatever is in it" (pattern: Pattern) {
+  canvas = tiled(pattern)
+  size = tasks.isolated(limits: tasks.Limits { memory: 40_000 }, () => encode(canvas).size)
+  expect size > 0
 }
