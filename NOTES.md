@@ -14,7 +14,7 @@
 3. Damage past the warning limit always gets a margin mark, even when the view hides it. Sound pipe gets none.
 4. If I can't see a feeler's damage in the plot, its row's mark names that feeler or counts it.
 5. Every ring is plotted beside its own depth, or the log is refused. No line is skipped or guessed at.
-6. A longer log takes no more memory.
+6. A longer or rougher log takes no more memory.
 
 ## Other rules
 - A number is a plain decimal, with at most nine whole digits, and no exponent or plus sign. In a log, digits past the sixth place are rounded off.

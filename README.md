@@ -44,7 +44,7 @@ Any units will do, if the options use the same ones. Depths may rise or fall, an
 - `HIDDEN F14` says that feeler 14 has damage of that kind whose tip you can't see. It's behind nearer ground, runs off the plot, or lost its place in the profile to a departure the other way.
 - `HIDDEN F14 +2` says that two more feelers have such damage, which may be anywhere around the pipe. To see them, try a lower `--relief` or a shorter `--step`.
 
-It holds one page, at two bits a pixel, with two horizon arrays and the current profile. A 5 km log with 120 million readings (740 MB, 500 pages) took 2.2 seconds and 1.4 MB of memory.
+It holds one page, at two bits a pixel, with two horizon arrays and the current profile, and writes each file a piece at a time. A 5 km log with 120 million readings (740 MB, 500 pages) took 2.2 seconds and 1.4 MB of memory.
 
 ## What's proved
 
@@ -72,7 +72,7 @@ The proofs run from a line that has been read as a ring to the pixels of the plo
 - The marks' lettering, which is read back from the pixels and compared with a model, and the counts in the listing.
 - The heading, both axes and the key, which are read back from the pixels.
 - The PNG files, which are decoded by Python's zlib. Every pixel of the plot is compared with a back-to-front painting.
-- Memory use. test/memory.sh compares the built command's peak on long logs with a short one's. It needs GNU time, and is skipped without it.
+- Memory use. test/memory.sh compares the built command's peak on long logs with a short one's, and on rough pipe with smooth. It needs GNU time, and is skipped without it.
 - Failures, and two runs into one folder.
 
 Indexes and arithmetic that the compiler couldn't prove safe are checked at run time, and so is each ring's number of feelers as it joins a profile. The proofs don't rule out a panic.

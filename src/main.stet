@@ -1,7 +1,9 @@
 // The command line, and all of the program's input and output.
 import cli
+import codec
 import io
 import system
+import ./canvas { Canvas }
 import ./length { Positive }
 import ./lines
 import ./page { Page }
@@ -147,10 +149,24 @@ fn prepare_folder(folder: Path) {
 
 fn save_page(folder: Path, page: Page, extent: Extent) {
   name = "page-{extent.page_number.zero_pad(4)}.png"
-  io.save_new("{folder}/{name}", png.encode(page.canvas))
+  save_picture(folder, name, page.canvas)
   depths = "{length.format(extent.first_depth)} to {length.format(extent.last_depth)}"
   marks = page.mark_count.with_noun("mark", "marks")
   io.write_stdout("{name}: depth {depths}, {marks}, {page.hidden_count} hidden\n")
+}
+
+// `io.save_new` needs the whole file in memory, and `io.save_with` would replace one that's there.
+// So this writes a draft that no other run will name, and then renames it if the name is free.
+fn save_picture(folder: Path, name: Str, picture: Canvas) {
+  path: Path = "{folder}/{name}"
+  draft: Path = "{folder}/.{name}.{codec.hex(Random.bytes(8))}"
+  {
+    io.save_with(draft, durable: false, add => png.write(picture, add))  // The rename syncs it.
+    io.rename_new(draft, path)
+  } catch failure {
+    io.remove(draft) catch _ {}  // The first failure is the one to report.
+    fail io.error(path, failure.reason)
+  }
 }
 
 fn report(exit_code: u8, message: Str) -> u8 {

@@ -108,6 +108,22 @@ test "new pages are never mixed with old ones" with scenarios {
   })
 }
 
+test "a page that turns up during a run isn't replaced, and no draft is left" with scenarios {
+  with_tool(() => {
+    tool = scenarios.start_command("- {options}")
+    scenarios.wait(1s)
+    write_file("plots/page-0001.png", "other")
+    tool.type_text("0 50\n")
+    tool.close_input()
+    expect tool.wait_for_exit(10s) == 2
+    expect tool.stderr() == "ridge-plot: \"plots/page-0001.png\": it already exists\n"
+    expect read_file("plots/page-0001.png") == "other"
+    scenarios.main_host().edit_disk(disk => {
+      expect disk.files.keys().count(path => path.contains("plots/")) == 1
+    })
+  })
+}
+
 test "of two runs into one folder, only one writes pages" with scenarios {
   with_tool(() => check_concurrent("log {options}", "other {options}"))
 }
@@ -129,7 +145,7 @@ test "a full disk is reported, and leaves no part of a page" with scenarios {
     scenarios.main_host().edit_disk(disk => { disk.free_bytes = 1000 })
     outcome = run_command("log {options}")
     expect outcome.exit_code == 2 and outcome.stdout == ""
-    expect outcome.stderr.contains("page-0001.png")
+    expect outcome.stderr.contains("\"plots/page-0001.png\"")
     expect read_file_bytes("plots/page-0001.png") is none
   })
 }

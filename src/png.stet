@@ -7,40 +7,46 @@ const signature: [u8; 8] = [0x89, 'P', 'N', 'G', '\r', '\n', 0x1a, '\n']
 const indexed_color = 3
 const no_filter: [u8; 1] = [0]
 
-pub fn encode(canvas: Canvas) -> List<u8> {
-  var out = copy signature[..]
-  add_chunk(edit out, "IHDR", (edit chunk) => {
-    chunk.put_be32(u32(canvas.width))
-    chunk.put_be32(u32(canvas.height()))
+// Rough pipe hardly compresses, so a whole file would take nearly as much memory as its page. The
+// pixels go out in chunks of about this many bytes instead.
+const pixel_chunk_size = 8000
 
-    // The zeros choose the standard compression and filters, and no interlacing.
-    chunk.extend([bits_per_pixel, indexed_color, 0, 0, 0])
-  })
+// Passes the file to `add`, a piece at a time.
+pub fn write<E>(canvas: Canvas, add: fn([u8]) fails E) {
+  add(signature)
+  write_chunk("IHDR", header(canvas), add)
+  write_chunk("PLTE", palette(), add)
 
-  add_chunk(edit out, "PLTE", (edit chunk) => {
-    for ink in Ink.all { chunk.extend(ink.rgb.be_bytes()[1..]) }
-  })
+  var compressor = zlib.Compressor()
+  for row in canvas.rows {
+    compressor.add(no_filter)
+    compressor.add(row)
+    if compressor.out.size >= pixel_chunk_size { write_chunk("IDAT", compressor.take_out(), add) }
+  }
 
-  add_chunk(edit out, "IDAT", (edit chunk) => {
-    var compressor = zlib.Compressor(replace(edit chunk, []))
-    for row in canvas.rows {
-      compressor.add(no_filter)
-      compressor.add(row)
-    }
+  write_chunk("IDAT", compressor.finish(), add)
+  write_chunk("IEND", [], add)
+}
 
-    chunk = compressor.finish()
-  })
+fn header(canvas: Canvas) -> List<u8> {
+  var out = List<u8>()
+  out.put_be32(u32(canvas.width))
+  out.put_be32(u32(canvas.height()))
 
-  add_chunk(edit out, "IEND", (edit _chunk) => {})
+  // The zeros choose the standard compression and filters, and no interlacing.
+  out.extend([bits_per_pixel, indexed_color, 0, 0, 0])
   out
 }
 
-// `fill` adds the contents straight to the output, so the length is filled in afterward.
-fn add_chunk(edit out: List<u8>, name: Str, fill: fn(edit List<u8>)) {
-  start = out.size
-  out.put_be32(0)
-  out.extend(name)
-  fill(edit out)
-  out.store_be32(start, u32(out.size - start - 8))
-  out.put_be32(crc.crc32(0, out[start + 4..]))
+fn palette() -> List<u8> {
+  var out = List<u8>()
+  for ink in Ink.all { out.extend(ink.rgb.be_bytes()[1..]) }
+  out
+}
+
+fn write_chunk<E>(name: Str, contents: [u8], add: fn([u8]) fails E) {
+  add(u32(contents.size).be_bytes())
+  add(name)
+  add(contents)
+  add(crc.crc32(crc.crc32(0, name), contents).be_bytes())
 }

@@ -13,7 +13,9 @@ test "a picture with a pixel of each ink" {
     "0000000049454e44ae426082",
   ]
 
-  expect codec.hex(encode(canvas)) == chunks.join("")
+  var file = List<u8>()
+  write(canvas, piece => file.extend(piece))
+  expect codec.hex(file) == chunks.join("")
 }
 
 type Pattern = List<Ink> where not it.is_empty()
@@ -30,6 +32,11 @@ fn tiled(pattern: Pattern) -> Canvas {
 
 test "writing a picture takes little memory, whatever is in it" (pattern: Pattern) {
   canvas = tiled(pattern)
-  size = tasks.isolated(limits: tasks.Limits { memory: 40_000 }, () => encode(canvas).size)
+  size = tasks.isolated(limits: tasks.Limits { memory: 40_000 }, () => {
+    var written = 0
+    write(canvas, piece => { written += piece.size })
+    written
+  })
+
   expect size > 0
 }

@@ -9,14 +9,19 @@ const min_repeat = 3
 const max_repeat = 258
 const adler_modulus = 65521
 
-pub type Compressor { bits: low_bits.Writer, sum: Int = 1, sum_of_sums: Int = 0 }
+pub type Compressor {
+  pub readonly out: List<u8> = [],  // the part of the stream that hasn't been taken yet
+  waiting_bits: u64 = 0,            // these come after `out`
+  waiting_count: Int = 0,
+  sum: Int = 1,
+  sum_of_sums: Int = 0,
+}
 
-// The stream is added to the end of `out`, which `finish` gives back.
-pub fn Compressor.new(take out: List<u8>) -> Compressor {
-  out.extend(header)
-  var bits = low_bits.Writer.append_to(out)
-  bits.put(last_block_with_fixed_codes, 3)
-  Compressor { bits }
+pub fn Compressor.new() -> Compressor {
+  var compressor = Compressor {}
+  compressor.out.extend(header)
+  compressor.put_bits(last_block_with_fixed_codes, 3)
+  compressor
 }
 
 pub fn Compressor.add(edit self, bytes: [u8]) {
@@ -38,12 +43,14 @@ pub fn Compressor.add(edit self, bytes: [u8]) {
   }
 }
 
+pub fn Compressor.take_out(edit self) -> List<u8> { replace(edit @out, []) }
+
+// Returns the rest of the stream.
 pub fn Compressor.finish(take self) -> List<u8> {
   @put_symbol(end_of_block)
-  checksum = u32((@sum_of_sums << 16) | @sum)
-  var out = (take @bits).finish()
-  out.put_be32(checksum)
-  out
+  low_bits.pad(edit @out, edit @waiting_bits, edit @waiting_count)
+  @out.put_be32(u32((@sum_of_sums << 16) | @sum))
+  @take_out()
 }
 
 // How many bytes at the start are the same as the first.
@@ -67,15 +74,19 @@ fn Compressor.put_repeat(edit self, count: Int) {
     excess = count - min_repeat
     extra_bits = max(u64(excess).bit_width() - 3, 0)
     @put_symbol(257 + 4 * extra_bits + (excess >> extra_bits))
-    @bits.put(excess, extra_bits)
+    @put_bits(excess, extra_bits)
   }
 
-  @bits.put(0, 5)  // The code for the distance.
+  @put_bits(0, 5)  // The code for the distance.
 }
 
 fn Compressor.put_symbol(edit self, symbol: Int) {
   code = fixed_codes[symbol]
-  @bits.put(code.reversed_bits, code.width)
+  @put_bits(code.reversed_bits, code.width)
+}
+
+fn Compressor.put_bits(edit self, value: Int, count: Int) {
+  low_bits.append(edit @out, edit @waiting_bits, edit @waiting_count, u64(value), count)
 }
 
 // Huffman codes go highest bit first, unlike everything else in the stream.

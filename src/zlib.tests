@@ -1,9 +1,13 @@
 import codec
 
 fn compress(pieces: [List<u8>]) -> List<u8> {
-  var compressor = Compressor([])
-  for piece in pieces { compressor.add(piece) }
-  compressor.finish()
+  var compressor = Compressor(), stream = List<u8>()
+  for piece in pieces {
+    compressor.add(piece)
+    stream.extend(compressor.take_out())
+  }
+
+  stream + compressor.finish()
 }
 
 test "short streams are the same as the zlib library's" {

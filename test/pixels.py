@@ -24,8 +24,10 @@ def read_png(path):
         chunks = {}
         while header := file.read(8):
             size, name = struct.unpack(">I4s", header)
-            chunks[name] = file.read(size)
-            assert file.read(4) == struct.pack(">I", zlib.crc32(name + chunks[name]))
+            contents = file.read(size)
+            assert file.read(4) == struct.pack(">I", zlib.crc32(name + contents))
+            assert name not in chunks or name == list(chunks)[-1] == b"IDAT"
+            chunks[name] = chunks.get(name, b"") + contents
     assert list(chunks) == [b"IHDR", b"PLTE", b"IDAT", b"IEND"]
     width, height = struct.unpack(">II", chunks[b"IHDR"][:8])
     stride = 1 + (width + 3) // 4
