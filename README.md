@@ -53,7 +53,7 @@ The proofs run from a line that has been read as a ring to the pixels of the plo
 **Rings**
 - A line is only skipped if it's blank, a comment, or column names above the first ring. Any other is added to the plot as the ring that was read from it, or the run fails. Splitting the log into lines and reading their numbers are only tested.
 - A finished page has every ring that was added since it began, on the row that stands for its depth, and no others. Its rows were drawn from front to back, each once. The depths that are written beside the rows are only tested.
-- Rings only leave a page once it has been passed to the code that labels and saves it, and a run only succeeds if the last page was too. That code is only tested.
+- Rings only leave a page once it has been passed to the code that labels and saves it, and a run only succeeds if the last page was too, and no read of the log or save of a page failed. A file gets a page's name only after it was written without a failure. What's in that file is only tested.
 - The departure that a shared profile keeps for a feeler is a real reading's, and none of its rings has a greater one. A pit is kept over an equal dent.
 
 **The plot**
@@ -64,15 +64,15 @@ The proofs run from a line that has been read as a ring to the pixels of the plo
 **Marks**
 - A row gets a pit or a dent mark exactly when one of its readings is past the limit that way, whatever is in view. The mark has the worst reading, and the first feeler that met it.
 - A mark says HIDDEN exactly when some feeler has damage of that kind and this profile didn't ink that feeler's point in that kind's color. It names the worst such feeler, and counts them all.
-- That's the mark that the page passes to its lettering code, for that row. The lettering is only tested.
+- That's the mark that the page passes to its lettering code, for that row. No label, and no other row's mark, is drawn over its line. The lettering is only tested.
 
 ## What's only tested
 
-- Splitting lines and reading numbers, which are compared with plain versions, and passing the options on to the plot.
+- Splitting lines and reading numbers, which are compared with plain versions, that a good line is accepted, and passing the options on to the plot.
 - The marks' lettering, which is read back from the pixels and compared with a model, and the counts in the listing.
 - The heading, both axes and the key, which are read back from the pixels.
 - The PNG files, which are decoded by Python's zlib. Every pixel of the plot is compared with a back-to-front painting.
 - Memory use. test/memory.sh compares the built command's peak on long logs with a short one's, and on rough pipe with smooth. It needs GNU time, and is skipped without it.
-- Failures, and two runs into one folder.
+- Failures, including a kill, a power cut, a full disk and a closed pipe, and two runs into one folder.
 
 Indexes and arithmetic that the compiler couldn't prove safe are checked at run time, and so is each ring's number of feelers as it joins a profile. The proofs don't rule out a panic.

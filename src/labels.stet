@@ -14,8 +14,13 @@ const rows_per_depth_label = 10
 const short_tick = 3
 const long_tick = 8
 
+pub spec fn keeps_plot_and_marks(canvas: Canvas, before: Canvas, projection: Projection) -> Bool {
+  layout.has_same_plot(canvas, before, projection)
+    and layout.has_same_marks(canvas, before, 0, layout.rows_per_page - 1)
+}
+
 pub fn draw(edit canvas: Canvas, projection: Projection, settings: Settings, extent: Extent) {
-  claim layout.has_same_plot(canvas, old canvas, projection)
+  claim keeps_plot_and_marks(canvas, old canvas, projection)
 
   draw_heading(edit canvas, settings, extent)
   draw_depth_axis(edit canvas, settings, extent)
@@ -80,13 +85,13 @@ fn draw_depth_axis(edit canvas: Canvas, settings: Settings, extent: Extent) {
 
 // Feelers are numbered along the bottom, above their angles from the first.
 fn draw_feeler_axis(edit canvas: Canvas, projection: Projection) {
-  claim layout.has_same_plot(canvas, old canvas, projection)
+  claim keeps_plot_and_marks(canvas, old canvas, projection)
 
   axis = frame.bottom + 2
   canvas.fill(frame.left, axis, projection.columns(), 1, :black)
   stride = (font.width("F{projection.feelers}") + 4).ceil_div(projection.column_of(1))
   for feeler in 0..projection.feelers by stride {
-    invariant layout.has_same_plot(canvas, old canvas, projection)
+    invariant keeps_plot_and_marks(canvas, old canvas, projection)
 
     x = frame.left + projection.column_of(feeler)
     canvas.fill(x, axis + 1, 1, short_tick, :black)
@@ -94,7 +99,7 @@ fn draw_feeler_axis(edit canvas: Canvas, projection: Projection) {
   }
 
   for degrees in 0..=360 by 90 {
-    invariant layout.has_same_plot(canvas, old canvas, projection)
+    invariant keeps_plot_and_marks(canvas, old canvas, projection)
 
     x = frame.left + (projection.columns() - 1) * degrees / 360
     canvas.fill(x, axis + 19, 1, long_tick, :black)
@@ -117,13 +122,13 @@ const key: List<Text> = [
 ]
 
 fn draw_key(edit canvas: Canvas, projection: Projection) {
-  claim layout.has_same_plot(canvas, old canvas, projection)
+  claim keeps_plot_and_marks(canvas, old canvas, projection)
 
   places = Layout(projection)
   top = layout.baseline(layout.rows_per_page - 1) - 32
   font.draw(edit canvas, places.margin_left, top, "Depth", scale: large)
   for damage in Damage.all {
-    invariant layout.has_same_plot(canvas, old canvas, projection)
+    invariant keeps_plot_and_marks(canvas, old canvas, projection)
 
     left = places.mark_left(damage)
     font.draw(edit canvas, left, top, heading_for(damage), profile.ink_for(damage), large)
@@ -134,7 +139,7 @@ fn draw_key(edit canvas: Canvas, projection: Projection) {
   canvas.fill(places.margin_left, key_top - 10, canvas.width - gap - places.margin_left, 1, :black)
   scale = "The warning limit is drawn {projection.relief} pixels high, and rows are {layout.row_pitch} apart."
   for index, line in key + [scale] {
-    invariant layout.has_same_plot(canvas, old canvas, projection)
+    invariant keeps_plot_and_marks(canvas, old canvas, projection)
 
     font.draw(edit canvas, places.margin_left, key_top + index * line_height, line)
   }

@@ -50,6 +50,20 @@ pub spec fn has_same_plot(canvas: Canvas, before: Canvas, projection: Projection
     }
 }
 
+// Whether the marks from row `first` to row `last` are the same on two canvases. This compares
+// those lines of text all the way across the plot, so it needn't know where the margin starts.
+pub spec fn has_same_marks(canvas: Canvas, before: Canvas, first: Row, last: Row) -> Bool {
+  canvas.width == before.width
+    and canvas.height() == before.height()
+    and every x in 0..canvas.width {
+      every y in 0..canvas.height() {
+        if x >= frame.left and text_top(last) <= y < text_top(first) + font.glyph_height {
+          canvas.get(x, y) == before.get(x, y)
+        }
+      }
+    }
+}
+
 pub type Layout {
   pub readonly margin_left: Int,
   pub readonly tag_offset: Int,  // from the left of a mark to its HIDDEN tag

@@ -45,9 +45,15 @@ BadLog is Shown {
 }
 
 fn run(options: Options) {
-  // A run only succeeds if no line was refused, and the last page was emitted.
+  // A run only succeeds if no line was refused, and the last page was saved.
   claim if succeeds { plot_line never failed }
   claim if succeeds { Plotter.finish returned _ }
+  claim if succeeds {
+    any save_page(_, _, extent) returned _ { extent.is_last }
+  }
+
+  // A read that fails isn't taken for the end of the log.
+  claim if succeeds { io.Reader.fill never failed }
 
   folder = options.out.path()
   settings = Settings {
@@ -109,7 +115,10 @@ fn plot_line(
   }
 
   claim if (old plot) is not none { Plotter.new never called }
+
+  // A page that the plotter is done with gets saved.
   claim if succeeds { save_page never failed }
+  claim fails or Plotter.emit_page never called or save_page returned _
 
   if not parser.parse_line(line) { return }
   if edit plot is some(started) {
@@ -148,6 +157,8 @@ fn prepare_folder(folder: Path) {
 }
 
 fn save_page(folder: Path, page: Page, extent: Extent) {
+  claim if succeeds { save_picture(picture: page.canvas) returned _ }
+
   name = "page-{extent.page_number.zero_pad(4)}.png"
   save_picture(folder, name, page.canvas)
   depths = "{length.format(extent.first_depth)} to {length.format(extent.last_depth)}"
@@ -158,6 +169,10 @@ fn save_page(folder: Path, page: Page, extent: Extent) {
 // `io.save_new` needs the whole file in memory, and `io.save_with` would replace one that's there.
 // So this writes a draft that no other run will name, and then renames it if the name is free.
 fn save_picture(folder: Path, name: Str, picture: Canvas) {
+  // The page gets its name only once it's whole, and a failure is never hidden.
+  claim before io.rename_new(from, _, _) { io.save_with(path: from) returned _ }
+  claim if succeeds { io.rename_new returned _ }
+
   path: Path = "{folder}/{name}"
   draft: Path = "{folder}/.{name}.{codec.hex(Random.bytes(8))}"
   {

@@ -160,3 +160,19 @@ test "a run that's cut short by a closed pipe says so" with scenarios {
     expect tool.stderr() == "ridge-plot: \"standard output\": it's closed\n"
   })
 }
+
+test "whatever fails, any page that's there is whole, and success means that all are"
+    with scenarios {
+  with_tool(() => {
+    expected = run_command("log --normal 50 --warn 2 --out whole")
+    expect expected.exit_code == 0
+    outcome = simulate(() => run_command("log {options}"))
+    if outcome.exit_code == 0 { expect outcome == expected }
+    for name in ["page-0001.png", "page-0002.png"] {
+      page = read_file_bytes("plots/{name}")
+      if page is not none or outcome.stdout.contains(name) {
+        expect page == read_file_bytes("whole/{name}")
+      }
+    }
+  })
+}

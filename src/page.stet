@@ -183,6 +183,7 @@ fn Page.draw_profile(edit self, band: Band, row: Row) {
 
 pub fn Page.label(edit self, settings: Settings, extent: Extent) {
   claim layout.has_same_plot(@canvas, old @canvas, @projection) and @rows == old @rows
+  claim layout.has_same_marks(@canvas, old @canvas, 0, rows_per_page - 1)
 
   labels.draw(edit @canvas, @projection, settings, extent)
 }
@@ -194,6 +195,9 @@ table symbol_for(damage: Damage) -> Str {
 
 fn Page.draw_mark(edit self, row: Row, damage: Damage, mark: Mark, depth: Str) {
   claim layout.has_same_plot(@canvas, old @canvas, @projection)
+  claim every other: Row {
+    other == row or layout.has_same_marks(@canvas, old @canvas, other, other)
+  }
 
   places = Layout(@projection)
   (left, top, ink) = (places.mark_left(damage), layout.text_top(row), profile.ink_for(damage))

@@ -32,6 +32,10 @@ expect_text err 'already has page-0001.png'
 expect_exit 2 "$PROGRAM" missing --normal 50 --warn 2 --out other
 expect_text err 'no such file or folder'
 
+# Standard input is only open for writing, so reading it fails.
+expect_exit 2 "$PROGRAM" - --normal 50 --warn 2 --out unread 0> /dev/null
+expect_text err 'standard input'
+
 if [ -c /dev/full ]; then
   expect_exit 2 sh -c '"$PROGRAM" in --normal 50 --warn 2 --out unlisted > /dev/full'
   expect_text err 'standard output'
