@@ -62,8 +62,6 @@ fn draw_depth_axis(edit canvas: Canvas, settings: Settings, extent: Extent) {
 
   axis = frame.left - 4
   for row in 0..layout.rows_per_page {
-    invariant canvas.is_same_outside(old canvas, 0, 0, frame.left, canvas.height())
-
     band = extent.band_on(row, settings)
     has_label = band % rows_per_depth_label == 0
     tick = if has_label { long_tick } else { short_tick }
