@@ -84,6 +84,33 @@ test "a bad log is refused with its reason" with scenarios {
   })
 }
 
+fn cut_off(line_number: Int) -> CommandResult {
+  refusal(1, "line {line_number}: it has no line end, so the log may have been cut off")
+}
+
+test "a log that was cut off in its last number is refused" with scenarios {
+  with_tool(() => {
+    write_file("log", "1.0,50,50\n1.1,50,{each("52", "5")}")
+    expect run_command("log {options}") == cut_off(2)
+    expect read_file_bytes("plots/page-0001.png") is none
+  })
+}
+
+test "a log that was cut off leaves the pages that were finished" with scenarios {
+  with_tool(() => {
+    expect run_command("- {options}", input: "0,53,50\n10,50,50\n20,5")
+      == CommandResult { ..cut_off(3), stdout: "page-0001.png: depth 0 to 0, 1 mark, 0 hidden\n" }
+  })
+}
+
+test "a last comment needs no line end" with scenarios {
+  with_tool(() => {
+    write_file("log", "1.0,50,50\n1.1,50,52.9\n# end of run")
+    expect run_command("log {options}")
+      == CommandResult { stdout: "page-0001.png: depth 1 to 1.1, 1 mark, 0 hidden\n" }
+  })
+}
+
 test "an option that's out of range is refused" with scenarios {
   with_tool(() => {
     for (good, bad) in [
