@@ -111,6 +111,37 @@ test "a last comment needs no line end" with scenarios {
   })
 }
 
+test "wherever a log is cut, only its whole lines are plotted, and part of a ring is refused"
+    with scenarios {
+  with_tool(() => {
+    end = each("\n", "\r\n", "\r")
+    log = ["dept f1", "0 47.5", "# a", " ", " 10 52.9 ", "20,53"]
+    var whole_lines = ""
+    for index, line in log {
+      whole = run_command("- --normal 50 --warn 2 --out {index}", input: whole_lines)
+      pages = whole.stdout.lines()
+      for size in 1..=line.size {
+        part = line[..size]
+        is_ring = not (part.is_blank() or part.starts_with("#") or part.starts_with("dept"))
+
+        // The page that the whole lines end on isn't finished.
+        kept = if is_ring { pages.first_items(max(pages.size - 1, 0)) } else { pages[..] }
+        stdout = kept.map(page => "{page}\n").join("")
+        folder = "{index}-{size}"
+        expect run_command("- --normal 50 --warn 2 --out {folder}", input: "{whole_lines}{part}")
+          == if is_ring { CommandResult { ..cut_off(index + 1), stdout } } else { whole }
+        for number in 1..=3 {
+          name = "page-000{number}.png"
+          expect read_file_bytes("{folder}/{name}")
+            == if number <= kept.size { read_file_bytes("{index}/{name}") } else { none }
+        }
+      }
+
+      whole_lines.add("{line}{end}")
+    }
+  })
+}
+
 test "an option that's out of range is refused" with scenarios {
   with_tool(() => {
     for (good, bad) in [
