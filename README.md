@@ -33,6 +33,8 @@ Each line is a ring: a depth, and then each feeler's radius, in order around the
     1500.00,78.5,78.6,81.2,78.4
     1500.01,78.5,78.5,80.9,78.4
 
+Every ring needs its line end, even the last, since the log may otherwise have been cut off in the middle of a number. A last line that's blank, a comment or the column names needs none. If a log is refused for this and you know that it's whole, add the line end.
+
 Any units will do, if the options use the same ones. Depths may rise or fall, and may repeat, but can't turn back.
 
 ## Reading a page

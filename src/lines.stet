@@ -10,6 +10,9 @@ pub const max_line_bytes = 1_000_000
 
 pub type TooLong {}
 
+// `text` leaves out the line end. Only a log's last line can lack one.
+pub type Line { pub readonly text: [u8], pub readonly has_end: Bool }
+
 pub type Splitter {
   pub readonly line_number: Int = 1,  // of the line that's being read or handled
   partial: List<u8> = [],             // the part of that line that was in earlier chunks
@@ -19,8 +22,8 @@ pub type Splitter {
 
 pub fn Splitter.new() -> Splitter { Splitter {} }
 
-// Calls `handle` with each line that ends in this chunk, without its line end.
-pub fn Splitter.add<E>(edit self, chunk: [u8], handle: fn([u8]) fails E) {
+// Calls `handle` with each line that ends in this chunk.
+pub fn Splitter.add<E>(edit self, chunk: [u8], handle: fn(Line) fails E) {
   var start: Size = 0
   while start < chunk.size {
     if replace(edit @is_after_cr, false) and chunk[start] == '\n' {
@@ -35,24 +38,25 @@ pub fn Splitter.add<E>(edit self, chunk: [u8], handle: fn([u8]) fails E) {
       return
     }
 
-    @end_line(chunk[start..end], handle)
+    @end_line(chunk[start..end], has_end: true, handle)
     @is_after_cr = chunk[end] == '\r'
     start = end + 1
   }
 }
 
-// The last line needs no line end.
-pub fn Splitter.finish<E>(edit self, handle: fn([u8]) fails E) {
-  if not @partial.is_empty() { @end_line([], handle) }
+// Calls `handle` with whatever came after the last line end.
+pub fn Splitter.finish<E>(edit self, handle: fn(Line) fails E) {
+  if not @partial.is_empty() { @end_line([], has_end: false, handle) }
 }
 
 // `rest` is the part of the line that's in this chunk. That's usually all of it, and isn't copied.
-fn Splitter.end_line<E>(edit self, rest: [u8], handle: fn([u8]) fails E) {
+fn Splitter.end_line<E>(edit self, rest: [u8], has_end: Bool, handle: fn(Line) fails E) {
   proved require @partial.size + rest.size <= max_line_bytes
 
   if not @partial.is_empty() { @partial.extend(rest) }
   line = if @partial.is_empty() { rest } else { @partial[..] }
-  handle(if @line_number == 1 { line.strip_prefix(byte_order_mark) else line } else { line })
+  text = if @line_number == 1 { line.strip_prefix(byte_order_mark) else line } else { line }
+  handle(Line { text, has_end })
   @partial.clear()
   @line_number += 1
 }

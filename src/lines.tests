@@ -1,19 +1,24 @@
+// Writes any line end as LF.
+fn show(line: Line) -> Text {
+  line.text.utf8_lossy() + if line.has_end { "\n" } else { "" }
+}
+
 fn split(chunks: [[u8]]) -> List<Text> {
   var splitter = Splitter(), found = List<Text>()
-  for chunk in chunks { splitter.add(chunk, line => found.push(line.utf8_lossy())) }
-  splitter.finish(line => found.push(line.utf8_lossy()))
+  for chunk in chunks { splitter.add(chunk, line => found.push(show(line))) }
+  splitter.finish(line => found.push(show(line)))
   expect splitter.line_number == found.size + 1
   found
 }
 
-test "a line ends in LF, CR LF or CR, and the last needs no end" {
-  expect split(["a\nb\r\nc\rd\n\re".bytes]) == ["a", "b", "c", "d", "", "e"]
+test "a line ends in LF, CR LF or CR, and the last may have no end" {
+  expect split(["a\nb\r\nc\rd\n\re".bytes]) == ["a\n", "b\n", "c\n", "d\n", "\n", "e"]
 }
 
 test "a byte-order mark is dropped only at the start, even if it comes in pieces" {
   log = "\u{feff}a\n\u{feff}b".bytes
   cut = each(0..=log.size)
-  expect split([log[..cut], log[cut..]]) == ["a", "\u{feff}b"]
+  expect split([log[..cut], log[cut..]]) == ["a\n", "\u{feff}b"]
 }
 
 test "every short log is split as the plain version splits it, wherever its chunks end" {
@@ -25,7 +30,8 @@ test "every short log is split as the plain version splits it, wherever its chun
     }
 
     plain = log.replace("\r\n", "\n").replace("\r", "\n")
-    expected = plain.trim_suffix("\n").split('\n').map(line => "{line}")
+    var expected = plain.trim_suffix("\n").split('\n').map(line => "{line}\n")
+    if not plain.ends_with("\n") { _ = expected[expected.size - 1].pop() }
     for first in 0..=6 {
       for second in first..=6 {
         bytes = log.bytes
@@ -38,7 +44,7 @@ test "every short log is split as the plain version splits it, wherever its chun
 test "a line may be as long as the limit and no longer, wherever its chunks end" {
   longest = "7".repeat(max_line_bytes)
   cut = each(0, 1, max_line_bytes)
-  end = each("", "\r\n")
-  expect split([longest[..cut].bytes, "{longest[cut..]}{end}".bytes]) == [longest]
+  (end, shown) = each(("", ""), ("\r\n", "\n"))
+  expect split([longest[..cut].bytes, "{longest[cut..]}{end}".bytes]) == [longest + shown]
   expect split([longest[..cut].bytes, "{longest[cut..]}7{end}".bytes]) fails TooLong {}
 }

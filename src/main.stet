@@ -5,7 +5,7 @@ import io
 import system
 import ./canvas { Canvas }
 import ./length { Positive }
-import ./lines
+import ./lines { Line }
 import ./page { Page }
 import ./plotter { Extent, Plotter, Ring, Settings }
 import ./png
@@ -55,6 +55,9 @@ fn run(options: Options) {
   // A read that fails isn't taken for the end of the log.
   claim if succeeds { io.Reader.fill never failed }
 
+  // No page is headed "last" until what came after the last line end has been accepted.
+  claim before Plotter.finish(_, _) { lines.Splitter.finish returned _ and plot_line never failed }
+
   folder = options.out.path()
   settings = Settings {
     title: options.title else default_title(options.log),
@@ -97,7 +100,7 @@ spec fn is_in_step(parser: rings.Parser, plot: Plotter?) -> Bool {
 }
 
 fn plot_line(
-  line: [u8],
+  line: Line,
   edit parser: rings.Parser,
   edit plot: Plotter?,
   settings: Settings,
@@ -108,7 +111,7 @@ fn plot_line(
 
   // A line that isn't skipped or refused gives the plotter its ring, and the plotter is never
   // replaced.
-  claim if succeeds and not rings.is_skipped(line.trim(), old parser.ring_count) {
+  claim if succeeds and not rings.is_skipped(line.text.trim(), old parser.ring_count) {
     (Plotter.add returned _ or Plotter.new returned _)
       and plot is some(started)
       and started.rings.last() == Ring { depth: parser.depth, radii: parser.radii }
@@ -116,11 +119,16 @@ fn plot_line(
 
   claim if (old plot) is not none { Plotter.new never called }
 
+  // A line that may have been cut off changes no plot and saves no page.
+  claim if not line.has_end {
+    Plotter.new never called and Plotter.add never called and save_page never called
+  }
+
   // A page that the plotter is done with gets saved.
   claim if succeeds { save_page never failed }
   claim fails or Plotter.emit_page never called or save_page returned _
 
-  if not parser.parse_line(line) { return }
+  if not parser.parse_line(line.text, line.has_end) { return }
   if edit plot is some(started) {
     started.add(parser.depth, parser.radii, (page, extent) => save_page(folder, page, extent))
   } else {
@@ -131,7 +139,7 @@ fn plot_line(
 fn each_line<E>(
   take input: io.Reader,
   edit splitter: lines.Splitter,
-  handle: fn([u8]) fails E | io.Error,
+  handle: fn(Line) fails E | io.Error,
 ) {
   while input.fill(1) > 0 {
     splitter.add(input.buffered(), handle)

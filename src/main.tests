@@ -69,7 +69,7 @@ test "a carriage return alone ends a line, so a comment can't swallow rings" wit
 test "lines are counted alike whatever they end in" with scenarios {
   with_tool(() => {
     for end in ["\n", "\r\n", "\r"] {
-      expect run_command("- {options}", input: "depth{end}1 50{end}{end}2")
+      expect run_command("- {options}", input: "depth{end}1 50{end}{end}2{end}")
         == refusal(1, "line 4: there's a depth but no radii")
     }
   })
@@ -100,6 +100,14 @@ test "a log that was cut off leaves the pages that were finished" with scenarios
   with_tool(() => {
     expect run_command("- {options}", input: "0,53,50\n10,50,50\n20,5")
       == CommandResult { ..cut_off(3), stdout: "page-0001.png: depth 0 to 0, 1 mark, 0 hidden\n" }
+  })
+}
+
+test "a missing line end is reported before a ring's other faults" with scenarios {
+  with_tool(() => {
+    for ring in ["3 x", "3 -1", "3", "3 50 50", "1 50", "depth f1"] {
+      expect run_command("- {options}", input: "1 50\n2 50\n{ring}") == cut_off(3)
+    }
   })
 }
 

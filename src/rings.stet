@@ -10,6 +10,7 @@ pub table Direction | sign: Int {
 
 // Fields and feelers are counted from 1.
 pub type Problem =
+  | no_line_end
   | bad_number(field: Int)
   | negative_radius(feeler: Int)
   | no_radii
@@ -19,6 +20,7 @@ pub type Problem =
 pub Problem is Shown {
   fn text(self) -> Text {
     match self {
+      :no_line_end => "it has no line end, so the log may have been cut off"
       :bad_number(field) => "field {field} isn't a plain decimal with at most nine whole digits"
       :negative_radius(feeler) => "feeler {feeler} has a negative radius"
       :no_radii => "there's a depth but no radii"
@@ -48,11 +50,15 @@ pub spec fn is_skipped(text: [u8], rings_so_far: Int) -> Bool {
 
 // Returns true if the line is a ring, which is then in `depth` and `radii`. Returns false for a
 // blank line, a comment, or column names above the first ring.
-pub fn Parser.parse_line(edit self, line: [u8]) -> Bool {
+pub fn Parser.parse_line(edit self, line: [u8], has_end: Bool) -> Bool {
   // Any other line is a ring or is refused.
   claim (succeeds and not result) == is_skipped(line.trim(), old @ring_count)
   claim if succeeds and not result { identical(self, old self) }
   claim if succeeds and result { @ring_count == old @ring_count + 1 and not @radii.is_empty() }
+
+  // A ring with no line end is refused for that, whatever else is wrong with it.
+  claim (fails Problem.no_line_end)
+    == (not has_end and not is_skipped(line.trim(), old @ring_count))
 
   // The depth never turns back.
   claim if succeeds and result {
@@ -69,6 +75,9 @@ pub fn Parser.parse_line(edit self, line: [u8]) -> Bool {
 
   // If any line that isn't numbers counted as column names, a garbled first ring would be lost.
   if @ring_count == 0 and text.starts_with_no_case_ascii("dept") { return false }
+
+  // What's left of a number that was cut short is still a number.
+  if not has_end { fail Problem.no_line_end }
 
   expected = @radii.size
   depth = parse_fields(text, edit @radii)

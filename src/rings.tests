@@ -2,7 +2,7 @@
 fn parse(log: Str) -> List<Text> {
   var parser = Parser(), found = List<Text>()
   for line in log.lines() {
-    if parser.parse_line(line) {
+    if parser.parse_line(line, has_end: true) {
       radii = parser.radii.map(radius => length.format(radius)).join(" ")
       found.push("{length.format(parser.depth)}: {radii}")
     }
@@ -73,9 +73,9 @@ test "every short line is read as the plain version reads it" {
   }
 }
 
-test "no bytes make the parser panic" (lines: List<List<u8>>) {
+test "no bytes make the parser panic" (lines: List<(List<u8>, Bool)>) {
   var parser = Parser()
-  for line in lines {
-    _ = parser.parse_line(line) catch _ { return }
+  for (line, has_end) in lines {
+    _ = parser.parse_line(line, has_end) catch _ { return }
   }
 }
