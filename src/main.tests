@@ -150,6 +150,37 @@ test "wherever a log is cut, only its whole lines are plotted, and part of a rin
   })
 }
 
+test "column names that don't fit the first ring are refused, with no page" with scenarios {
+  with_tool(() => {
+    for (log, counts) in [
+      ("depth,f1,f2 1.0,54,50\n1.1,50,50\n", "3 fields, but the column names number 5"),
+      ("depth,f1,f2\n1500,0,50,1,50,2\n", "6 fields, but the column names number 3"),
+    ] {
+      write_file("log", log)
+      expect run_command("log {options}") == refusal(1, "line 2: this ring has {counts}")
+      expect read_file_bytes("plots/page-0001.png") is none
+    }
+  })
+}
+
+test "a second line of column names is refused" with scenarios {
+  with_tool(() => {
+    write_file("log", "depth,f1,f2 1.0,54,50\ndepth,f1,f2\n1.1,50,50\n")
+    expect run_command("log {options}")
+      == refusal(1, "line 2: this is a second line of column names")
+  })
+}
+
+test "column names needn't have the rings' separator" with scenarios {
+  with_tool(() => {
+    plotted = CommandResult { stdout: "page-0001.png: depth 1 to 1.1, 1 mark, 0 hidden\n" }
+    write_file("log", "Depth (m),Feeler 1,Feeler 2\n# run 1\n1.0 50 50\n1.1 50 52.9\n")
+    expect run_command("log --normal 50 --warn 2 --out file") == plotted
+    expect run_command("- {options}", input: "DEPT  F1\tF2\r\n1.0,50,50\r\n1.1,50,52.9\r")
+      == plotted
+  })
+}
+
 test "an option that's out of range is refused" with scenarios {
   with_tool(() => {
     for (good, bad) in [
