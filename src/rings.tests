@@ -40,6 +40,68 @@ test "no line is skipped or guessed at" {
   expect parse("1 7 8\n2 7 8 9") fails :wrong_count(3, 2)
 }
 
+// Returns the first line that's refused, with the reason.
+fn first_refusal(log: [Text]) -> (Int, Text)? {
+  var parser = Parser()
+  for index, line in log {
+    _ = parser.parse_line(line, has_end: true) catch problem { return (index, "{problem}") }
+  }
+
+  none
+}
+
+fn misfit(fields: Int, names: Int) -> Text {
+  "this ring has {fields} fields, but the column names number {names}"
+}
+
+test "every short line of names fits just the rings that have a field for each" {
+  alphabet = "a, \t\u{c}"
+  for code in 0..alphabet.size.pow(5) {
+    var line = "dept"
+    for place in 0..5 {
+      line.push(alphabet[code / alphabet.size.pow(place) % alphabet.size])
+    }
+
+    names = if line.has(',') {
+      line.split(',').count()
+    } else {
+      line.trim().replace("\t", " ").split(' ').filter(name => name != "").size
+    }
+
+    for fields in 2..=7 {
+      expect first_refusal([line, "1" + " 7".repeat(fields - 1)])
+        == if fields == names { none } else { (1, misfit(fields, names)) }
+    }
+  }
+}
+
+type Width = Int where 2 <= it <= 4
+type Preamble = blank | comment | names(Width)
+
+test "whatever is above the first ring, it may have one line of names, which has to fit" (
+  preamble: List<Preamble>,
+  fields: Width,
+) {
+  var log = List<Text>(), named = List<(Int, Int)>()
+  for index, line in preamble {
+    if line is :names(width) { named.push((index, width)) }
+    log.push(match line {
+      :blank => ""
+      :comment => "# depth,f1"
+      :names(width) => "Depth (m)" + ",F 1".repeat(width - 1)
+    })
+  }
+
+  log.push("1" + ",7".repeat(fields - 1))
+  expected: (Int, Text)? = match named {
+    [_, (second, _), ..] => (second, "this is a second line of column names")
+    [(_, width)] if width != fields => (preamble.size, misfit(fields, width))
+    else => none
+  }
+
+  expect first_refusal(log) == expected
+}
+
 // The plain version, which splits the line first and has the library read each number.
 fn plain_fields(line: Str) -> List<length.Length>? {
   fields = if line.has(',') { line.split(',').list() } else { line.words().list() }
