@@ -3,7 +3,6 @@
 ## Open questions
 - **Should each damaged place have a mark of its own?** A row has one mark for its pits and one for its dents. Each names the worst feeler and the worst hidden one, and only counts the other hidden ones. Saying where those are would take a map of the feelers in the margin, or a list beside the pages.
 - **What do the logs look like?** SPEC.md names no format. The command reads plain text, with a depth and then one radius for each feeler on each line. A LAS or DLIS file has to be exported to that first.
-- **Should column names be checked?** They're ignored, along with anything else on their line. Every field after the depth is taken for a feeler, even a column of tension, or half of a number with a decimal comma. Requiring a name for each field would catch the second, but the first needs a known format.
 - **What should a missing reading look like?** A log that has one (an empty field, or a negative stand-in such as -999.25) is refused, since any value drawn in its place would pass for a measurement. A stand-in of 0 or 9999 can't be told from a reading, so it's marked as damage, in place of any lesser damage of that kind on its row.
 - **How long can a line be?** One of over 1,000,000 bytes is refused, even a comment. That's room for about 100,000 feelers. With no limit, a log that had lost its line ends would be held whole, against rule 6.
 - **Are six decimal places enough?** A log's further digits are rounded off, so a reading that's past the limit by under half a millionth gets no mark. A mark's amount is cut to nine characters, so 100.000001 reads 100.00000. The alternatives are to refuse such logs, and to widen the margin.
@@ -18,11 +17,12 @@
 5. Every ring is plotted beside its own depth, or the log is refused. No line is skipped or guessed at.
 6. A longer or rougher log takes no more memory.
 7. A ring that has no line end is never plotted, and its log never ends in success.
+8. A log whose column names don't match its first ring in number gets no page.
 
 ## Other rules
 - A number has at most nine whole digits. In a log it's a plain decimal, with no exponent or plus sign. An option may have an exponent, but no more than six places.
-- A ring's missing line end is reported before its other faults, unless the line is too long.
-- Every ring has as many radii as the first. Column names may only come above the first ring.
+- A ring's missing line end is reported before its other faults, unless the line is too long. Column names that don't fit are reported after them, at the first ring's line.
+- Every ring has as many radii as the first. Column names may only come above the first ring. A second line of them there is refused as such, with or without a line end.
 - A profile covers the depths from a multiple of the step up to the next, and is labeled with the smaller one.
 - A step with no rings leaves its row empty. A new page starts at its first ring's step, so a long gap makes no empty pages.
 - The ground starts afresh at each page's first profile, and its underside can be seen below that one.

@@ -28,10 +28,12 @@ It exits with 0 when the whole log is plotted, damaged or not, with 1 for a bad 
 
 Each line is a ring: a depth, and then each feeler's radius, in order around the pipe. Separate them with commas or with blanks. A line may end in LF, CR LF or CR, and may have up to a million bytes. Name `-` as the log to read standard input.
 
-    # Comments, blank lines, and column names that begin with "dept" are ignored.
+    # Comments and blank lines are ignored.
     depth,f1,f2,f3,f4
     1500.00,78.5,78.6,81.2,78.4
     1500.01,78.5,78.5,80.9,78.4
+
+Above the first ring there may be one line of column names, which begins with "dept" in either case. It has to have a name for each of that ring's fields, counting the depth, and only their number is checked. Names are split at commas if their line has any, so `Depth (m),Feeler 1` is two, and an empty name counts. Otherwise they're split at runs of blanks. The rings needn't use the same separator. If a log is refused for its names and you know that its rings are good, put `#` before the names.
 
 Every ring needs its line end, even the last, since the log may otherwise have been cut off in the middle of a number. A last line that's blank, a comment or the column names needs none. If a log is refused for this and you know that it's whole, add the line end.
 

@@ -111,7 +111,7 @@ fn plot_line(
 
   // A line that isn't skipped or refused gives the plotter its ring, and the plotter is never
   // replaced.
-  claim if succeeds and not rings.is_skipped(line.text.trim(), old parser.ring_count) {
+  claim if succeeds and not (old parser).skips(line.text.trim()) {
     (Plotter.add returned _ or Plotter.new returned _)
       and plot is some(started)
       and started.rings.last() == Ring { depth: parser.depth, radii: parser.radii }
@@ -123,6 +123,10 @@ fn plot_line(
   claim if not line.has_end {
     Plotter.new never called and Plotter.add never called and save_page never called
   }
+
+  // There's no page before a first ring that fits the column names.
+  claim if (old plot) is none { save_page never called }
+  claim before Plotter.new(_, _, ring) { (old parser).names_fit(ring) }
 
   // A page that the plotter is done with gets saved.
   claim if succeeds { save_page never failed }

@@ -69,7 +69,7 @@ test "a carriage return alone ends a line, so a comment can't swallow rings" wit
 test "lines are counted alike whatever they end in" with scenarios {
   with_tool(() => {
     for end in ["\n", "\r\n", "\r"] {
-      expect run_command("- {options}", input: "depth{end}1 50{end}{end}2{end}")
+      expect run_command("- {options}", input: "depth f1{end}1 50{end}{end}2{end}")
         == refusal(1, "line 4: there's a depth but no radii")
     }
   })
@@ -168,6 +168,21 @@ test "a second line of column names is refused" with scenarios {
     write_file("log", "depth,f1,f2 1.0,54,50\ndepth,f1,f2\n1.1,50,50\n")
     expect run_command("log {options}")
       == refusal(1, "line 2: this is a second line of column names")
+    expect run_command("- {options}", input: "depth,f1\n\ndepth,f1")
+      == refusal(1, "line 3: this is a second line of column names")
+  })
+}
+
+test "the first ring's other faults are reported before names that don't fit" with scenarios {
+  with_tool(() => {
+    for (ring, expected) in [
+      ("1 50", cut_off(2)),
+      ("1\n", refusal(1, "line 2: there's a depth but no radii")),
+      ("1 -1\n", refusal(1, "line 2: feeler 1 has a negative radius")),
+      ("x\n", refusal(1, "line 2: field 1 isn't a plain decimal with at most nine whole digits")),
+    ] {
+      expect run_command("- {options}", input: "depth,f1,f2\n{ring}") == expected
+    }
   })
 }
 

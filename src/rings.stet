@@ -16,6 +16,8 @@ pub type Problem =
   | no_radii
   | wrong_count(found: Int, expected: Int)
   | depth_turns_back
+  | names_dont_fit(fields: Int, names: Int)
+  | second_names
 
 pub Problem is Shown {
   fn text(self) -> Text {
@@ -26,6 +28,9 @@ pub Problem is Shown {
       :no_radii => "there's a depth but no radii"
       :wrong_count(found, expected) => "this ring has {count(found)}, but the first had {expected}"
       :depth_turns_back => "the depth turns back, but a log has to run one way"
+      :names_dont_fit(fields, names) =>
+        "this ring has {fields} fields, but the column names number {names}"
+      :second_names => "this is a second line of column names"
     }
   }
 }
@@ -37,28 +42,46 @@ pub type Parser {
   pub readonly depth: Bounded = 0,
   pub readonly radii: List<Radius> = [],
   pub readonly direction: Direction? = none,  // This is unknown until the depth first changes.
+  pub readonly name_count: Int? = none,       // Column names are optional.
 }
   claim @ring_count >= 0
 
 pub fn Parser.new() -> Parser { Parser {} }
 
-pub spec fn is_skipped(text: [u8], rings_so_far: Int) -> Bool {
-  text.is_empty()
-    or text[0] == '#'
-    or (rings_so_far == 0 and text.starts_with_no_case_ascii("dept"))
+spec fn Parser.is_names(self, text: [u8]) -> Bool {
+  @ring_count == 0 and text.starts_with_no_case_ascii("dept")
+}
+
+pub spec fn Parser.skips(self, text: [u8]) -> Bool {
+  text.is_empty() or text[0] == '#' or (@is_names(text) and @name_count is none)
+}
+
+pub spec fn Parser.names_fit(self, radii: [Radius]) -> Bool {
+  @name_count is none or @name_count == radii.size + 1
 }
 
 // Returns true if the line is a ring, which is then in `depth` and `radii`. Returns false for a
-// blank line, a comment, or column names above the first ring.
+// blank line, a comment, or the one line of column names above the first ring.
 pub fn Parser.parse_line(edit self, line: [u8], has_end: Bool) -> Bool {
   // Any other line is a ring or is refused.
-  claim (succeeds and not result) == is_skipped(line.trim(), old @ring_count)
-  claim if succeeds and not result { identical(self, old self) }
+  claim (succeeds and not result) == (old self).skips(line.trim())
+  claim if succeeds and not result {
+    identical(self, Parser { ..old self, name_count: @name_count })
+  }
+
   claim if succeeds and result { @ring_count == old @ring_count + 1 and not @radii.is_empty() }
 
   // A ring with no line end is refused for that, whatever else is wrong with it.
   claim (fails Problem.no_line_end)
-    == (not has_end and not is_skipped(line.trim(), old @ring_count))
+    == (not has_end and not (old self).skips(line.trim()) and not (old self).is_names(line.trim()))
+
+  // The names are counted and never forgotten, and the first ring has a field for each.
+  claim if succeeds {
+    @name_count
+      == if (old self).is_names(line.trim()) { count_names(line.trim()) } else { old @name_count }
+  }
+
+  claim if succeeds and result and old @ring_count == 0 { @names_fit(@radii) }
 
   // The depth never turns back.
   claim if succeeds and result {
@@ -74,7 +97,11 @@ pub fn Parser.parse_line(edit self, line: [u8], has_end: Bool) -> Bool {
   if text.is_empty() or text[0] == '#' { return false }
 
   // If any line that isn't numbers counted as column names, a garbled first ring would be lost.
-  if @ring_count == 0 and text.starts_with_no_case_ascii("dept") { return false }
+  if @ring_count == 0 and text.starts_with_no_case_ascii("dept") {
+    if @name_count is not none { fail Problem.second_names }
+    @name_count = count_names(text)
+    return false
+  }
 
   // What's left of a number that was cut short is still a number.
   if not has_end { fail Problem.no_line_end }
@@ -89,11 +116,24 @@ pub fn Parser.parse_line(edit self, line: [u8], has_end: Bool) -> Bool {
       if @direction is some(before) and before != direction { fail Problem.depth_turns_back }
       @direction = direction
     }
+  } else if @name_count is some(names) and names != @radii.size + 1 {
+    fail Problem.names_dont_fit(@radii.size + 1, names)
   }
 
   @depth = depth
   @ring_count += 1
   true
+}
+
+// Between commas, a name may have blanks in it or be empty.
+fn count_names(text: [u8]) -> Int {
+  if text.has(',') { return text.split(',').count() }
+  var names = 0
+  for at, byte in text {
+    if not is_blank(byte) and (at == 0 or is_blank(text[at - 1])) { names += 1 }
+  }
+
+  names
 }
 
 // Returns the depth, and replaces `radii` with the rest of the fields.
