@@ -55,7 +55,9 @@ It holds one page, at two bits a pixel, with two horizon arrays and the current 
 The proofs run from a line that has been read as a ring to the pixels of the plot, and to the call that letters each mark.
 
 **Rings**
-- A line is only skipped if it's blank, a comment, or column names above the first ring. Any other is added to the plot as the ring that was read from it, or the run fails. Splitting the log into lines and reading their numbers are only tested.
+- A line is only skipped if it's blank, a comment, or the one line of column names above the first ring. Any other is added to the plot as the ring that was read from it, or the run fails. Splitting the log into lines and reading their numbers are only tested.
+- A ring that has no line end is never plotted. The run fails, and saves no more pages. Telling whether a line had its end is only tested.
+- If a log has column names, no page is saved unless its first ring has a field for each, and no more. Counting the names is only tested.
 - A finished page has every ring that was added since it began, on the row that stands for its depth, and no others. Its rows were drawn from front to back, each once. The depths that are written beside the rows are only tested.
 - Rings only leave a page once it has been passed to the code that labels and saves it, and a run only succeeds if the last page was too, and no read of the log or save of a page failed. A file gets a page's name only after it was written without a failure. What's in that file is only tested.
 - The departure that a shared profile keeps for a feeler is a real reading's, and none of its rings has a greater one. A pit is kept over an equal dent.
@@ -72,7 +74,7 @@ The proofs run from a line that has been read as a ring to the pixels of the plo
 
 ## What's only tested
 
-- Splitting lines and reading numbers, which are compared with plain versions, that a good line is accepted, and passing the options on to the plot.
+- Splitting lines, counting column names and reading numbers, which are compared with plain versions, that a good line is accepted, the messages for bad ones, and passing the options on to the plot.
 - The marks' lettering, which is read back from the pixels and compared with a model, and the counts in the listing.
 - The heading, both axes and the key, which are read back from the pixels.
 - The PNG files, which are decoded by Python's zlib. Every pixel of the plot is compared with a back-to-front painting.

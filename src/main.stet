@@ -125,6 +125,10 @@ fn plot_line(
   }
 
   // There's no page before a first ring that fits the column names.
+  claim if succeeds {
+    parser.name_count == (old parser).name_count_after(line.text.trim())
+  }
+
   claim if (old plot) is none { save_page never called }
   claim before Plotter.new(_, _, ring) { (old parser).names_fit(ring) }
 

@@ -56,6 +56,10 @@ pub spec fn Parser.skips(self, text: [u8]) -> Bool {
   text.is_empty() or text[0] == '#' or (@is_names(text) and @name_count is none)
 }
 
+pub spec fn Parser.name_count_after(self, text: [u8]) -> Int? {
+  if @is_names(text) { count_names(text) } else { @name_count }
+}
+
 pub spec fn Parser.names_fit(self, radii: [Radius]) -> Bool {
   @name_count is none or @name_count == radii.size + 1
 }
@@ -76,11 +80,7 @@ pub fn Parser.parse_line(edit self, line: [u8], has_end: Bool) -> Bool {
     == (not has_end and not (old self).skips(line.trim()) and not (old self).is_names(line.trim()))
 
   // The names are counted and never forgotten, and the first ring has a field for each.
-  claim if succeeds {
-    @name_count
-      == if (old self).is_names(line.trim()) { count_names(line.trim()) } else { old @name_count }
-  }
-
+  claim if succeeds { @name_count == (old self).name_count_after(line.trim()) }
   claim if succeeds and result and old @ring_count == 0 { @names_fit(@radii) }
 
   // The depth never turns back.
