@@ -1,13 +1,7 @@
 # Notes
 
 ## Open questions
-- **Should each damaged place have a mark of its own?** A row has one mark for its pits and one for its dents. Each names the worst feeler and the worst hidden one, and only counts the other hidden ones. Saying where those are would take a map of the feelers in the margin, or a list beside the pages.
-- **What do the logs look like?** SPEC.md names no format. The command reads plain text, with a depth and then one radius for each feeler on each line. A LAS or DLIS file has to be exported to that first.
-- **What should a missing reading look like?** A log that has one (an empty field, or a negative stand-in such as -999.25) is refused, since any value drawn in its place would pass for a measurement. A stand-in of 0 or 9999 can't be told from a reading, so it's marked as damage, in place of any lesser damage of that kind on its row.
-- **How long can a line be?** One of over 1,000,000 bytes is refused, even a comment. That's room for about 100,000 feelers. With no limit, a log that had lost its line ends would be held whole, against rule 6.
-- **Are six decimal places enough?** A log's further digits are rounded off, so a reading that's past the limit by under half a millionth gets no mark. A mark's amount is cut to nine characters, so 100.000001 reads 100.00000. The alternatives are to refuse such logs, and to widen the margin.
-- **Which reading is kept when a pit and a dent are equally large?** The pit, since lost metal is what leaks. The dent still gets its mark.
-- **Should depth always increase down the page?** The first ring is drawn nearest, at the bottom, so that the log is read once and never held. A log that was recorded going down therefore gets deeper up the page. Reversing its lines gives the other view.
+None.
 
 ## Rules that must always hold
 1. A farther profile never shows through nearer ground, and whatever isn't behind nearer ground is drawn.
@@ -20,13 +14,17 @@
 8. A log whose column names don't match its first ring in number gets no page.
 
 ## Other rules
+- A line of over 1,000,000 bytes is refused, even a comment. With no limit, a log that had lost its line ends would be held whole, against rule 6.
+- A log with a missing reading (an empty field, or a negative stand-in such as -999.25) is refused, since any value drawn in its place would pass for a measurement.
+- A log's digits past the sixth place are rounded off, so a reading that's past the limit by under half a millionth gets no mark. A mark's amount is cut to nine characters, so 100.000001 reads 100.00000.
 - A number has at most nine whole digits. In a log it's a plain decimal, with no exponent or plus sign. An option may have an exponent, but no more than six places.
 - A ring's missing line end is reported before its other faults, unless the line is too long. Column names that don't fit are reported after them, at the first ring's line.
 - Every ring has as many radii as the first. Column names may only come above the first ring. A second line of them there is refused as such, with or without a line end.
 - A profile covers the depths from a multiple of the step up to the next, and is labeled with the smaller one.
 - A step with no rings leaves its row empty. A new page starts at its first ring's step, so a long gap makes no empty pages.
 - The ground starts afresh at each page's first profile, and its underside can be seen below that one.
-- When several feelers have hidden damage, the mark names the worst and counts the others. Of equal feelers, a mark names the first.
+- Where a pit is kept over an equal dent, the dent still gets its mark.
+- A row has one mark for its pits and one for its dents. When several feelers have hidden damage, the mark names the worst and counts the others. Of equal feelers, a mark names the first.
 - With more than 960 feelers the page gets wider, so that each has its own pixel column.
 - A title is drawn in capitals, with "?" for a character that the font lacks, and is shortened to fit.
 - A page is saved whole or not at all, and never replaces a file. A run that stops early leaves the pages that it had finished, and none of them is headed "last". If it's killed, it may also leave a draft whose name begins with a dot, which can be deleted.

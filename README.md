@@ -26,7 +26,7 @@ It exits with 0 when the whole log is plotted, damaged or not, with 1 for a bad 
 
 ## The log
 
-Each line is a ring: a depth, and then each feeler's radius, in order around the pipe. Separate them with commas or with blanks. A line may end in LF, CR LF or CR, and may have up to a million bytes. Name `-` as the log to read standard input.
+The log is plain text, so a LAS or DLIS file has to be exported first. Each line is a ring: a depth, and then each feeler's radius, in order around the pipe. Separate them with commas or with blanks. A line may end in LF, CR LF or CR, and may have up to a million bytes. Name `-` as the log to read standard input.
 
     # Comments and blank lines are ignored.
     depth,f1,f2,f3,f4
@@ -39,9 +39,16 @@ Every ring needs its line end, even the last, since the log may otherwise have b
 
 Any units will do, if the options use the same ones. Depths may rise or fall, and may repeat, but can't turn back.
 
+Some faults can't be told from a log's text, so look out for them yourself:
+
+- A log that was cut between lines passes for whole. Check the last depth in the listing.
+- Every column after the depth is taken for a feeler, even one of tension.
+- A stand-in for a missing reading, such as 0 or 9999, is taken for a reading. It's marked as damage, in place of any lesser damage of that kind on its row.
+- A ring that has lost the line end before it is lost too, if it has joined a comment. So is one with blanks that has joined names with commas, as in `depth,f1,f2 1.0 54 50`, since it reads as part of the last name.
+
 ## Reading a page
 
-- The log's first ring is nearest, at the bottom. The pipe is unrolled from feeler 1 (F1), at the left.
+- The log's first ring is nearest, at the bottom, so a log that was recorded going down gets deeper up the page. The pipe is unrolled from feeler 1 (F1), at the left.
 - Rings within one step share a profile, and each feeler keeps its greatest departure from normal.
 - Past the limit, a pit is red and a dent is blue.
 - `▲ 3.27 F14` in the margin says that this profile's worst pit is 3.27 deep, at feeler 14. `▼` is its worst dent.
