@@ -4,18 +4,30 @@
 None.
 
 ## Rules that must always hold
-1. A farther profile never shows through nearer ground, and whatever isn't behind nearer ground is drawn.
-2. When readings share a profile, each feeler keeps its greatest departure from the normal radius.
+1. A farther profile never shows through nearer ground, and whatever isn't behind nearer ground is drawn. A gap adds no ground, and takes none away.
+2. When readings share a profile, each feeler keeps the greatest departure from the normal radius among its real readings.
 3. Damage past the warning limit always gets a margin mark, even when the view hides it. Sound pipe gets none.
 4. If I can't see a feeler's damage in the plot, its row's mark names that feeler or counts it.
-5. Every ring is plotted beside its own depth, or the log is refused. No line is skipped or guessed at.
+5. Every ring is plotted beside its own depth, or the log is refused. Outside a LAS header, no line is skipped or guessed at.
 6. A longer or rougher log takes no more memory.
 7. A ring that has no line end is never plotted, and its log never ends in success.
 8. A log whose column names don't match its first ring in number gets no page.
+9. A missing reading never passes for sound pipe or for damage. It's never drawn, and its row's mark or its page's heading names or counts its feeler.
+10. Every real reading is kept, hidden and marked by rules 1 to 4, whatever is missing around it.
 
 ## Other rules
 - A line of over 1,000,000 bytes is refused, even a comment. With no limit, a log that had lost its line ends would be held whole, against rule 6.
-- A log with a missing reading (an empty field, or a negative stand-in such as -999.25) is refused, since any value drawn in its place would pass for a measurement.
+- A LAS header is refused as soon as it has more columns than such a line could have fields, for the same reason.
+- A radius is missing if its feeler is ignored, if it equals a stand-in, or if it's empty and `--missing` was given. Any other empty or negative radius is refused, since a value drawn in its place would pass for a measurement.
+- A radius is compared with a stand-in after both are rounded to six places.
+- `--missing` and `--ignore` may each be given more than once, and every use counts.
+- An `--ignore` list has only digits and commas. It's checked against the log once the first ring has been accepted, so a fault up to there exits with 1.
+- Blanks may come before a section's `~`, and between that and its letter. Sections may come in any order before `~A`, and a second `~C` adds to the columns. After `~A`, a line with `~` or with column names is a bad ring.
+- A header's value runs to the end of a line that has no colon. Outside `~C`, a line with no dot is skipped.
+- A feeler's column whose first dot is in its remark, as in `R3 : feeler no. 3`, is refused for having no dot. As some other column, its damage would go unmarked, against rule 3.
+- In a ring with commas, a field that isn't read may be empty or have blanks in it. A ring's bad numbers are reported before its number of fields.
+- With `--las` or `--missing`, every page has the column and the key for NO DATA marks, even if it has no such mark.
+- Feeler 1's point is at both edges of the plot, even when the last feeler is a gap.
 - A log's digits past the sixth place are rounded off, so a reading that's past the limit by under half a millionth gets no mark. A mark's amount is cut to nine characters, so 100.000001 reads 100.00000.
 - A number has at most nine whole digits. In a log it's a plain decimal, with no exponent or plus sign. An option may have an exponent, but no more than six places.
 - A ring's missing line end is reported before its other faults, unless the line is too long. Column names that don't fit are reported after them, at the first ring's line.
