@@ -1,6 +1,6 @@
 // A band is the rings that share one profile. It keeps each feeler's extremes in both directions,
 // so a pit is still known when a larger dent takes its place in the profile.
-import ./length { Bounded, Length, Radius }
+import ./length { Bounded, Length, Radius, Reading }
 
 // A pit is wider than the normal radius, and a dent is narrower.
 pub type Damage = pit | dent
@@ -16,12 +16,15 @@ pub type Band {
   pub readonly normal: Radius,
   widest: List<Radius>,
   narrowest: List<Radius>,
-  pub readonly rings: ProofOnly<List<List<Radius>>> = proof_only([]),
+  has_reading: List<Bool>,
+  pub readonly rings: ProofOnly<List<List<Reading>>> = proof_only([]),
 }
-  claim @narrowest.size == @widest.size
+  claim @narrowest.size == @widest.size and @has_reading.size == @widest.size
   claim every f in 0..@widest.size { @narrowest[f] <= @normal <= @widest[f] }
   claim every ring in @rings {
-    ring.size == @widest.size and every f in 0..ring.size { @narrowest[f] <= ring[f] <= @widest[f] }
+    ring.size == @widest.size and every f in 0..ring.size {
+      if ring[f] is some(radius) { @narrowest[f] <= radius <= @widest[f] }
+    }
   }
   claim every f in 0..@widest.size {
     @widest[f] == @normal or any ring in @rings { ring[f] == @widest[f] }
@@ -29,23 +32,34 @@ pub type Band {
   claim every f in 0..@widest.size {
     @narrowest[f] == @normal or any ring in @rings { ring[f] == @narrowest[f] }
   }
+  claim every f in 0..@widest.size {
+    @has_reading[f] == any ring in @rings { ring[f] is not none }
+  }
 
 pub fn Band.new(feelers: Size, normal: Radius) -> Band {
   claim result.rings.is_empty() and result.feelers() == feelers and result.normal == normal
 
-  Band { normal, widest: List.filled(feelers, normal), narrowest: List.filled(feelers, normal) }
+  Band {
+    normal,
+    widest: List.filled(feelers, normal),
+    narrowest: List.filled(feelers, normal),
+    has_reading: List.filled(feelers, false),
+  }
 }
 
 pub fn Band.feelers(self) -> Size { @widest.size }
 
-pub fn Band.add(edit self, ring: [Radius]) {
+pub fn Band.add(edit self, ring: [Reading]) {
   require ring.size == @feelers()
   claim @rings == old @rings + [ring] and @normal == old @normal
   claim never allocates
 
-  for feeler, radius in ring {
-    @widest[feeler] = max(@widest[feeler], radius)
-    @narrowest[feeler] = min(@narrowest[feeler], radius)
+  for feeler, reading in ring {
+    if reading is some(radius) {
+      @widest[feeler] = max(@widest[feeler], radius)
+      @narrowest[feeler] = min(@narrowest[feeler], radius)
+      @has_reading[feeler] = true
+    }
   }
 
   @rings = proof_only(@rings + [copy ring])
@@ -54,8 +68,13 @@ pub fn Band.add(edit self, ring: [Radius]) {
 // The largest pit or dent that a feeler met, or 0 if it met none.
 pub fn Band.amount(self, damage: Damage, feeler: Size) -> Amount {
   require feeler < @feelers()
-  claim every ring in @rings { amount_of(damage, ring[feeler], @normal) <= result }
-  claim result == 0 or any ring in @rings { amount_of(damage, ring[feeler], @normal) == result }
+  claim every ring in @rings {
+    if ring[feeler] is some(radius) { amount_of(damage, radius, @normal) <= result }
+  }
+
+  claim result == 0 or any ring in @rings {
+    ring[feeler] is some(radius) and amount_of(damage, radius, @normal) == result
+  }
 
   match damage {
     :pit => @widest[feeler] - @normal
@@ -63,19 +82,25 @@ pub fn Band.amount(self, damage: Damage, feeler: Size) -> Amount {
   }
 }
 
-// The departure from the normal radius that the profile shows for a feeler. A dent's is negative.
-pub fn Band.departure(self, feeler: Size) -> Bounded {
+// The departure from the normal radius that the profile shows for a feeler, or none for a gap. A
+// dent's is negative.
+pub fn Band.departure(self, feeler: Size) -> Bounded? {
   require feeler < @feelers()
+  claim (result is none) == every ring in @rings { ring[feeler] is none }
 
-  // No reading departs further, and the one that's kept was really measured.
-  claim every ring in @rings { (ring[feeler] - @normal).abs() <= result.abs() }
-  claim @rings.is_empty() or any ring in @rings { ring[feeler] - @normal == result }
-
-  // A pit is kept over an equal dent.
-  claim every ring in @rings {
-    if ring[feeler] - @normal == result.abs() { result >= 0 }
+  // The one that's kept was really measured.
+  claim if result is some(kept) {
+    any ring in @rings { ring[feeler] is some(radius) and radius - @normal == kept }
   }
 
+  // No reading departs further, and a pit is kept over an equal dent.
+  claim every ring in @rings {
+    if result is some(kept) and ring[feeler] is some(radius) {
+      (radius - @normal).abs() <= kept.abs() and (radius - @normal != kept.abs() or kept >= 0)
+    }
+  }
+
+  if not @has_reading[feeler] { return none }
   pit = @amount(:pit, feeler)
   dent = @amount(:dent, feeler)
   if pit >= dent { pit } else { -dent }

@@ -1,4 +1,4 @@
-fn profile(rings: [List<Radius>]) -> List<Bounded> {
+fn profile(rings: [List<Reading>]) -> List<Bounded?> {
   var band = Band(rings[0].size, 50)
   for ring in rings { band.add(ring) }
   List.filled_by(band.feelers(), feeler => band.departure(feeler))
@@ -19,8 +19,12 @@ test "a pit is still known behind a larger dent" {
   expect band.amount(:pit, 0) == 3 and band.amount(:dent, 0) == 4
 }
 
-test "the order of the rings doesn't matter" (first: Radius, rest: List<Radius>) {
-  var rings: List<List<Radius>> = [[first]]
+test "the order of the rings doesn't matter" (first: Reading, rest: List<Reading>) {
+  var rings: List<List<Reading>> = [[first]]
   for radius in rest { rings.push([radius]) }
   expect profile(rings) == profile(rings.reversed())
+}
+
+test "only real readings are kept, and a feeler with none is a gap" {
+  expect profile([[none, 47, none, none], [53, none, none, 50]]) == [3, -3, none, 0]
 }

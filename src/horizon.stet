@@ -13,21 +13,25 @@ pub type Horizon {
   pub readonly frame: Frame,
   highest: List<Int>,  // Rows count down from the top, so this is the smaller number.
   lowest: List<Int>,
-  pub readonly drawn: ProofOnly<List<List<Stroke>>> = proof_only([]),
+  pub readonly drawn: ProofOnly<List<List<Stroke?>>> = proof_only([]),
 }
   claim @lowest.size == @highest.size
   claim every profile in @drawn {
     profile.size == @highest.size and every column in 0..profile.size {
-      @highest[column] <= profile[column].top and profile[column].bottom <= @lowest[column]
+      if profile[column] is some(stroke) {
+        @highest[column] <= stroke.top and stroke.bottom <= @lowest[column]
+      }
     }
   }
   claim every column in 0..@highest.size {
-    @highest[column] == Int.max_value()
-      or any profile in @drawn { profile[column].top == @highest[column] }
+    @highest[column] == Int.max_value() or any profile in @drawn {
+      profile[column] is some(stroke) and stroke.top == @highest[column]
+    }
   }
   claim every column in 0..@lowest.size {
-    @lowest[column] == Int.min_value()
-      or any profile in @drawn { profile[column].bottom == @lowest[column] }
+    @lowest[column] == Int.min_value() or any profile in @drawn {
+      profile[column] is some(stroke) and stroke.bottom == @lowest[column]
+    }
   }
 
 pub fn Horizon.new(frame: Frame, columns: Size) -> Horizon {
@@ -46,8 +50,8 @@ pub fn Horizon.columns(self) -> Size { @highest.size }
 pub spec fn Horizon.is_behind_ground(self, column: Int, y: Int) -> Bool {
   require 0 <= column < @columns()
 
-  (any profile in @drawn { profile[column].top <= y })
-    and (any profile in @drawn { profile[column].bottom >= y })
+  (any profile in @drawn { profile[column] is some(stroke) and stroke.top <= y })
+    and (any profile in @drawn { profile[column] is some(stroke) and stroke.bottom >= y })
 }
 
 // Whether the next profile would be seen at this point.
@@ -58,8 +62,9 @@ pub fn Horizon.shows(self, column: Int, y: Int) -> Bool {
   @frame.top <= y <= @frame.bottom and (y < @highest[column] or y > @lowest[column])
 }
 
-// Draws a profile, which has a stroke for each column, behind all those that came before it.
-pub fn Horizon.draw(edit self, profile: [Stroke], edit canvas: Canvas) {
+// Draws a profile behind all those that came before it. It has a stroke for each column, or none
+// where it has a gap, which leaves the ground as it was.
+pub fn Horizon.draw(edit self, profile: [Stroke?], edit canvas: Canvas) {
   require profile.size == @columns()
   claim @drawn == old @drawn + [profile] and @frame == old @frame
   claim canvas.width == old canvas.width and canvas.height() == (old canvas).height()
@@ -74,7 +79,8 @@ pub fn Horizon.draw(edit self, profile: [Stroke], edit canvas: Canvas) {
   claim never allocates
 
   @paint(profile, edit canvas)
-  for column, stroke in profile {
+  for column, part in profile {
+    stroke = part else continue
     @highest[column] = min(@highest[column], stroke.top)
     @lowest[column] = max(@lowest[column], stroke.bottom)
   }
@@ -83,14 +89,14 @@ pub fn Horizon.draw(edit self, profile: [Stroke], edit canvas: Canvas) {
 }
 
 // The code that a pixel has once the profile is drawn.
-pub spec fn Horizon.painted(self, profile: [Stroke], column: Int, y: Int, before: u8) -> u8 {
+pub spec fn Horizon.painted(self, profile: [Stroke?], column: Int, y: Int, before: u8) -> u8 {
   require profile.size <= @columns()
 
-  stroke = profile.get(column) else return before
+  some(some(stroke)) = profile.get(column) else return before
   if stroke.top <= y <= stroke.bottom and @shows(column, y) { stroke.ink.code } else { before }
 }
 
-fn Horizon.paint(self, profile: [Stroke], edit canvas: Canvas) {
+fn Horizon.paint(self, profile: [Stroke?], edit canvas: Canvas) {
   require profile.size == @columns()
   claim canvas.width == old canvas.width and canvas.height() == (old canvas).height()
   claim every x in 0..canvas.width {
@@ -99,14 +105,14 @@ fn Horizon.paint(self, profile: [Stroke], edit canvas: Canvas) {
     }
   }
 
-  for column, stroke in profile {
+  for column, part in profile {
     invariant every x in 0..canvas.width {
       every y in 0..canvas.height() {
         canvas.get(x, y) == @painted(profile[..column], x - @frame.left, y, (old canvas).get(x, y))
       }
     }
 
-    @paint_stroke(column, stroke, edit canvas)
+    if part is some(stroke) { @paint_stroke(column, stroke, edit canvas) }
   }
 }
 

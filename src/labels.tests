@@ -70,7 +70,7 @@ test "the key explains the marks, and fits in the narrowest margin" {
 
 // A page of one ring, which is sound but for a pit at this feeler, counting from 1.
 fn page_with_pit(feelers: Int, pitted: Int) -> Canvas {
-  ring = List.filled_by(feelers, index => Radius(if index + 1 == pitted { 56 } else { 50 }))
+  ring = List.filled_by(feelers, index => some(Radius(if index + 1 == pitted { 56 } else { 50 })))
   var pages = List<Canvas>()
   plot = Plotter(Settings { title: "", normal: 50, limit: 2, step: 1, relief: 20 }, 0, ring)
   plot.finish((page, _) => pages.push(page.canvas))

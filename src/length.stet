@@ -8,6 +8,9 @@ pub type Bounded = Length where -1_000_000_000 < it < 1_000_000_000
 pub type Positive = Length where 0 < it < 1_000_000_000
 pub type Radius = Bounded where it >= 0
 
+// What a feeler measured in one ring, or none if that's missing.
+pub type Reading = Radius?
+
 const max_whole = 999_999_999
 
 // What a digit is worth in millionths, at each place after the point.

@@ -20,7 +20,16 @@ pub fn damage_of(departure: Bounded, limit: Positive) -> Damage? {
 pub spec fn is_damaged(band: Band, damage: Damage, feeler: Int, limit: Positive) -> Bool {
   require 0 <= feeler < band.feelers()
 
-  any ring in band.rings { amount_of(damage, ring[feeler], band.normal) > limit }
+  any ring in band.rings {
+    ring[feeler] is some(radius) and amount_of(damage, radius, band.normal) > limit
+  }
+}
+
+// Whether the profile has this feeler's worst damage of this kind.
+spec fn is_kept(band: Band, damage: Damage, feeler: Int) -> Bool {
+  require 0 <= feeler < band.feelers()
+
+  band.departure(feeler) is some(kept) and amount_of(damage, kept, 0) == band.amount(damage, feeler)
 }
 
 // Whether a feeler has damage that can't be seen. Either its point is out of view, or the profile
@@ -34,8 +43,8 @@ pub spec fn is_hidden(
 ) -> Bool {
   require 0 <= feeler < band.feelers() and in_view.size == band.feelers()
 
-  is_kept = amount_of(damage, band.departure(feeler), 0) == band.amount(damage, feeler)
-  is_damaged(band, damage, feeler, limit) and not (in_view[feeler] and is_kept)
+  is_damaged(band, damage, feeler, limit)
+    and not (in_view[feeler] and is_kept(band, damage, feeler))
 }
 
 // `in_view` says whether each feeler's point on the profile can be seen.
@@ -48,13 +57,15 @@ pub fn mark_for(band: Band, damage: Damage, limit: Positive, in_view: [Bool]) ->
   // It gives a real reading, and none is worse.
   claim if result is some(mark) {
     mark.feeler < band.feelers() and any ring in band.rings {
-      amount_of(damage, ring[mark.feeler], band.normal) == mark.amount
+      ring[mark.feeler] is some(radius) and amount_of(damage, radius, band.normal) == mark.amount
     }
   }
 
   claim if result is some(mark) {
     every ring in band.rings {
-      every f in 0..ring.size { amount_of(damage, ring[f], band.normal) <= mark.amount }
+      every f in 0..ring.size {
+        if ring[f] is some(radius) { amount_of(damage, radius, band.normal) <= mark.amount }
+      }
     }
   }
 
@@ -86,9 +97,7 @@ pub fn mark_for(band: Band, damage: Damage, limit: Positive, in_view: [Bool]) ->
   // Unless it says otherwise, all of the damage is in the profile and can be seen.
   claim if result is some(mark) and mark.hidden is none {
     every f in 0..band.feelers() {
-      if is_damaged(band, damage, f, limit) {
-        in_view[f] and amount_of(damage, band.departure(f), 0) == band.amount(damage, f)
-      }
+      if is_damaged(band, damage, f, limit) { in_view[f] and is_kept(band, damage, f) }
     }
   }
 
@@ -97,7 +106,7 @@ pub fn mark_for(band: Band, damage: Damage, limit: Positive, in_view: [Bool]) ->
   prove is_damaged(band, damage, feeler, limit)
 
   hidden_amounts = List.filled_by(band.feelers(), f => {
-    is_seen = in_view[f] and damage_of(band.departure(f), limit) == damage
+    is_seen = in_view[f] and band.departure(f) is some(kept) and damage_of(kept, limit) == damage
     if is_seen { Amount(0) } else { amounts[f] }
   })
 

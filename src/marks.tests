@@ -1,7 +1,7 @@
-import ./length { Radius }
+import ./length { Reading }
 
 // The normal radius is 50, and the limit is 2.
-fn mark(rings: [List<Radius>], damage: Damage, in_view: [Bool]) -> Mark? {
+fn mark(rings: [List<Reading>], damage: Damage, in_view: [Bool]) -> Mark? {
   var band = Band(in_view.size, 50)
   for ring in rings { band.add(ring) }
   mark_for(band, damage, 2, in_view)
@@ -27,4 +27,10 @@ test "damage that loses its place in the profile is marked as hidden" {
     == Mark { feeler: 0, amount: 4, hidden: none, hidden_feelers: 0 }
   expect mark([[53], [47]], :dent, [true])
     == Mark { feeler: 0, amount: 3, hidden: 0, hidden_feelers: 1 }
+}
+
+test "a missing reading isn't damage, and doesn't hide a real one's" {
+  expect mark([[none, 50]], each(Damage.all), [false, true]) is none
+  expect mark([[none, 47], [none, none]], :dent, [false, true])
+    == Mark { feeler: 1, amount: 3, hidden: none, hidden_feelers: 0 }
 }

@@ -5,7 +5,7 @@ import ./font
 import ./horizon { Horizon, Stroke }
 import ./labels
 import ./layout { Layout, Row, frame, rows_per_page }
-import ./length { Radius }
+import ./length { Reading }
 import ./marks { Mark }
 import ./plotter { Extent, Settings }
 import ./profile { Projection }
@@ -18,7 +18,7 @@ pub type Page {
   pub readonly hidden_count: Int = 0,  // how many of the marks say that damage is hidden
 
   // For each row, the rings that share its profile.
-  pub readonly rows: ProofOnly<List<List<List<Radius>>>> = proof_only(empty_rows()),
+  pub readonly rows: ProofOnly<List<List<List<Reading>>>> = proof_only(empty_rows()),
 }
   claim @rows.size == rows_per_page
   claim @horizon.frame == frame and @horizon.columns() == @projection.columns()
@@ -31,7 +31,7 @@ pub type Page {
     }
   }
 
-spec fn empty_rows() -> [List<List<Radius>>] { range_list(0, rows_per_page).map(_ => []) }
+spec fn empty_rows() -> [List<List<Reading>>] { range_list(0, rows_per_page).map(_ => []) }
 
 pub fn Page.new(projection: Projection) -> Page {
   claim result.projection == projection and result.is_empty()
@@ -64,7 +64,7 @@ pub fn Page.clear(edit self) {
 
 // Whether the plot has gained a profile wherever that shows, and nothing that was inked has
 // changed.
-pub spec fn Page.has_gained(self, before: Page, strokes: [Stroke]) -> Bool {
+pub spec fn Page.has_gained(self, before: Page, strokes: [Stroke?]) -> Bool {
   @projection == before.projection
     and strokes.size == @horizon.columns()
     and @horizon.drawn == before.horizon.drawn + [strokes]
@@ -91,7 +91,7 @@ pub spec fn Page.has_inked(
   require 0 <= feeler < band.feelers()
 
   x = frame.left + @projection.column_of(feeler)
-  y = @projection.tip(band, layout.baseline(row), feeler)
+  y = @projection.tip(band, layout.baseline(row), feeler) else return false
   frame.top <= y <= frame.bottom
     and before.canvas.has(x, y)
     and @canvas.has(x, y)
@@ -153,12 +153,13 @@ pub fn Page.add(edit self, band: Band, row: Row, depth: Str) {
 fn Page.in_view(self, band: Band, row: Row) -> List<Bool> {
   require band.feelers() == @projection.feelers
   claim result.size == band.feelers() and every f in 0..band.feelers() {
-    result[f]
-      == @horizon.shows(@projection.column_of(f), @projection.tip(band, layout.baseline(row), f))
+    tip = @projection.tip(band, layout.baseline(row), f)
+    result[f] == (tip is some(y) and @horizon.shows(@projection.column_of(f), y))
   }
 
   List.filled_by(band.feelers(), feeler => {
-    y = layout.baseline(row) - @projection.rise(band.departure(feeler))
+    departure = band.departure(feeler) else return false
+    y = layout.baseline(row) - @projection.rise(departure)
     @horizon.shows(@projection.column_of(feeler), y)
   })
 }

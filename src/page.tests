@@ -3,7 +3,7 @@ import ./pictures { read_text }
 
 // Plots a ring on each row, and reads the margin back from the pixels. The normal radius is 50, and
 // the limit is 2. A departure of 1 is as high as a row.
-fn margin(rings: [List<Radius>], depth: Str = "7.5") -> List<Text> {
+fn margin(rings: [List<Reading>], depth: Str = "7.5") -> List<Text> {
   projection = Projection { feelers: rings[0].size, limit: 2, relief: 20 }
   var page = Page(projection)
   for row, ring in rings {
@@ -39,7 +39,7 @@ test "damage that runs off the plot is marked as hidden" {
 }
 
 test "the longest marks fit in the margin" {
-  var ring = List.filled(1001, Radius(50))
+  var ring = List.filled(1001, some(Radius(50)))
   ring[999] = 999_999_999.999999
   ring[1000] = 0.000001
   expect margin([ring], "-1999999999.999999")
@@ -73,7 +73,10 @@ test "every damaged feeler is either seen in the plot or owned up to in the marg
   var page = Page(Projection { feelers: 4, limit: 2, relief: 20 })
   for row, rings in profiles {
     var band = Band(4, 50)
-    for ring in rings { band.add(ring.map(departure => Radius(50 + departure))) }
+    for ring in rings {
+      band.add(ring.map(departure => some(Radius(50 + departure))))
+    }
+
     before = page.canvas
     page.add(band, row, "7.5")
     for (damage, sign, ink) in [(Damage.pit, 1, Ink.red), (Damage.dent, -1, Ink.blue)] {

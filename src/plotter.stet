@@ -4,7 +4,7 @@
 // didn't fit on the one before. A band with no rings leaves its row empty, so depths stay to scale.
 import ./band { Band }
 import ./layout { Row, rows_per_page }
-import ./length { Bounded, Positive, Radius }
+import ./length { Bounded, Positive, Reading }
 import ./page { Page }
 import ./profile { Projection, Relief }
 import ./rings { Direction }
@@ -51,10 +51,10 @@ pub spec fn Extent.row_of(self, depth: Bounded, settings: Settings) -> Int {
   if @direction is :down { steps } else { -steps }
 }
 
-pub data Ring { depth: Bounded, radii: List<Radius> }
+pub data Ring { depth: Bounded, radii: List<Reading> }
 
 // The radii of the rings whose depths belong on a row.
-pub spec fn Extent.rings_on(self, row: Int, rings: [Ring], settings: Settings) -> [List<Radius>] {
+pub spec fn Extent.rings_on(self, row: Int, rings: [Ring], settings: Settings) -> [List<Reading>] {
   opaque
 
   claim result.is_empty() == every ring in rings { @row_of(ring.depth, settings) != row }
@@ -133,7 +133,7 @@ pub type Plotter {
 pub spec fn Plotter.is_open(self) -> Bool { not @band.rings.is_empty() }
 
 // Starts with the log's first ring.
-pub fn Plotter.new(settings: Settings, depth: Bounded, ring: [Radius]) -> Plotter {
+pub fn Plotter.new(settings: Settings, depth: Bounded, ring: [Reading]) -> Plotter {
   claim result.rings == [Ring { depth, radii: ring }] and result.settings == settings
   claim result.is_open() and result.extent.direction is :down
 
@@ -149,7 +149,7 @@ pub fn Plotter.new(settings: Settings, depth: Bounded, ring: [Radius]) -> Plotte
 }
 
 // Depths have to run one way. If this ring starts a new page, the full one is passed to `emit`.
-pub fn Plotter.add<E>(edit self, depth: Bounded, ring: [Radius], emit: fn(Page, Extent) fails E) {
+pub fn Plotter.add<E>(edit self, depth: Bounded, ring: [Reading], emit: fn(Page, Extent) fails E) {
   proved require @is_open() and @extent.can_reach(depth)
   claim @settings == old @settings and (fails or @is_open())
   claim @extent.direction

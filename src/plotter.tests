@@ -1,6 +1,6 @@
 import tasks
 import ./layout { Layout }
-import ./length { Length }
+import ./length { Length, Radius }
 import ./pictures { read_text }
 
 const settings = Settings { title: "", normal: 50, limit: 2, step: 0.5, relief: 20 }
@@ -47,11 +47,11 @@ fn margins(log: [Ring]) -> List<Text> {
 }
 
 // The model has whole numbers: a depth in tenths, and departures from the normal radius.
-data Reading { tenths: Int, feeler: Int, departure: Int }
+data Sample { tenths: Int, feeler: Int, departure: Int }
 
 // Works out the margins from the whole log at once, with no horizon. Heights are in rows above the
 // page's first, since with these settings a departure of 1 is as high as a row.
-fn model_margins(readings: [Reading]) -> List<Text> {
+fn model_margins(readings: [Sample]) -> List<Text> {
   var lines = List<Text>(), page = 1, start = readings[0].tenths.floor_div(5)
   var nearer = List<(Int, Int)>()  // A feeler and a height, for each point in front.
   for index, shared in readings.group_by(reading => reading.tenths.floor_div(5)) {
@@ -111,12 +111,12 @@ test "the margins agree with a model" (
   first: [Departure; 3],
   rest: List<(Move, [Departure; 3])>,
 ) {
-  var log = List<Ring>(), readings = List<Reading>(), tenths = Int(start)
+  var log = List<Ring>(), readings = List<Sample>(), tenths = Int(start)
   for (move, departures) in [(Move.stall, first)] + rest {
     tenths += if is_upward { -move.tenths } else { move.tenths }
-    radii = departures.map(departure => Radius(50 + departure))
+    radii = departures.map(departure => some(Radius(50 + departure)))
     log.push(Ring { depth: Length.units(tenths * 100_000), radii })
-    for feeler, departure in departures { readings.push(Reading { tenths, feeler, departure }) }
+    for feeler, departure in departures { readings.push(Sample { tenths, feeler, departure }) }
   }
 
   expect margins(log) == model_margins(readings)
@@ -124,7 +124,7 @@ test "the margins agree with a model" (
 
 test "a long log needs less memory than two pages would" {
   pages = tasks.isolated(limits: tasks.Limits { memory: 1_000_000 }, () => {
-    ring = List.filled(60, Radius(53))
+    ring = List.filled(60, some(Radius(53)))
     var plotter = Plotter(settings, 0, ring), count = 0
     for index in 1..10_000 {
       plotter.add(Length.units(index * 20_000), ring, (_, _) => { count += 1 })

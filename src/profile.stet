@@ -1,5 +1,6 @@
 // Unrolls a band into a profile, which is a line with a stroke in each pixel column. The feelers
-// are evenly spaced, and the first comes again at the right edge, to close the ring.
+// are evenly spaced, and the first comes again at the right edge, to close the ring. A feeler with
+// no reading is a gap, which has no strokes from one neighbor's point to the other's.
 import ./band { Band, Damage }
 import ./canvas { Ink }
 import ./horizon { Stroke }
@@ -44,21 +45,34 @@ pub table ink_for(damage: Damage) -> Ink {
 }
 
 // The pixel row of a feeler's point. `baseline` is where a profile of sound pipe would lie.
-pub spec fn Projection.tip(self, band: Band, baseline: Int, feeler: Int) -> Int {
+pub spec fn Projection.tip(self, band: Band, baseline: Int, feeler: Int) -> Int? {
   require 0 <= feeler < band.feelers()
 
-  baseline - nearest(band.departure(feeler).units * @relief, @limit.units)
+  departure = try band.departure(feeler)
+  baseline - nearest(departure.units * @relief, @limit.units)
 }
 
-pub spec fn Projection.ink_at(self, band: Band, feeler: Int) -> Ink {
+pub spec fn Projection.ink_at(self, band: Band, feeler: Int) -> Ink? {
   require 0 <= feeler < band.feelers()
 
-  departure = band.departure(feeler)
+  departure = try band.departure(feeler)
   if departure > @limit { :red } else if departure < -@limit { :blue } else { :black }
 }
 
-// The pixel row where the straight line from one feeler's point to the next crosses a column.
-pub spec fn Projection.line(self, band: Band, baseline: Int, column: Int) -> Int {
+// The pixel row that's part of the way from one point to the next. Each end stands by itself, but
+// there's only a line between them if both are there.
+pub spec fn between(from: Int?, to: Int?, step: Int, steps: Int) -> Int? {
+  require steps > 0
+
+  if step == 0 { return from }
+  if step == steps { return to }
+  (start, end) = (try from, try to)
+  start + nearest((end - start) * step, steps)
+}
+
+// The pixel row where the straight line from one feeler's point to the next crosses a column, or
+// none in a gap.
+pub spec fn Projection.line(self, band: Band, baseline: Int, column: Int) -> Int? {
   opaque
 
   require band.feelers() == @feelers and column >= 0
@@ -66,20 +80,25 @@ pub spec fn Projection.line(self, band: Band, baseline: Int, column: Int) -> Int
   (feeler, step) = (column / @spacing(), column % @spacing())
   from = @tip(band, baseline, feeler % @feelers)
   to = @tip(band, baseline, (feeler + 1) % @feelers)
-  from + nearest((to - from) * step, @spacing())
+  between(from, to, step, @spacing())
 }
 
-// A stroke has the line's point in its column, and goes no further than those on either side.
-pub spec fn follows(stroke: Stroke, before: Int, y: Int, after: Int) -> Bool {
-  min(before, min(y, after)) <= stroke.top <= y <= stroke.bottom <= max(before, max(y, after))
+// A column has a stroke unless it's in a gap. That has the line's point in its column, and goes no
+// further than any on either side.
+pub spec fn follows(part: Stroke?, before: Int?, here: Int?, after: Int?) -> Bool {
+  y = here else return part is none
+  stroke = part else return false
+  (left, right) = (before else y, after else y)
+  min(left, min(y, right)) <= stroke.top <= y <= stroke.bottom <= max(left, max(y, right))
 }
 
-pub spec fn touches(a: Stroke, b: Stroke) -> Bool {
+pub spec fn touches(left: Stroke?, right: Stroke?) -> Bool {
+  (some(a), some(b)) = (left, right) else return true
   a.top <= b.bottom + 1 and b.top <= a.bottom + 1
 }
 
-// Whether the strokes are the first columns of the band's profile, with no gaps between them.
-pub spec fn Projection.is_traced(self, band: Band, baseline: Int, strokes: [Stroke]) -> Bool {
+// Whether the strokes are the first columns of the band's profile, broken only by its gaps.
+pub spec fn Projection.is_traced(self, band: Band, baseline: Int, strokes: [Stroke?]) -> Bool {
   require band.feelers() == @feelers
 
   (every x in 1..strokes.size { touches(strokes[x - 1], strokes[x]) })
@@ -90,56 +109,44 @@ pub spec fn Projection.is_traced(self, band: Band, baseline: Int, strokes: [Stro
     }
 }
 
-pub fn Projection.trace(self, band: Band, baseline: Int) -> List<Stroke> {
+pub fn Projection.trace(self, band: Band, baseline: Int) -> List<Stroke?> {
   require band.feelers() == @feelers
   claim result.size == @columns() and @is_traced(band, baseline, result)
 
-  // Each feeler's column has its point, in the ink for its departure.
+  // Each feeler's column has its point, in the ink for its departure, or else is empty.
   claim every f in 0..@feelers {
-    stroke = result[@column_of(f)]
-    stroke.top <= @tip(band, baseline, f) <= stroke.bottom and stroke.ink == @ink_at(band, f)
+    tip = @tip(band, baseline, f)
+    match result[@column_of(f)] {
+      some(stroke) =>
+        tip is some(y) and stroke.top <= y <= stroke.bottom and stroke.ink == @ink_at(band, f)
+      none => tip is none
+    }
   } by {
     line_meets_tips(self, band, baseline)
   }
 
   spacing = @spacing()
-  var strokes = List<Stroke>()
+  var strokes = List<Stroke?>()
   strokes.reserve(@columns())
   var from = @point(band.departure(0), baseline)
-  strokes.push(Stroke { top: from.y, bottom: from.y, ink: from.ink })
+  strokes.push(from.map(dot))
   proof line_at(self, band, baseline, 0, 0)
   for feeler in 1..@feelers + 1 {
     // The line is traced as far as the previous feeler's column, and `from` is its point.
     invariant strokes.size == (feeler - 1) * spacing + 1 and @is_traced(band, baseline, strokes)
-    invariant from.y == @tip(band, baseline, (feeler - 1) % @feelers)
-    invariant from.y == @line(band, baseline, strokes.size - 1)
+    invariant from?.y == @tip(band, baseline, (feeler - 1) % @feelers)
+    invariant from?.y == @line(band, baseline, strokes.size - 1)
     invariant every f in 0..min(feeler, @feelers) {
-      f * spacing < strokes.size and strokes[f * spacing].ink == @ink_at(band, f)
+      f * spacing < strokes.size and strokes[f * spacing]?.ink == @ink_at(band, f)
     }
 
     to = @point(band.departure(feeler % @feelers), baseline)
-    prove to.y == @tip(band, baseline, feeler % @feelers)
-    var last_y = from.y
-    for step in 1..spacing + 1 {
-      invariant strokes.size == (feeler - 1) * spacing + step
-        and @is_traced(band, baseline, strokes)
-      invariant last_y == @line(band, baseline, strokes.size - 1)
-      invariant if step > spacing { last_y == to.y and strokes[strokes.size - 1].ink == to.ink }
-      invariant every f in 0..feeler {
-        f * spacing < strokes.size and strokes[f * spacing].ink == @ink_at(band, f)
-      }
-
-      y = from.y + interpolate(to.y - from.y, step, spacing)
-      prove y == @line(band, baseline, strokes.size) by {
-        line_at(self, band, baseline, feeler - 1, step)
-      }
-
-      join(edit strokes, last_y, Point {
-        y,
-        ink: if 2 * step <= spacing { from.ink } else { to.ink },
-      })
-
-      last_y = y
+    prove to?.y == @tip(band, baseline, feeler % @feelers)
+    if from is some(start) and to is some(end) {
+      add_slope(edit strokes, start, end, spacing)
+    } else {
+      strokes.grow_by(spacing - 1, none)
+      strokes.push(to.map(dot))
     }
 
     from = to
@@ -157,8 +164,7 @@ proof fn line_at(projection: Projection, band: Band, baseline: Int, feeler: Int,
   claim {
     from = projection.tip(band, baseline, feeler)
     to = projection.tip(band, baseline, (feeler + 1) % band.feelers())
-    projection.line(band, baseline, feeler * spacing + step)
-      == from + nearest((to - from) * step, spacing)
+    projection.line(band, baseline, feeler * spacing + step) == between(from, to, step, spacing)
   }
 
   prove if step < spacing {
@@ -181,9 +187,26 @@ proof fn line_meets_tips(projection: Projection, band: Band, baseline: Int) {
 
 data Point { y: Int, ink: Ink }
 
-fn Projection.point(self, departure: Bounded, baseline: Int) -> Point {
+fn Projection.point(self, kept: Bounded?, baseline: Int) -> Point? {
+  departure = try kept
   ink = marks.damage_of(departure, @limit).map(ink_for) else :black
   Point { y: baseline - @rise(departure), ink }
+}
+
+fn dot(point: Point) -> Stroke { Stroke { top: point.y, bottom: point.y, ink: point.ink } }
+
+// Carries the line on from one feeler's point, which is in the last column, to the next one's.
+fn add_slope(edit strokes: List<Stroke?>, from: Point, to: Point, spacing: Int) {
+  var last_y = from.y
+  for step in 1..spacing + 1 {
+    y = from.y + interpolate(to.y - from.y, step, spacing)
+    join(edit strokes, last_y, Point {
+      y,
+      ink: if 2 * step <= spacing { from.ink } else { to.ink },
+    })
+
+    last_y = y
+  }
 }
 
 // Returns `change * step / steps` to the nearest whole number. It divides first, since a wild
@@ -196,23 +219,22 @@ fn interpolate(change: Int, step: Int, steps: Int) -> Int {
   change / steps * step + (change % steps * step + steps / 2 * change.sign()) / steps
 }
 
-// Adds the next column. It and the last one each go half way, so a steep line has no gaps.
-fn join(edit strokes: List<Stroke>, last_y: Int, next: Point) {
+// Adds the next column. It and the last one each go half way, so a steep line is unbroken.
+fn join(edit strokes: List<Stroke?>, last_y: Int, next: Point) {
   spec size = (old strokes).size
-  proved require strokes.last() is some(last) and last.top <= last_y <= last.bottom
+  proved require strokes.last() is some(some(last)) and last.top <= last_y <= last.bottom
   claim strokes.size == size + 1 and every x in 0..size - 1 { strokes[x] == (old strokes)[x] }
-  claim {
-    (was, last) = ((old strokes)[size - 1], strokes[size - 1])
-    last.ink == was.ink
-      and min(was.top, next.y) <= last.top <= was.top
-      and was.bottom <= last.bottom <= max(was.bottom, next.y)
-  }
+  claim (old strokes)[size - 1] is some(was)
+    and strokes[size - 1] is some(last)
+    and last.ink == was.ink
+    and min(was.top, next.y) <= last.top <= was.top
+    and was.bottom <= last.bottom <= max(was.bottom, next.y)
 
-  claim strokes[size].ink == next.ink and follows(strokes[size], last_y, next.y, next.y)
+  claim strokes[size]?.ink == next.ink and follows(strokes[size], last_y, next.y, next.y)
   claim touches(strokes[size - 1], strokes[size])
 
   half = (next.y - last_y) / 2
-  edit last = strokes[strokes.size - 1]
+  edit last = strokes[strokes.size - 1] else panic("a slope starts at a point")
   last = Stroke {
     ..last,
     top: min(last.top, last_y + half),

@@ -1,9 +1,14 @@
-import ./length { Radius }
+import ./length { Radius, Reading }
 
-fn band_of(ring: [Radius], normal: Radius) -> Band {
+fn band_of(ring: [Reading], normal: Radius) -> Band {
   var band = Band(ring.size, normal)
   band.add(ring)
   band
+}
+
+fn show(part: Stroke?) -> Text {
+  stroke = part else return "gap"
+  "{stroke.top}-{stroke.bottom} {stroke.ink}"
 }
 
 test "pits rise and dents fall alike, to the nearest pixel" {
@@ -21,37 +26,55 @@ test "every feeler has its own column" {
 }
 
 test "a pit's slopes, worked by hand" {
-  var ring = List.filled(480, Radius(50))
+  var ring = List.filled(480, some(Radius(50)))
   ring[1] = 58
   strokes = Projection { feelers: 480, limit: 2, relief: 2 }.trace(band_of(ring, 50), 10)
-  expect strokes[..6].map(stroke => "{stroke.top}-{stroke.bottom} {stroke.ink}")
+  expect strokes[..6].map(show)
     == ["8-10 black", "4-7 black", "2-4 red", "5-8 red", "9-10 black", "10-10 black"]
 }
 
-fn check_line(ring: [Radius], normal: Radius, limit: Positive, relief: Relief) {
+test "a line stops at the points beside a gap, and a point between two gaps stands alone" {
+  var ring = List.filled(480, some(Radius(50)))
+  (ring[0], ring[1], ring[2], ring[479]) = (58, none, 44, none)
+  strokes = Projection { feelers: 480, limit: 2, relief: 2 }.trace(band_of(ring, 50), 10)
+  expect strokes[..6].map(show) == ["2-2 red", "gap", "gap", "gap", "15-16 blue", "12-14 blue"]
+  expect strokes[956..].map(show) == ["10-10 black", "gap", "gap", "gap", "2-2 red"]
+}
+
+fn check_line(ring: [Reading], normal: Radius, limit: Positive, relief: Relief) {
   projection = Projection { feelers: ring.size, limit, relief }
   strokes = projection.trace(band_of(ring, normal), 500)
   expect strokes.size == projection.columns()
-  rows = ring.map(radius => 500 - projection.rise(radius - normal))
+  spacing = projection.column_of(1)
+  for x, part in strokes {
+    (left, right) = (ring[x / spacing % ring.size], ring[x.ceil_div(spacing) % ring.size])
+    expect (part is none) == (left is none or right is none)
+  }
+
+  var rows = List<Int>()
   for feeler in 0..=ring.size {
-    stroke = strokes[projection.column_of(feeler)]
-    expect stroke.top <= rows[feeler % ring.size] <= stroke.bottom
-    expect (stroke.ink == :red) == (ring[feeler % ring.size] > normal + limit)
-    expect (stroke.ink == :blue) == (ring[feeler % ring.size] < normal - limit)
+    radius = ring[feeler % ring.size] else continue
+    stroke = strokes[projection.column_of(feeler)] else panic("a reading has its point")
+    row = 500 - projection.rise(radius - normal)
+    expect stroke.top <= row <= stroke.bottom
+    expect (stroke.ink == :red) == (radius > normal + limit)
+    expect (stroke.ink == :blue) == (radius < normal - limit)
+    rows.push(row)
   }
 
   for x in 1..strokes.size {
-    expect strokes[x].top <= strokes[x - 1].bottom + 1
-      and strokes[x - 1].top <= strokes[x].bottom + 1
+    if strokes[x - 1] is some(left) and strokes[x] is some(right) {
+      expect right.top <= left.bottom + 1 and left.top <= right.bottom + 1
+    }
   }
 
-  expect strokes.map(stroke => stroke.top).min() == rows.min()
-  expect strokes.map(stroke => stroke.bottom).max() == rows.max()
+  expect strokes.filter_map(stroke => stroke?.top).min() == rows.min()
+  expect strokes.filter_map(stroke => stroke?.bottom).max() == rows.max()
 }
 
-test "the line is unbroken, meets every reading in its ink, and goes no further" (
-  first: Radius,
-  rest: List<Radius>,
+test "the line is broken only by gaps, meets every reading in its ink, and goes no further" (
+  first: Reading,
+  rest: List<Reading>,
   normal: Radius,
   limit: Positive,
   relief: Relief,

@@ -1,6 +1,6 @@
 // Reads a caliper log a line at a time. Each line is a ring: a depth, and then the radius that each
 // feeler measured there. Only the latest ring is kept.
-import ./length { Bounded, Radius }
+import ./length { Bounded, Radius, Reading }
 
 // Whether the tool was going down the well or coming up.
 pub table Direction | sign: Int {
@@ -40,7 +40,7 @@ fn count(radii: Int) -> Text { radii.with_noun("radius", "radii") }
 pub type Parser {
   pub readonly ring_count: Int = 0,
   pub readonly depth: Bounded = 0,
-  pub readonly radii: List<Radius> = [],
+  pub readonly radii: List<Reading> = [],
   pub readonly direction: Direction? = none,  // This is unknown until the depth first changes.
   pub readonly name_count: Int? = none,       // Column names are optional.
 }
@@ -60,7 +60,7 @@ pub spec fn Parser.name_count_after(self, text: [u8]) -> Int? {
   if @is_names(text) { count_names(text) } else { @name_count }
 }
 
-pub spec fn Parser.names_fit(self, radii: [Radius]) -> Bool {
+pub spec fn Parser.names_fit(self, radii: [Reading]) -> Bool {
   @name_count is none or @name_count == radii.size + 1
 }
 
@@ -137,7 +137,7 @@ fn count_names(text: [u8]) -> Int {
 }
 
 // Returns the depth, and replaces `radii` with the rest of the fields.
-fn parse_fields(text: [u8], edit radii: List<Radius>) -> Bounded {
+fn parse_fields(text: [u8], edit radii: List<Reading>) -> Bounded {
   radii.clear()
 
   // A line keeps to one separator, so that "100,5 78,2" isn't taken for four numbers.

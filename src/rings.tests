@@ -1,9 +1,10 @@
-// Returns each ring as "depth: radius radius".
+// Returns each ring as "depth: radius radius", with "?" for a missing one.
 fn parse(log: Str) -> List<Text> {
   var parser = Parser(), found = List<Text>()
   for line in log.lines() {
     if parser.parse_line(line, has_end: true) {
-      radii = parser.radii.map(radius => length.format(radius)).join(" ")
+      radii =
+        parser.radii.map(reading => reading.map(radius => length.format(radius)) else "?").join(" ")
       found.push("{length.format(parser.depth)}: {radii}")
     }
   }
@@ -125,10 +126,10 @@ test "every short line is read as the plain version reads it" {
     }
 
     line = padded.trim()
-    var radii = List<Radius>()
+    var radii = List<Reading>()
     if plain_fields(line) is some(numbers) {
       expect parse_fields(line, edit radii) == numbers[0]
-      expect radii.map(radius => radius.units) == numbers[1..].map(number => number.units)
+      expect radii.map(radius => radius?.units) == numbers[1..].map(number => some(number.units))
     } else {
       expect parse_fields(line, edit radii) fails _
     }
