@@ -17,9 +17,11 @@ pub type Band {
   widest: List<Radius>,
   narrowest: List<Radius>,
   has_reading: List<Bool>,
+  has_missing: List<Bool>,
   pub readonly rings: ProofOnly<List<List<Reading>>> = proof_only([]),
 }
-  claim @narrowest.size == @widest.size and @has_reading.size == @widest.size
+  claim @narrowest.size == @widest.size
+  claim @has_reading.size == @widest.size and @has_missing.size == @widest.size
   claim every f in 0..@widest.size { @narrowest[f] <= @normal <= @widest[f] }
   claim every ring in @rings {
     ring.size == @widest.size and every f in 0..ring.size {
@@ -35,6 +37,9 @@ pub type Band {
   claim every f in 0..@widest.size {
     @has_reading[f] == any ring in @rings { ring[f] is not none }
   }
+  claim every f in 0..@widest.size {
+    @has_missing[f] == any ring in @rings { ring[f] is none }
+  }
 
 pub fn Band.new(feelers: Size, normal: Radius) -> Band {
   claim result.rings.is_empty() and result.feelers() == feelers and result.normal == normal
@@ -44,6 +49,7 @@ pub fn Band.new(feelers: Size, normal: Radius) -> Band {
     widest: List.filled(feelers, normal),
     narrowest: List.filled(feelers, normal),
     has_reading: List.filled(feelers, false),
+    has_missing: List.filled(feelers, false),
   }
 }
 
@@ -59,10 +65,20 @@ pub fn Band.add(edit self, ring: [Reading]) {
       @widest[feeler] = max(@widest[feeler], radius)
       @narrowest[feeler] = min(@narrowest[feeler], radius)
       @has_reading[feeler] = true
+    } else {
+      @has_missing[feeler] = true
     }
   }
 
   @rings = proof_only(@rings + [copy ring])
+}
+
+// Whether a feeler's reading is missing from even one ring.
+pub fn Band.lacks(self, feeler: Size) -> Bool {
+  require feeler < @feelers()
+  claim result == any ring in @rings { ring[feeler] is none }
+
+  @has_missing[feeler]
 }
 
 // The largest pit or dent that a feeler met, or 0 if it met none.

@@ -25,7 +25,7 @@ pub fn draw(edit canvas: Canvas, projection: Projection, settings: Settings, ext
   draw_heading(edit canvas, settings, extent)
   draw_depth_axis(edit canvas, settings, extent)
   draw_feeler_axis(edit canvas, projection)
-  draw_key(edit canvas, projection)
+  draw_key(edit canvas, projection, settings.allows_dropouts)
 }
 
 fn draw_heading(edit canvas: Canvas, settings: Settings, extent: Extent) {
@@ -119,7 +119,9 @@ const key: List<Text> = [
   "Hidden F9 +2: this view doesn't show the damage at F9 and 2 more feelers.",
 ]
 
-fn draw_key(edit canvas: Canvas, projection: Projection) {
+const no_data_key = "No data F7 +2: this row lacks a reading from F7 and 2 more feelers."
+
+fn draw_key(edit canvas: Canvas, projection: Projection, allows_dropouts: Bool) {
   claim keeps_plot_and_marks(canvas, old canvas, projection)
 
   places = Layout(projection)
@@ -140,5 +142,10 @@ fn draw_key(edit canvas: Canvas, projection: Projection) {
     invariant keeps_plot_and_marks(canvas, old canvas, projection)
 
     font.draw(edit canvas, places.margin_left, key_top + index * line_height, line)
+  }
+
+  if allows_dropouts {
+    font.draw(edit canvas, places.no_data_left(), top, "No data", scale: large)
+    font.draw(edit canvas, places.margin_left, key_top + (key.size + 1) * line_height, no_data_key)
   }
 }

@@ -1,4 +1,4 @@
-import ./length { Bounded, Positive, Radius }
+import ./length { Bounded, Positive, Radius, Reading }
 import ./pictures { has_text }
 import ./plotter { Plotter }
 import ./rings { Direction }
@@ -141,6 +141,34 @@ test "each column of marks is under its own heading, in its own ink" {
   expect has_text(dented, places.mark_left(:dent), layout.text_top(0), "▼ 6 F1", 1, :blue)
 }
 
+const field_settings = Settings {
+  title: "",
+  normal: 50,
+  limit: 2,
+  step: 1,
+  relief: 20,
+  allows_dropouts: true,
+}
+
+fn page_of(ring: [Reading], settings: Settings) -> Canvas {
+  var pages = List<Canvas>()
+  Plotter(settings, 0, ring).finish((page, _) => pages.push(page.canvas))
+  pages[0]
+}
+
+test "NO DATA marks are black, and have a heading and a key only if there may be some" {
+  places = Layout(Projection { feelers: 1, limit: 2, relief: 20 })
+  page = page_of([none], field_settings)
+  expect has_text(page, places.no_data_left(), layout.baseline(99) - 32, "No data", large)
+  expect has_text(page, places.no_data_left(), layout.text_top(0), "NO DATA F1  ", 1)
+  line = "No data F7 +2: this row lacks a reading from F7 and 2 more feelers."
+  expect has_text(page, places.margin_left, layout.baseline(0) + 60, line, 1)
+
+  plain = page_with_pit(1, 1)
+  expect plain.width == places.no_data_left()
+  expect has_text(plain, places.margin_left, layout.baseline(0) + 60, " ".repeat(line.size), 1)
+}
+
 test "the longest labels stay on the page and out of the frame" {
   size = each(Positive(0.000001), Positive(999_999_999.999999))
   projection = Projection { feelers: each(1, 56, 1001), limit: size, relief: 1000 }
@@ -150,12 +178,13 @@ test "the longest labels stay on the page and out of the frame" {
     limit: size,
     step: size,
     relief: 1000,
+    allows_dropouts: each(false, true),
   }
 
   depth: Bounded = -999_999_999.999999
   direction = each(Direction.all)
   extent = Extent { page_number: Int.max_value(), first_depth: depth, last_depth: depth, direction }
-  var canvas = Canvas(Layout(projection).page_width(), layout.page_height)
+  var canvas = Canvas(Layout(projection).page_width(settings.allows_dropouts), layout.page_height)
   draw(edit canvas, projection, settings, extent)
   expect every y in frame.top..frame.bottom + 1 {
     every column in 0..projection.columns() { canvas.get(frame.left + column, y) == 0 }

@@ -123,3 +123,21 @@ fn worst_past(limit: Positive, amounts: [Amount]) -> Size? {
   worst = try amounts.find_max_by(amount => amount)
   if amounts[worst] > limit { worst } else { none }
 }
+
+pub data NoData {
+  feeler: Size,   // the first that lacks a reading, counting from 0
+  feelers: Size,  // how many do, including that one
+}
+
+pub fn no_data_for(band: Band) -> NoData? {
+  claim (result is none) == every f in 0..band.feelers() { not band.lacks(f) }
+  claim if result is some(mark) {
+    mark.feeler < band.feelers()
+      and band.lacks(mark.feeler)
+      and (every f in 0..mark.feeler { not band.lacks(f) })
+      and mark.feelers == range_list(0, band.feelers()).count(f => band.lacks(f))
+  }
+
+  dropouts = List.filled_by(band.feelers(), f => band.lacks(f))
+  NoData { feeler: try dropouts.find(true), feelers: dropouts.count(is_dropout => is_dropout) }
+}

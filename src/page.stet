@@ -6,7 +6,7 @@ import ./horizon { Horizon, Stroke }
 import ./labels
 import ./layout { Layout, Row, frame, rows_per_page }
 import ./length { Reading }
-import ./marks { Mark }
+import ./marks { Mark, NoData }
 import ./plotter { Extent, Settings }
 import ./profile { Projection }
 
@@ -15,7 +15,8 @@ pub type Page {
   pub readonly canvas: Canvas,
   horizon: Horizon,
   pub readonly mark_count: Int = 0,
-  pub readonly hidden_count: Int = 0,  // how many of the marks say that damage is hidden
+  pub readonly hidden_count: Int = 0,      // how many of the marks say that damage is hidden
+  pub readonly incomplete_count: Int = 0,  // how many rows say NO DATA
 
   // For each row, the rings that share its profile.
   pub readonly rows: ProofOnly<List<List<List<Reading>>>> = proof_only(empty_rows()),
@@ -33,12 +34,12 @@ pub type Page {
 
 spec fn empty_rows() -> [List<List<Reading>>] { range_list(0, rows_per_page).map(_ => []) }
 
-pub fn Page.new(projection: Projection) -> Page {
+pub fn Page.new(projection: Projection, allows_dropouts: Bool) -> Page {
   claim result.projection == projection and result.is_empty()
 
   Page {
     projection,
-    canvas: Canvas(Layout(projection).page_width(), layout.page_height),
+    canvas: Canvas(Layout(projection).page_width(allows_dropouts), layout.page_height),
     horizon: Horizon(frame, projection.columns()),
   }
 }
@@ -59,6 +60,7 @@ pub fn Page.clear(edit self) {
   @horizon = Horizon(frame, @projection.columns())
   @mark_count = 0
   @hidden_count = 0
+  @incomplete_count = 0
   @rows = proof_only(empty_rows())
 }
 
@@ -137,6 +139,15 @@ pub fn Page.add(edit self, band: Band, row: Row, depth: Str) {
     }
   }
 
+  // A row that lacks a reading gets the NO DATA mark that its readings call for.
+  claim every f in 0..band.feelers() {
+    if band.lacks(f) { Page.draw_no_data(row: row) called }
+  }
+
+  claim before Page.draw_no_data(_, mark_row, mark, mark_depth) {
+    mark_row == row and mark_depth == depth and marks.no_data_for(band) == mark
+  }
+
   // This has to be asked before the profile is drawn and becomes part of the ground.
   in_view = @in_view(band, row)
   @draw_profile(band, row)
@@ -146,6 +157,7 @@ pub fn Page.add(edit self, band: Band, row: Row, depth: Str) {
     }
   }
 
+  if marks.no_data_for(band) is some(mark) { @draw_no_data(row, mark, depth) }
   @rows = proof_only(@rows.with_item_at(row, band.rings))
 }
 
@@ -210,11 +222,28 @@ fn Page.draw_mark(edit self, row: Row, damage: Damage, mark: Mark, depth: Str) {
 
   // This is white on a solid tag, so that it stands out on a black and white print too.
   if mark.hidden is some(feeler) {
-    others = if mark.hidden_feelers > 1 { " +{mark.hidden_feelers - 1}" } else { "" }
-    tag = "HIDDEN F{feeler + 1}{others}"
+    tag = "HIDDEN {name_and_count(feeler, mark.hidden_feelers)}"
     tag_left = left + places.tag_offset
     @canvas.fill(tag_left - 2, top - 1, font.width(tag) + 3, font.glyph_height + 2, ink)
     font.draw(edit @canvas, tag_left, top, tag, :paper)
     @hidden_count += 1
   }
+}
+
+fn Page.draw_no_data(edit self, row: Row, mark: NoData, depth: Str) {
+  claim layout.has_same_plot(@canvas, old @canvas, @projection)
+  claim every other: Row {
+    other == row or layout.has_same_marks(@canvas, old @canvas, other, other)
+  }
+
+  (places, top) = (Layout(@projection), layout.text_top(row))
+  label = "NO DATA {name_and_count(mark.feeler, mark.feelers)}"
+  font.draw(edit @canvas, places.margin_left, top, depth)
+  font.draw(edit @canvas, places.no_data_left(), top, label)
+  @incomplete_count += 1
+}
+
+// Names one of `total` feelers, and counts any others.
+fn name_and_count(feeler: Size, total: Size) -> Text {
+  if total > 1 { "F{feeler + 1} +{total - 1}" } else { "F{feeler + 1}" }
 }

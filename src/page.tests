@@ -5,7 +5,7 @@ import ./pictures { read_text }
 // the limit is 2. A departure of 1 is as high as a row.
 fn margin(rings: [List<Reading>], depth: Str = "7.5") -> List<Text> {
   projection = Projection { feelers: rings[0].size, limit: 2, relief: 20 }
-  var page = Page(projection)
+  var page = Page(projection, allows_dropouts: rings.any(ring => ring.has(none)))
   for row, ring in rings {
     var band = Band(ring.size, 50)
     band.add(ring)
@@ -52,6 +52,24 @@ test "the longest marks fit in the margin" {
   expect margin([ring]) == ["7.5 ▼ 49.999999 F1001 HIDDEN F1001 +1000"]
 }
 
+test "a row that lacks readings names the first such feeler, and counts the others" {
+  expect margin([[50, none, 50], [50, 50, 50], [none, 53, none], [none, none, none]])
+    == ["7.5 NO DATA F2", "", "7.5 ▲ 3 F2 NO DATA F1 +1", "7.5 NO DATA F1 +2"]
+}
+
+test "the longest NO DATA mark fits beside the longest dent mark" {
+  var band = Band(1001, 50), ring = List.filled(1001, some(Radius(1)))
+  ring[1000] = 0.000001
+  band.add(ring)
+  ring[1..].fill(none)
+  band.add(ring)
+  var page = Page(Projection { feelers: 1001, limit: 2, relief: 20 }, allows_dropouts: true)
+  page.add(band, 0, "7.5")
+  left = Layout(page.projection).margin_left
+  expect read_text(page.canvas, left, page.canvas.width, layout.text_top(0))
+    == "7.5 ▼ 49.999999 F1001 HIDDEN F1001 +1000 NO DATA F2 +999"
+}
+
 // How many feelers a row's mark says are hidden: the one that it names, and any after a plus sign.
 fn said_to_be_hidden(page: Page, row: Row, damage: Damage) -> Int {
   places = Layout(page.projection)
@@ -65,16 +83,16 @@ fn said_to_be_hidden(page: Page, row: Row, damage: Damage) -> Int {
 type Departure = Int where -10 <= it <= 10
 
 // Each profile has two rings of four feelers.
-type Profiles = List<[[Departure; 4]; 2]> where it.size <= 8
+type Profiles = List<[[Departure?; 4]; 2]> where it.size <= 8
 
 test "every damaged feeler is either seen in the plot or owned up to in the margin" (
   profiles: Profiles,
 ) {
-  var page = Page(Projection { feelers: 4, limit: 2, relief: 20 })
+  var page = Page(Projection { feelers: 4, limit: 2, relief: 20 }, allows_dropouts: true)
   for row, rings in profiles {
     var band = Band(4, 50)
     for ring in rings {
-      band.add(ring.map(departure => some(Radius(50 + departure))))
+      band.add(ring.map(reading => reading.map(departure => Radius(50 + departure))))
     }
 
     before = page.canvas
@@ -82,7 +100,8 @@ test "every damaged feeler is either seen in the plot or owned up to in the marg
     for (damage, sign, ink) in [(Damage.pit, 1, Ink.red), (Damage.dent, -1, Ink.blue)] {
       var unseen = 0
       for feeler in 0..4 {
-        amount = max(sign * rings[0][feeler], sign * rings[1][feeler])
+        departures = rings.filter_map(ring => ring[feeler])
+        amount = departures.map(departure => sign * departure).max() else continue
         (x, y) = (frame.left + 240 * feeler, layout.baseline(row) - 10 * sign * amount)
         is_seen = before.get(x, y) == Ink.paper.code and page.canvas.get(x, y) == ink.code
         if amount > 2 and not is_seen { unseen += 1 }

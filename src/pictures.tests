@@ -47,7 +47,7 @@ pub fn has_text(
   }
 }
 
-const shapes = Map.of("0123456789.-+▲▼FHIDEN".char_list(), c => (shape_of(c), c))
+const shapes = Map.of("0123456789.-+▲▼FHIDENOAT".char_list(), c => (shape_of(c), c))
 
 fn shape_of(character: Char) -> u64 {
   var canvas = Canvas(font.advance, font.glyph_height)

@@ -9,7 +9,14 @@ import ./page { Page }
 import ./profile { Projection, Relief }
 import ./rings { Direction }
 
-pub data Settings { title: Text, normal: Positive, limit: Positive, step: Positive, relief: Relief }
+pub data Settings {
+  title: Text,
+  normal: Positive,
+  limit: Positive,
+  step: Positive,
+  relief: Relief,
+  allows_dropouts: Bool = false,  // whether the pages have room for NO DATA marks
+}
 
 pub fn Settings.band_at(self, depth: Bounded) -> Int {
   claim result * @step.units <= depth.units < (result + 1) * @step.units
@@ -143,7 +150,10 @@ pub fn Plotter.new(settings: Settings, depth: Bounded, ring: [Reading]) -> Plott
     settings,
     extent: Extent { page_number: 1, first_depth: depth, last_depth: depth },
     band,
-    page: Page(Projection { feelers: ring.size, limit: settings.limit, relief: settings.relief }),
+    page: Page(
+      Projection { feelers: ring.size, limit: settings.limit, relief: settings.relief },
+      settings.allows_dropouts,
+    ),
     rings: proof_only([Ring { depth, radii: copy ring }]),
   }
 }

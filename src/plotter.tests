@@ -3,7 +3,14 @@ import ./layout { Layout }
 import ./length { Length, Radius }
 import ./pictures { read_text }
 
-const settings = Settings { title: "", normal: 50, limit: 2, step: 0.5, relief: 20 }
+const settings = Settings {
+  title: "",
+  normal: 50,
+  limit: 2,
+  step: 0.5,
+  relief: 20,
+  allows_dropouts: true,
+}
 
 fn plot(log: [Ring], emit: fn(Page, Extent)) {
   var plotter = Plotter(settings, log[0].depth, log[0].radii)
@@ -47,23 +54,24 @@ fn margins(log: [Ring]) -> List<Text> {
 }
 
 // The model has whole numbers: a depth in tenths, and departures from the normal radius.
-data Sample { tenths: Int, feeler: Int, departure: Int }
+data Sample { tenths: Int, feeler: Int, departure: Int, is_missing: Bool }
 
 // Works out the margins from the whole log at once, with no horizon. Heights are in rows above the
 // page's first, since with these settings a departure of 1 is as high as a row.
 fn model_margins(readings: [Sample]) -> List<Text> {
   var lines = List<Text>(), page = 1, start = readings[0].tenths.floor_div(5)
   var nearer = List<(Int, Int)>()  // A feeler and a height, for each point in front.
-  for index, shared in readings.group_by(reading => reading.tenths.floor_div(5)) {
+  for index, on_row in readings.group_by(reading => reading.tenths.floor_div(5)) {
     if (index - start).abs() >= 100 {
       (page, start) = (page + 1, index)
       nearer.clear()
     }
 
     row = (index - start).abs()
+    shared = on_row.filter(each => not each.is_missing)
     kept = List.filled_by(3, feeler => {
       departures = shared.filter(each => each.feeler == feeler).map(each => each.departure)
-      departures.sorted_by(departure => (-departure.abs(), -departure))[0]
+      departures.sorted_by(departure => (-departure.abs(), -departure)).first()
     })
 
     var line = ""
@@ -74,10 +82,11 @@ fn model_margins(readings: [Sample]) -> List<Text> {
       worst = damaged.first() else continue
       line.add(" {symbol} {worst.departure.abs()} F{worst.feeler + 1}")
       hidden = damaged.filter(each => {
-        height = row + kept[each.feeler]
+        departure = kept[each.feeler] else panic("a damaged feeler has a reading")
+        height = row + departure
         is_behind = nearer.any(((f, h)) => f == each.feeler and h >= height)
           and nearer.any(((f, h)) => f == each.feeler and h <= height)
-        is_behind or height < -8 or height > 107 or kept[each.feeler].sign() != sign
+        is_behind or height < -8 or height > 107 or departure.sign() != sign
       })
 
       if hidden.first() is some(each) { line.add(" HIDDEN F{each.feeler + 1}") }
@@ -85,11 +94,17 @@ fn model_margins(readings: [Sample]) -> List<Text> {
       if others > 0 { line.add(" +{others}") }
     }
 
+    lacking = Set.of(on_row.filter(each => each.is_missing).map(each => each.feeler)).keys()
+    if lacking.min() is some(feeler) { line.add(" NO DATA F{feeler + 1}") }
+    if lacking.size > 1 { line.add(" +{lacking.size - 1}") }
+
     if not line.is_empty() {
       lines.push("{page}/{row} {(F64(index) / 2.0).to_fixed(1)}{line}")
     }
 
-    for feeler, departure in kept { nearer.push((feeler, row + departure)) }
+    for feeler, point in kept {
+      if point is some(departure) { nearer.push((feeler, row + departure)) }
+    }
   }
 
   lines
@@ -110,13 +125,21 @@ test "the margins agree with a model" (
   is_upward: Bool,
   first: [Departure; 3],
   rest: List<(Move, [Departure; 3])>,
+  stand_ins: List<Departure>,
 ) {
   var log = List<Ring>(), readings = List<Sample>(), tenths = Int(start)
   for (move, departures) in [(Move.stall, first)] + rest {
     tenths += if is_upward { -move.tenths } else { move.tenths }
-    radii = departures.map(departure => some(Radius(50 + departure)))
+    radii = departures.map(departure => if stand_ins.has(departure) {
+      none
+    } else {
+      some(Radius(50 + departure))
+    })
+
     log.push(Ring { depth: Length.units(tenths * 100_000), radii })
-    for feeler, departure in departures { readings.push(Sample { tenths, feeler, departure }) }
+    for feeler, departure in departures {
+      readings.push(Sample { tenths, feeler, departure, is_missing: radii[feeler] is none })
+    }
   }
 
   expect margins(log) == model_margins(readings)
