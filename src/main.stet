@@ -4,7 +4,7 @@ import codec
 import io
 import system
 import ./canvas { Canvas }
-import ./length { Positive }
+import ./length { Bounded, Positive }
 import ./lines { Line }
 import ./page { Page }
 import ./plotter { Extent, Plotter, Ring, Settings }
@@ -14,13 +14,14 @@ import ./rings
 
 // Draws a well pipe's inner wall as stacked profiles, and marks its damage in the margin.
 data Options {
-  log: cli.FileOrDash,   // lines of a depth and then each feeler's radius, or - for standard input
-  out: cli.File,         // the folder for the pages, which mustn't have any yet
-  normal: Positive,      // the inner radius of sound pipe
-  warn: Positive,        // mark any radius that's further than this from normal
+  log: cli.FileOrDash,  // lines of a depth and then each feeler's radius, or - for standard input
+  out: cli.File,  // the folder for the pages, which mustn't have any yet
+  normal: Positive,  // the inner radius of sound pipe
+  warn: Positive,  // mark any radius that's further than this from normal
   step: Positive = 0.1,  // the depth that one profile covers. A page has 100
-  relief: Relief = 20,   // how many pixels high the warning limit is drawn
-  title: Text?,          // the heading of each page, in place of the log's file name
+  relief: Relief = 20,  // how many pixels high the warning limit is drawn
+  title: Text?,  // the heading of each page, in place of the log's file name
+  missing: List<Bounded>,  // a radius that stands for a missing reading, as an empty one then does
 }
 
 Options is cli.Cli {
@@ -29,7 +30,8 @@ Options is cli.Cli {
   normal as "--normal RADIUS",
   warn as "--warn LIMIT",
   step as "--step DEPTH",
-  relief as "--relief PIXELS"
+  relief as "--relief PIXELS",
+  missing as "--missing VALUE"
 }
 
 type BadLog = bad_line(number: Int, rings.Problem) | long_line(number: Int) | no_rings
@@ -65,12 +67,18 @@ fn run(options: Options) {
     limit: options.warn,
     step: options.step,
     relief: options.relief,
+    allows_dropouts: not options.missing.is_empty(),
+  }
+
+  missing = rings.Missing {
+    stand_ins: options.missing,
+    allows_empty: not options.missing.is_empty(),
   }
 
   input = io.reader_or_stdin(options.log.path())
   prepare_folder(folder)
 
-  var parser = rings.Parser(), splitter = lines.Splitter()
+  var parser = rings.Parser(missing), splitter = lines.Splitter()
   var plot: Plotter? = none
   each_line(input, edit splitter, line => {
     invariant is_in_step(parser, plot)
@@ -179,7 +187,8 @@ fn save_page(folder: Path, page: Page, extent: Extent) {
   save_picture(folder, name, page.canvas)
   depths = "{length.format(extent.first_depth)} to {length.format(extent.last_depth)}"
   marks = page.mark_count.with_noun("mark", "marks")
-  io.write_stdout("{name}: depth {depths}, {marks}, {page.hidden_count} hidden\n")
+  incomplete = if page.incomplete_count > 0 { ", {page.incomplete_count} incomplete" } else { "" }
+  io.write_stdout("{name}: depth {depths}, {marks}, {page.hidden_count} hidden{incomplete}\n")
 }
 
 // `io.save_new` needs the whole file in memory, and `io.save_with` would replace one that's there.

@@ -196,6 +196,46 @@ test "column names needn't have the rings' separator" with scenarios {
   })
 }
 
+test "rows with missing readings are counted apart, even a ring with no real one" with scenarios {
+  with_tool(() => {
+    log = "1.00,50,53,50\n1.05,50,-999.250,50\n1.10,50,50,50\n1.20,,50,\n"
+      + "20,-999.25,-999.25,-999.25\n40,50,50,50\n"
+    write_file("log", log)
+    stdout = "page-0001.png: depth 1 to 1.2, 1 mark, 0 hidden, 2 incomplete\n"
+      + "page-0002.png: depth 20 to 20, 0 marks, 0 hidden, 1 incomplete\n"
+      + "page-0003.png: depth 40 to 40, 0 marks, 0 hidden\n"
+    expect run_command("log {options} --missing -999.25") == CommandResult { stdout }
+  })
+}
+
+test "a gap neither uncovers a hidden pit nor hides one" with scenarios {
+  with_tool(() => {
+    log = "1.0,50,50,50\n1.1,50,56,50\n1.2,50,0,50\n1.3,50,52.5,50\n"
+      + "20.0,50,0,50\n20.1,50,56,50\n20.2,50,52.5,50\n"
+    write_file("log", log)
+    stdout = "page-0001.png: depth 1 to 1.3, 2 marks, 1 hidden, 1 incomplete\n"
+      + "page-0002.png: depth 20 to 20.2, 2 marks, 0 hidden, 1 incomplete\n"
+    expect run_command("log {options} --missing 0") == CommandResult { stdout }
+  })
+}
+
+test "a negative radius that isn't a stand-in is still refused" with scenarios {
+  with_tool(() => {
+    expect run_command("- {options} --missing 0", input: "0,0,50\n10,50,50\n10.1,-999.25,50\n")
+      == CommandResult {
+        ..refusal(1, "line 3: feeler 1 has a negative radius"),
+        stdout: "page-0001.png: depth 0 to 0, 0 marks, 0 hidden, 1 incomplete\n",
+      }
+  })
+}
+
+test "a second --missing doesn't turn the first one's stand-in into damage" with scenarios {
+  with_tool(() => {
+    expect run_command("- {options} --missing 0 --missing 9999", input: "1 0\n2 9999\n")
+      == CommandResult { stdout: "page-0001.png: depth 1 to 2, 0 marks, 0 hidden, 2 incomplete\n" }
+  })
+}
+
 test "an option that's out of range is refused" with scenarios {
   with_tool(() => {
     for (good, bad) in [
@@ -204,6 +244,8 @@ test "an option that's out of range is refused" with scenarios {
       ("--normal 50", "--warn -2"),
       ("--normal 50 --warn 2", "--step 0"),
       ("--normal 50 --warn 2", "--relief 0"),
+      ("--normal 50 --warn 2", "--missing NaN"),
+      ("--normal 50 --warn 2", "--missing 1000000000"),
     ] {
       outcome = run_command("log --out plots {good} {bad}")
       expect outcome.exit_code == 2 and outcome.stderr.starts_with("ridge-plot: {bad.cut(' ').0}")

@@ -37,7 +37,11 @@ pub Problem is Shown {
 
 fn count(radii: Int) -> Text { radii.with_noun("radius", "radii") }
 
+// Which readings the user has said are missing.
+pub data Missing { stand_ins: List<Bounded> = [], allows_empty: Bool = false }
+
 pub type Parser {
+  pub readonly missing: Missing,
   pub readonly ring_count: Int = 0,
   pub readonly depth: Bounded = 0,
   pub readonly radii: List<Reading> = [],
@@ -46,7 +50,7 @@ pub type Parser {
 }
   claim @ring_count >= 0
 
-pub fn Parser.new() -> Parser { Parser {} }
+pub fn Parser.new(missing: Missing = Missing {}) -> Parser { Parser { missing } }
 
 spec fn Parser.is_names(self, text: [u8]) -> Bool {
   @ring_count == 0 and text.starts_with_no_case_ascii("dept")
@@ -107,7 +111,7 @@ pub fn Parser.parse_line(edit self, line: [u8], has_end: Bool) -> Bool {
   if not has_end { fail Problem.no_line_end }
 
   expected = @radii.size
-  depth = parse_fields(text, edit @radii)
+  depth = parse_fields(text, @missing, edit @radii)
   if @radii.is_empty() { fail Problem.no_radii }
   if @ring_count > 0 {
     if @radii.size != expected { fail Problem.wrong_count(@radii.size, expected) }
@@ -137,7 +141,7 @@ fn count_names(text: [u8]) -> Int {
 }
 
 // Returns the depth, and replaces `radii` with the rest of the fields.
-fn parse_fields(text: [u8], edit radii: List<Reading>) -> Bounded {
+fn parse_fields(text: [u8], missing: Missing, edit radii: List<Reading>) -> Bounded {
   radii.clear()
 
   // A line keeps to one separator, so that "100,5 78,2" isn't taken for four numbers.
@@ -145,20 +149,43 @@ fn parse_fields(text: [u8], edit radii: List<Reading>) -> Bounded {
   var at: Size = 0
   depth = next_field(text, edit at, has_commas) else fail Problem.bad_number(1)
   while at <= text.size {
-    number = next_field(text, edit at, has_commas) else fail Problem.bad_number(radii.size + 2)
-    radii.push(Radius.of(number) else fail Problem.negative_radius(radii.size + 1))
+    if next_field(text, edit at, has_commas) is some(number) {
+      if missing.stand_ins.has(number) {
+        radii.push(none)
+      } else {
+        radius = Radius.of(number) else fail Problem.negative_radius(radii.size + 1)
+        radii.push(radius)
+      }
+    } else if missing.allows_empty and next_word(text, edit at, has_commas).is_empty() {
+      radii.push(none)
+    } else {
+      fail Problem.bad_number(radii.size + 2)
+    }
   }
 
   depth
 }
 
 // Reads a number and the separator after it. The last field leaves `at` past the end of the text.
+// A field that isn't a number leaves it where it was.
 inline fn next_field(text: [u8], edit at: Size, has_commas: Bool) -> Bounded? {
   (number, number_end) = try length.scan(text, skip_blanks(text, at))
   end = if has_commas { skip_blanks(text, number_end) } else { number_end }
   if end < text.size and text[end] != ',' and not is_blank(text[end]) { return none }
   at = end + 1
   number
+}
+
+// Like `next_field`, for a field that may hold anything.
+fn next_word(text: [u8], edit at: Size, has_commas: Bool) -> [u8] {
+  start = skip_blanks(text, at)
+  var end = start
+  while end < text.size and text[end] != ',' and (has_commas or not is_blank(text[end])) {
+    end += 1
+  }
+
+  at = end + 1
+  text[start..end]
 }
 
 inline fn skip_blanks(text: [u8], start: Size) -> Size {

@@ -1,6 +1,6 @@
 // Returns each ring as "depth: radius radius", with "?" for a missing one.
-fn parse(log: Str) -> List<Text> {
-  var parser = Parser(), found = List<Text>()
+fn parse(log: Str, missing: Missing = Missing {}) -> List<Text> {
+  var parser = Parser(missing), found = List<Text>()
   for line in log.lines() {
     if parser.parse_line(line, has_end: true) {
       radii =
@@ -39,6 +39,21 @@ test "no line is skipped or guessed at" {
   expect parse("1") fails :no_radii
   expect parse("1 7 8\n2 7") fails :wrong_count(1, 2)
   expect parse("1 7 8\n2 7 8 9") fails :wrong_count(3, 2)
+}
+
+test "a radius that equals a stand-in is missing, but a depth is read as it stands" {
+  missing = Missing { stand_ins: [-999.25, 0] }
+  expect parse("-999.25 -999.2500 7\n0 -0.0 999.25", missing) == ["-999.25: ? 7", "0: ? 999.25"]
+  expect parse("1 7 -999.250001", missing) fails :negative_radius(2)
+  expect parse("1,,7", missing) fails :bad_number(2)
+}
+
+test "an empty radius may be missing, but not an empty depth or a garbled radius" {
+  missing = Missing { allows_empty: true }
+  expect parse("1,, \t,7,", missing) == ["1: ? ? 7 ?"]
+  expect parse("1\t\t7", missing) == ["1: 7"]
+  expect parse(",7", missing) fails :bad_number(1)
+  expect parse("1,,{each("NaN", "-", "7 8")}", missing) fails :bad_number(3)
 }
 
 // Returns the first line that's refused, with the reason.
@@ -104,13 +119,23 @@ test "whatever is above the first ring, it may have one line of names, which has
 }
 
 // The plain version, which splits the line first and has the library read each number.
-fn plain_fields(line: Str) -> List<length.Length>? {
+fn plain_fields(line: Str, missing: Missing) -> List<length.Length?>? {
   fields = if line.has(',') { line.split(',').list() } else { line.words().list() }
   if fields.is_empty() { return none }
-  var numbers = List<length.Length>()
-  for field in fields {
+  var numbers = List<length.Length?>()
+  for column, field in fields {
+    if column > 0 and missing.allows_empty and field.is_blank() {
+      numbers.push(none)
+      continue
+    }
+
     number = try length.Length.from_float(try field.trim().to_float(), :half_up)
-    if number.abs() >= 1_000_000_000 or (number < 0 and numbers.size > 0) { return none }
+    if column > 0 and missing.stand_ins.any(stand_in => stand_in == number) {
+      numbers.push(none)
+      continue
+    }
+
+    if number.abs() >= 1_000_000_000 or (number < 0 and column > 0) { return none }
     numbers.push(number)
   }
 
@@ -118,6 +143,7 @@ fn plain_fields(line: Str) -> List<length.Length>? {
 }
 
 test "every short line is read as the plain version reads it" {
+  missing = each(Missing {}, Missing { stand_ins: [0, -7], allows_empty: true })
   alphabet = "07.-, "
   for code in 0..alphabet.size.pow(6) {
     var padded = ""
@@ -127,11 +153,11 @@ test "every short line is read as the plain version reads it" {
 
     line = padded.trim()
     var radii = List<Reading>()
-    if plain_fields(line) is some(numbers) {
-      expect parse_fields(line, edit radii) == numbers[0]
-      expect radii.map(radius => radius?.units) == numbers[1..].map(number => some(number.units))
+    if plain_fields(line, missing) is some(numbers) {
+      expect parse_fields(line, missing, edit radii) == numbers[0]
+      expect radii.map(radius => radius?.units) == numbers[1..].map(number => number?.units)
     } else {
-      expect parse_fields(line, edit radii) fails _
+      expect parse_fields(line, missing, edit radii) fails _
     }
   }
 }
