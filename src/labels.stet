@@ -47,6 +47,24 @@ fn draw_heading(edit canvas: Canvas, settings: Settings, extent: Extent) {
     + "warning limit {length.format(settings.limit)}, "
     + "one profile for each {length.format(settings.step)} of depth"
   font.draw(edit canvas, frame.left, 78, sizes)
+
+  if not settings.ignored.is_empty() {
+    room = (canvas.width - gap - frame.left) / font.advance
+    font.draw(edit canvas, frame.left, 78 + line_height, list_ignored(settings.ignored, room))
+  }
+}
+
+// Names as many of the feelers as fit, in order, and counts the rest.
+fn list_ignored(ignored: Set<Size>, room: Int) -> Text {
+  var names = "Ignored feelers:", shortened = ""
+  for named, feeler in ignored.keys().sorted() {
+    counted = "{names} +{ignored.size - named} more"
+    if counted.size <= room { shortened = counted }
+    names.add(" F{feeler + 1}")
+    if names.size > room { return shortened }
+  }
+
+  names
 }
 
 fn shorten(text: Str, room: Int) -> Text {

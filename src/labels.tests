@@ -169,6 +169,34 @@ test "NO DATA marks are black, and have a heading and a key only if there may be
   expect has_text(plain, places.margin_left, layout.baseline(0) + 60, " ".repeat(line.size), 1)
 }
 
+test "every page's heading names the ignored feelers in order" {
+  settings = Settings { ..field_settings, ignored: Set.of([2, 0]) }
+  var plot = Plotter(settings, 0, [none, 50, none]), pages = List<Canvas>()
+  plot.add(100, [none, 50, none], (page, _) => pages.push(page.canvas))
+  plot.finish((page, _) => pages.push(page.canvas))
+  expect pages.size == 2
+  for page in pages {
+    expect has_text(page, frame.left, 90, "Ignored feelers: F1 F3  ", 1)
+  }
+
+  expect has_text(page_of([50], field_settings), frame.left, 90, "       ", 1)
+}
+
+test "the heading counts the ignored feelers that don't fit" {
+  ignored: Set<Size> = Set.of([999, 6, 11, 1000])
+  expect list_ignored(ignored, 35) == "Ignored feelers: F7 F12 F1000 F1001"
+  expect list_ignored(ignored, each(31, 34)) == "Ignored feelers: F7 F12 +2 more"
+  expect list_ignored(ignored, 30) == "Ignored feelers: F7 +3 more"
+
+  settings = Settings { ..field_settings, ignored: Set.of(List.filled_by(199, f => Size(f))) }
+  var ring: List<Reading> = List.filled(200, none)
+  ring[199] = 50
+  page = page_of(ring, settings)
+  line = "Ignored feelers: {List.filled_by(63, f => "F{f + 1}").join(" ")} +136 more"
+  expect has_text(page, frame.left, 90, line, 1)
+  expect 0 <= page.width - gap - (frame.left + font.width(line)) < font.width(" F64")
+}
+
 test "the longest labels stay on the page and out of the frame" {
   size = each(Positive(0.000001), Positive(999_999_999.999999))
   projection = Projection { feelers: each(1, 56, 1001), limit: size, relief: 1000 }

@@ -4,6 +4,7 @@ import codec
 import io
 import system
 import ./canvas { Canvas }
+import ./ignore { FeelerList }
 import ./length { Bounded, Positive }
 import ./lines { Line }
 import ./page { Page }
@@ -21,7 +22,8 @@ data Options {
   step: Positive = 0.1,  // the depth that one profile covers. A page has 100
   relief: Relief = 20,  // how many pixels high the warning limit is drawn
   title: Text?,  // the heading of each page, in place of the log's file name
-  missing: List<Bounded>,  // a radius that stands for a missing reading, as an empty one then does
+  missing: List<Bounded>,  // a radius that stands for a missing reading, as empty ones then do
+  ignore: List<FeelerList>,  // feelers whose readings are all taken as missing, such as 7,12
 }
 
 Options is cli.Cli {
@@ -31,7 +33,8 @@ Options is cli.Cli {
   warn as "--warn LIMIT",
   step as "--step DEPTH",
   relief as "--relief PIXELS",
-  missing as "--missing VALUE"
+  missing as "--missing VALUE",
+  ignore as "--ignore FEELERS"
 }
 
 type BadLog = bad_line(number: Int, rings.Problem) | long_line(number: Int) | no_rings
@@ -68,11 +71,13 @@ fn run(options: Options) {
     step: options.step,
     relief: options.relief,
     allows_dropouts: not options.missing.is_empty(),
+    ignored: ignore.union(options.ignore),
   }
 
   missing = rings.Missing {
     stand_ins: options.missing,
     allows_empty: not options.missing.is_empty(),
+    ignored: settings.ignored,
   }
 
   input = io.reader_or_stdin(options.log.path())
@@ -88,6 +93,7 @@ fn run(options: Options) {
     match failure {
       rings.Problem(problem) => fail BadLog.bad_line(splitter.line_number, problem)
       lines.TooLong(_) => fail BadLog.long_line(splitter.line_number)
+      ignore.Misfit(reason) => fail reason
       io.Error(reason) => fail reason
     }
   }
@@ -148,6 +154,7 @@ fn plot_line(
   if edit plot is some(started) {
     started.add(parser.depth, parser.radii, (page, extent) => save_page(folder, page, extent))
   } else {
+    ignore.check(settings.ignored, parser.radii.size)
     plot = Plotter(settings, parser.depth, parser.radii)
   }
 }
@@ -219,6 +226,7 @@ fn main() -> u8 {
     return match failure {
       BadLog(reason) => report(1, "{reason}")
       FolderInUse(used) => report(2, "the output folder already has {used.page}")
+      ignore.Misfit(reason) => report(2, "{reason}")
       io.Error(reason) => report(2, "{reason}")
     }
   }

@@ -236,6 +236,42 @@ test "a second --missing doesn't turn the first one's stand-in into damage" with
   })
 }
 
+test "an ignored feeler no longer takes a real dent's mark, however it's listed" with scenarios {
+  with_tool(() => {
+    listed = CommandResult { stdout: "page-0001.png: depth 1 to 2, 1 mark, 0 hidden\n" }
+    expect run_command("- {options} --ignore 1,3", input: "1 0 47 60\n2 0 50 60\n") == listed
+    lists = each("3,1,3", "03,1", "3 --ignore 1")
+    expect run_command(
+      "- --normal 50 --warn 2 -o same --ignore {lists}",
+      input: "1,,47,x\n2 50 50 -1\n",
+    ) == listed
+    are_alike = read_file_bytes("plots/page-0001.png") == read_file_bytes("same/page-0001.png")
+    expect are_alike
+  })
+}
+
+test "a malformed list of feelers is refused, with no page" with scenarios {
+  with_tool(() => {
+    for list in ["", ",", "1,", ",1", "1,,2", "0", "-1", "+1", "1.0", "1-2", "F1", "9".repeat(30)] {
+      outcome = run_command("log {options} --ignore={list}")
+      expect outcome.exit_code == 2 and outcome.stderr.starts_with("ridge-plot: --ignore")
+      expect read_file_bytes("plots/page-0001.png") is none
+    }
+  })
+}
+
+test "ignoring a feeler that the log lacks, or all of them, is refused with no page"
+    with scenarios {
+  with_tool(() => {
+    write_file("log", "1.0,50,50,50\n{each("", "20,50,50,50\n")}")
+    expect run_command("log {options} --ignore 4")
+      == refusal(2, "--ignore names feeler 4, but the log has only 3")
+    expect run_command("log {options} --ignore 3,1,2,1")
+      == refusal(2, "--ignore names all of the log's feelers")
+    expect read_file_bytes("plots/page-0001.png") is none
+  })
+}
+
 test "an option that's out of range is refused" with scenarios {
   with_tool(() => {
     for (good, bad) in [

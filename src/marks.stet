@@ -125,19 +125,26 @@ fn worst_past(limit: Positive, amounts: [Amount]) -> Size? {
 }
 
 pub data NoData {
-  feeler: Size,   // the first that lacks a reading, counting from 0
+  feeler: Size,   // the first that has a dropout, counting from 0
   feelers: Size,  // how many do, including that one
 }
 
-pub fn no_data_for(band: Band) -> NoData? {
-  claim (result is none) == every f in 0..band.feelers() { not band.lacks(f) }
+// Whether a feeler that isn't ignored lacks a reading in any of the band's rings.
+pub spec fn is_dropout(band: Band, feeler: Int, ignored: Set<Size>) -> Bool {
+  require 0 <= feeler < band.feelers()
+
+  not ignored.has(feeler) and any ring in band.rings { ring[feeler] is none }
+}
+
+pub fn no_data_for(band: Band, ignored: Set<Size>) -> NoData? {
+  claim (result is none) == every f in 0..band.feelers() { not is_dropout(band, f, ignored) }
   claim if result is some(mark) {
     mark.feeler < band.feelers()
       and band.lacks(mark.feeler)
-      and (every f in 0..mark.feeler { not band.lacks(f) })
-      and mark.feelers == range_list(0, band.feelers()).count(f => band.lacks(f))
+      and (every f in 0..mark.feeler { not is_dropout(band, f, ignored) })
+      and mark.feelers == range_list(0, band.feelers()).count(f => is_dropout(band, f, ignored))
   }
 
-  dropouts = List.filled_by(band.feelers(), f => band.lacks(f))
+  dropouts = List.filled_by(band.feelers(), f => band.lacks(f) and not ignored.has(f))
   NoData { feeler: try dropouts.find(true), feelers: dropouts.count(is_dropout => is_dropout) }
 }

@@ -102,7 +102,7 @@ pub spec fn Page.has_inked(
 }
 
 // Draws a band's profile and its marks. Rows have to be added from front to back.
-pub fn Page.add(edit self, band: Band, row: Row, depth: Str) {
+pub fn Page.add(edit self, band: Band, row: Row, depth: Str, ignored: Set<Size>) {
   spec projection = old @projection
   require band.feelers() == @projection.feelers
   proved require @is_free_from(row) and not band.rings.is_empty()
@@ -141,11 +141,11 @@ pub fn Page.add(edit self, band: Band, row: Row, depth: Str) {
 
   // A row that lacks a reading gets the NO DATA mark that its readings call for.
   claim every f in 0..band.feelers() {
-    if band.lacks(f) { Page.draw_no_data(row: row) called }
+    if marks.is_dropout(band, f, ignored) { Page.draw_no_data(row: row) called }
   }
 
   claim before Page.draw_no_data(_, mark_row, mark, mark_depth) {
-    mark_row == row and mark_depth == depth and marks.no_data_for(band) == mark
+    mark_row == row and mark_depth == depth and marks.no_data_for(band, ignored) == mark
   }
 
   // This has to be asked before the profile is drawn and becomes part of the ground.
@@ -157,7 +157,7 @@ pub fn Page.add(edit self, band: Band, row: Row, depth: Str) {
     }
   }
 
-  if marks.no_data_for(band) is some(mark) { @draw_no_data(row, mark, depth) }
+  if marks.no_data_for(band, ignored) is some(mark) { @draw_no_data(row, mark, depth) }
   @rows = proof_only(@rows.with_item_at(row, band.rings))
 }
 

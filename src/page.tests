@@ -3,13 +3,13 @@ import ./pictures { read_text }
 
 // Plots a ring on each row, and reads the margin back from the pixels. The normal radius is 50, and
 // the limit is 2. A departure of 1 is as high as a row.
-fn margin(rings: [List<Reading>], depth: Str = "7.5") -> List<Text> {
+fn margin(rings: [List<Reading>], depth: Str = "7.5", ignored: [Size] = []) -> List<Text> {
   projection = Projection { feelers: rings[0].size, limit: 2, relief: 20 }
   var page = Page(projection, allows_dropouts: rings.any(ring => ring.has(none)))
   for row, ring in rings {
     var band = Band(ring.size, 50)
     band.add(ring)
-    page.add(band, row, depth)
+    page.add(band, row, depth, Set.of(ignored))
   }
 
   List.filled_by(rings.size, row => {
@@ -57,6 +57,12 @@ test "a row that lacks readings names the first such feeler, and counts the othe
     == ["7.5 NO DATA F2", "", "7.5 ▲ 3 F2 NO DATA F1 +1", "7.5 NO DATA F1 +2"]
 }
 
+test "a NO DATA mark leaves out the ignored feelers, and the others keep their numbers" {
+  expect margin([[none, 50, none, 53], [none, none, none, 50], [none, none, none, none]], ignored: [
+    0, 2,
+  ]) == ["7.5 ▲ 3 F4", "7.5 NO DATA F2", "7.5 NO DATA F2 +1"]
+}
+
 test "the longest NO DATA mark fits beside the longest dent mark" {
   var band = Band(1001, 50), ring = List.filled(1001, some(Radius(1)))
   ring[1000] = 0.000001
@@ -64,7 +70,7 @@ test "the longest NO DATA mark fits beside the longest dent mark" {
   ring[1..].fill(none)
   band.add(ring)
   var page = Page(Projection { feelers: 1001, limit: 2, relief: 20 }, allows_dropouts: true)
-  page.add(band, 0, "7.5")
+  page.add(band, 0, "7.5", Set())
   left = Layout(page.projection).margin_left
   expect read_text(page.canvas, left, page.canvas.width, layout.text_top(0))
     == "7.5 ▼ 49.999999 F1001 HIDDEN F1001 +1000 NO DATA F2 +999"
@@ -96,7 +102,7 @@ test "every damaged feeler is either seen in the plot or owned up to in the marg
     }
 
     before = page.canvas
-    page.add(band, row, "7.5")
+    page.add(band, row, "7.5", Set())
     for (damage, sign, ink) in [(Damage.pit, 1, Ink.red), (Damage.dent, -1, Ink.blue)] {
       var unseen = 0
       for feeler in 0..4 {

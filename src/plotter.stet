@@ -16,6 +16,7 @@ pub data Settings {
   step: Positive,
   relief: Relief,
   allows_dropouts: Bool = false,  // whether the pages have room for NO DATA marks
+  ignored: Set<Size> = Set(),     // feelers that the heading names, and those marks leave out
 }
 
 pub fn Settings.band_at(self, depth: Bounded) -> Int {
@@ -228,11 +229,16 @@ fn Plotter.draw_band(edit self) {
   claim not @is_open() and @rings == old @rings and @extent == old @extent
 
   // The depth beside a mark is the one that the axis gives for that row.
-  claim before Page.add(_, _, on, depth) {
+  claim before Page.add(_, _, on, depth, _) {
     depth == (old @settings).depth_label((old @extent).band_on(on, old @settings))
   }
 
   row = @row_at(@extent.last_depth) else panic("a page's last ring is on that page")
-  @page.add(@band, row, @settings.depth_label(@settings.band_at(@extent.last_depth)))
+  @page.add(
+    @band,
+    row,
+    @settings.depth_label(@settings.band_at(@extent.last_depth)),
+    @settings.ignored,
+  )
   @band = Band(@band.feelers(), @settings.normal)
 }

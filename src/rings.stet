@@ -38,7 +38,11 @@ pub Problem is Shown {
 fn count(radii: Int) -> Text { radii.with_noun("radius", "radii") }
 
 // Which readings the user has said are missing.
-pub data Missing { stand_ins: List<Bounded> = [], allows_empty: Bool = false }
+pub data Missing {
+  stand_ins: List<Bounded> = [],
+  allows_empty: Bool = false,
+  ignored: Set<Size> = Set(),
+}
 
 pub type Parser {
   pub readonly missing: Missing,
@@ -149,7 +153,10 @@ fn parse_fields(text: [u8], missing: Missing, edit radii: List<Reading>) -> Boun
   var at: Size = 0
   depth = next_field(text, edit at, has_commas) else fail Problem.bad_number(1)
   while at <= text.size {
-    if next_field(text, edit at, has_commas) is some(number) {
+    if missing.ignored.has(radii.size) {
+      _ = next_word(text, edit at, has_commas)
+      radii.push(none)
+    } else if next_field(text, edit at, has_commas) is some(number) {
       if missing.stand_ins.has(number) {
         radii.push(none)
       } else {

@@ -56,6 +56,15 @@ test "an empty radius may be missing, but not an empty depth or a garbled radius
   expect parse("1,,{each("NaN", "-", "7 8")}", missing) fails :bad_number(3)
 }
 
+test "an ignored feeler's field may hold anything, but has to be there" {
+  missing = Missing { ignored: Set.of([1]) }
+  word = each("8", "-1", "NaN", "7x")
+  expect parse("1 7 {word} 9\n2,7,{word},9\n3,7,,9\n4,7, n a ,9", missing)
+    == ["1: 7 ? 9", "2: 7 ? 9", "3: 7 ? 9", "4: 7 ? 9"]
+  expect parse("1,7,{word},", missing) fails :bad_number(4)
+  expect parse("1 7 {word}\n2 7", missing) fails :wrong_count(1, 2)
+}
+
 // Returns the first line that's refused, with the reason.
 fn first_refusal(log: [Text]) -> (Int, Text)? {
   var parser = Parser()
@@ -124,7 +133,8 @@ fn plain_fields(line: Str, missing: Missing) -> List<length.Length?>? {
   if fields.is_empty() { return none }
   var numbers = List<length.Length?>()
   for column, field in fields {
-    if column > 0 and missing.allows_empty and field.is_blank() {
+    if column > 0
+        and (missing.ignored.has(column - 1) or (missing.allows_empty and field.is_blank())) {
       numbers.push(none)
       continue
     }
@@ -143,7 +153,11 @@ fn plain_fields(line: Str, missing: Missing) -> List<length.Length?>? {
 }
 
 test "every short line is read as the plain version reads it" {
-  missing = each(Missing {}, Missing { stand_ins: [0, -7], allows_empty: true })
+  missing = each(
+    Missing {},
+    Missing { stand_ins: [0, -7], allows_empty: true },
+    Missing { ignored: Set.of([0]) },
+  )
   alphabet = "07.-, "
   for code in 0..alphabet.size.pow(6) {
     var padded = ""
