@@ -1,0 +1,120 @@
+// Reads the header of a LAS 2.0 log a line at a time, and keeps just what its rings need.
+import ./length { Bounded }
+import ./lines
+
+const blanks = ascii_set(" \t")
+
+// No ring could have a field for more. Without a limit, memory would grow with the header.
+const max_columns = lines.max_line_bytes
+
+// Feelers are counted from 1.
+pub type Problem =
+  | before_sections
+  | wrapped
+  | second_null
+  | bad_null
+  | no_dot
+  | too_many_columns
+  | out_of_order(expected: Int)
+  | no_feelers(prefix: Text)
+
+pub Problem is Shown {
+  fn text(self) -> Text {
+    match self {
+      :before_sections => "there's text before the first section, which begins with ~"
+      :wrapped => "WRAP has to be NO"
+      :second_null => "NULL is repeated"
+      :bad_null => "NULL isn't a plain decimal with at most nine whole digits"
+      :no_dot => "this column has no dot after its name"
+      :too_many_columns => "there are more columns than a ring could have fields"
+      :out_of_order(expected) =>
+        "the feelers aren't in order, since this should be number {expected}"
+      :no_feelers(prefix) =>
+        "there are no feelers, since no column after the depth is named {prefix} and then digits"
+    }
+  }
+}
+
+type Section = version | well | columns | rings | other
+
+table section_for(letter: u8?) -> Section {
+  some('v' | 'V') => :version
+  some('w' | 'W') => :well
+  some('c' | 'C') => :columns
+  some('a' | 'A') => :rings
+  else            => :other
+}
+
+pub type Header {
+  prefix: Text,
+  section: Section? = none,
+  pub readonly null: Bounded? = none,
+  pub readonly is_feeler: List<Bool> = [],  // for each column, starting with the depth
+  feelers: Size = 0,
+}
+
+pub fn Header.new(prefix: Str) -> Header { Header { prefix } }
+
+// Whether the rest of the log is rings.
+pub fn Header.is_done(self) -> Bool { @section == :rings }
+
+// The line has been trimmed, and isn't blank or a comment.
+pub fn Header.add_line(edit self, line: [u8]) {
+  if line.strip_prefix("~") is some(title) {
+    section = section_for(title.trim().first())
+    if section is :rings and @feelers == 0 { fail Problem.no_feelers(@prefix) }
+    @section = section
+    return
+  }
+
+  match @section else fail Problem.before_sections {
+    :version => if value_of("WRAP", line) is some(value) {
+      if not value.equals_no_case_ascii("NO") { fail Problem.wrapped }
+    }
+    :well => if value_of("NULL", line) is some(value) { @set_null(value) }
+    :columns => @add_column(line)
+    :other => {}
+    :rings => panic("a header ends at ~A")
+  }
+}
+
+// The value in `NAME.UNIT VALUE : remark`, if the line has this name.
+fn value_of(name: Str, line: [u8]) -> [u8]? {
+  (found, some(rest)) = line.cut('.') else return none
+  if not found.trim().equals_no_case_ascii(name) { return none }
+  rest[rest.find_in_or_end(blanks)..].cut(':').0.trim()
+}
+
+fn Header.set_null(edit self, value: [u8]) {
+  if @null is not none { fail Problem.second_null }
+  (number, end) = length.scan(value, 0) else fail Problem.bad_null
+  if end < value.size { fail Problem.bad_null }
+  @null = number
+}
+
+fn Header.add_column(edit self, line: [u8]) {
+  (name, some(_)) = line.cut('.') else fail Problem.no_dot
+
+  // In "R3 : feeler no. 3" the dot is the remark's, and the feeler would pass for another column.
+  if name.cut(':') is (start, some(_))
+      and @digits_of(start[..start.find_in_or_end(blanks)]) is not none {
+    fail Problem.no_dot
+  }
+
+  if @is_feeler.size == max_columns { fail Problem.too_many_columns }
+  is_depth = @is_feeler.is_empty()
+  if not is_depth and @digits_of(name.trim()) is some(digits) {
+    if digits.to_int() != @feelers + 1 { fail Problem.out_of_order(@feelers + 1) }
+    @feelers += 1
+    @is_feeler.push(true)
+  } else {
+    @is_feeler.push(false)
+  }
+}
+
+// What follows the prefix, if this is a feeler's name.
+fn Header.digits_of(self, name: [u8]) -> [u8]? {
+  if not name.starts_with_no_case_ascii(@prefix) { return none }
+  digits = name[@prefix.size..]
+  if not digits.is_empty() and digits.all(byte => byte.is_digit()) { digits } else { none }
+}
