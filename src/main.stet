@@ -5,6 +5,7 @@ import io
 import system
 import ./canvas { Canvas }
 import ./ignore { FeelerList }
+import ./las
 import ./length { Bounded, Positive }
 import ./lines { Line }
 import ./page { Page }
@@ -22,6 +23,7 @@ data Options {
   step: Positive = 0.1,  // the depth that one profile covers. A page has 100
   relief: Relief = 20,  // how many pixels high the warning limit is drawn
   title: Text?,  // the heading of each page, in place of the log's file name
+  las: Text?,  // read the log as LAS 2.0, whose feelers are named PREFIX and then a number
   missing: List<Bounded>,  // a radius that stands for a missing reading, as empty ones then do
   ignore: List<FeelerList>,  // feelers whose readings are all taken as missing, such as 7,12
 }
@@ -33,6 +35,7 @@ Options is cli.Cli {
   warn as "--warn LIMIT",
   step as "--step DEPTH",
   relief as "--relief PIXELS",
+  las as "--las PREFIX",
   missing as "--missing VALUE",
   ignore as "--ignore FEELERS"
 }
@@ -70,7 +73,7 @@ fn run(options: Options) {
     limit: options.warn,
     step: options.step,
     relief: options.relief,
-    allows_dropouts: not options.missing.is_empty(),
+    allows_dropouts: options.las is not none or not options.missing.is_empty(),
     ignored: ignore.union(options.ignore),
   }
 
@@ -83,7 +86,8 @@ fn run(options: Options) {
   input = io.reader_or_stdin(options.log.path())
   prepare_folder(folder)
 
-  var parser = rings.Parser(missing), splitter = lines.Splitter()
+  header = options.las.map(prefix => las.Header(prefix))
+  var parser = rings.Parser(missing, header), splitter = lines.Splitter()
   var plot: Plotter? = none
   each_line(input, edit splitter, line => {
     invariant is_in_step(parser, plot)

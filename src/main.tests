@@ -272,6 +272,85 @@ test "ignoring a feeler that the log lacks, or all of them, is refused with no p
   })
 }
 
+test "a LAS log is plotted from its feelers' columns alone" with scenarios {
+  with_tool(() => {
+    log = """
+      ~Version information
+       VERS.   2.0 : CWLS log ASCII standard
+       WRAP.   NO  : one line for each depth
+      ~Well information
+      #MNEM.UNIT  VALUE : DESCRIPTION
+       STRT.M  1500.2 : start
+       STOP.M  1500.0 : stop
+       NULL .  -999.2500: null value
+       WELL.   No. 7 : well
+      ~curve information
+       DEPT.M      : depth
+       TENS.LB     : tension
+       FING01.MM   : feeler 1
+       Fing02 .MM  : feeler 2
+       TIME.       : clock
+       FING03.MM   : feeler 3
+       FINGMAX.MM  : widest radius
+      ~Other
+       Logged going up
+      ~A  DEPT TENS FING01 FING02 TIME FING03 FINGMAX
+       1500.2  1200     50  50       10:15:00  50  50
+       1500.1  -999.25  50  53       10:15:01  50  53
+       1500.0  1.2E+03  50  -999.25  10:15:02  50  99
+      """
+    write_file("log", "{log}\n")
+    stdout = "page-0001.png: depth 1500.2 to 1500, 1 mark, 0 hidden, 1 incomplete\n"
+    expect run_command("log {options} --las fing") == CommandResult { stdout }
+
+    write_file("log", "1500.2,50,50,50\n1500.1,50,53,50\n1500.0,50,,50\n")
+    expect run_command("log --normal 50 --warn 2 -o plain --missing 0") == CommandResult { stdout }
+    are_alike = read_file_bytes("plots/page-0001.png") == read_file_bytes("plain/page-0001.png")
+    expect are_alike
+  })
+}
+
+test "a LAS log may have NULL, another stand-in and ignored feelers at once" with scenarios {
+  with_tool(() => {
+    log = "~W\nNULL. -999.25 :\n~C\nMD.FT :\nR1. :\nR2. :\nR3. :\nR4. :\n~A\n"
+      + "1.0 50 0 47 60\n1.1 50 NaN 50 -999.25\n1.2 9999 -1 50 60\n1.3 50 0 -999.25 60\n"
+    input = log.replace("\n", each("\n", "\r\n", "\r"))
+    stdout = "page-0001.png: depth 1 to 1.3, 1 mark, 0 hidden, 2 incomplete\n"
+    expect run_command("- {options} --las R --missing 9999 --ignore 4,2,4", input: input)
+      == CommandResult { stdout }
+  })
+}
+
+test "a bad LAS log is refused with its reason, and any line" with scenarios {
+  with_tool(() => {
+    for (log, expected) in [
+      (
+        "~V\nWRAP. YES :\n~C\nDEPT.M :\nR1.MM :\nR2.MM :\n~A\n1.0\n50 50\n",
+        refusal(1, "line 2: WRAP has to be NO"),
+      ),
+      (
+        "~C\nDEPT.M :\nR1.MM :\nR3.MM :\nR2.MM :\n~A\n1.0 50 50 50\n",
+        refusal(1, "line 4: the feelers aren't in order, since this should be number 2"),
+      ),
+      (
+        "~C\nD.\nF1.\n~A\n1 50\n",
+        refusal(
+          1,
+          "line 4: there are no feelers, since no column after the depth is named R and then digits",
+        ),
+      ),
+      ("~C\nD.\nR1.\n~A\n1\n", refusal(1, "line 5: this ring has 1 field, but ~C lists 2 columns")),
+      ("~C\nD.\nR1.\n~A\n1 50\n2 5", cut_off(6)),
+      ("~C\nD.\nR1.\n~A", refusal(1, "the log has no rings")),
+      ("~C\nD.\nR1.\n1.0 50\n", refusal(1, "the log has no rings")),
+    ] {
+      write_file("log", log)
+      expect run_command("log {options} --las R") == expected
+      expect read_file_bytes("plots/page-0001.png") is none
+    }
+  })
+}
+
 test "an option that's out of range is refused" with scenarios {
   with_tool(() => {
     for (good, bad) in [

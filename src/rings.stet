@@ -1,5 +1,7 @@
 // Reads a caliper log a line at a time. Each line is a ring: a depth, and then the radius that each
-// feeler measured there. Only the latest ring is kept.
+// feeler measured there. Only the latest ring is kept. A LAS log has a header first, and its
+// rings may have other columns too.
+import ./las { Header }
 import ./length { Bounded, Radius, Reading }
 
 // Whether the tool was going down the well or coming up.
@@ -18,6 +20,8 @@ pub type Problem =
   | depth_turns_back
   | names_dont_fit(fields: Int, names: Int)
   | second_names
+  | bad_header(las.Problem)
+  | columns_dont_fit(fields: Int, columns: Int)
 
 pub Problem is Shown {
   fn text(self) -> Text {
@@ -31,6 +35,9 @@ pub Problem is Shown {
       :names_dont_fit(fields, names) =>
         "this ring has {fields} fields, but the column names number {names}"
       :second_names => "this is a second line of column names"
+      :bad_header(problem) => "{problem}"
+      :columns_dont_fit(fields, columns) =>
+        "this ring has {fields.with_noun("field", "fields")}, but ~C lists {columns} columns"
     }
   }
 }
@@ -46,6 +53,7 @@ pub data Missing {
 
 pub type Parser {
   pub readonly missing: Missing,
+  pub readonly header: Header?,  // Only a LAS log has one.
   pub readonly ring_count: Int = 0,
   pub readonly depth: Bounded = 0,
   pub readonly radii: List<Reading> = [],
@@ -54,14 +62,18 @@ pub type Parser {
 }
   claim @ring_count >= 0
 
-pub fn Parser.new(missing: Missing = Missing {}) -> Parser { Parser { missing } }
+pub fn Parser.new(missing: Missing = Missing {}, header: Header? = none) -> Parser {
+  Parser { missing, header }
+}
+
+pub spec fn Parser.is_in_header(self) -> Bool { @header is some(header) and not header.is_done() }
 
 spec fn Parser.is_names(self, text: [u8]) -> Bool {
-  @ring_count == 0 and text.starts_with_no_case_ascii("dept")
+  @header is none and @ring_count == 0 and text.starts_with_no_case_ascii("dept")
 }
 
 pub spec fn Parser.skips(self, text: [u8]) -> Bool {
-  text.is_empty() or text[0] == '#' or (@is_names(text) and @name_count is none)
+  text.is_empty() or text[0] == '#' or @is_in_header() or (@is_names(text) and @name_count is none)
 }
 
 pub spec fn Parser.name_count_after(self, text: [u8]) -> Int? {
@@ -73,13 +85,17 @@ pub spec fn Parser.names_fit(self, radii: [Reading]) -> Bool {
 }
 
 // Returns true if the line is a ring, which is then in `depth` and `radii`. Returns false for a
-// blank line, a comment, or the one line of column names above the first ring.
+// blank line, a comment, a line of a LAS header, or the one line of column names above the first
+// ring.
 pub fn Parser.parse_line(edit self, line: [u8], has_end: Bool) -> Bool {
   // Any other line is a ring or is refused.
-  claim (succeeds and not result) == (old self).skips(line.trim())
+  claim ((succeeds and not result) or (fails and (old self).is_in_header()))
+    == (old self).skips(line.trim())
   claim if succeeds and not result {
-    identical(self, Parser { ..old self, name_count: @name_count })
+    identical(self, Parser { ..old self, name_count: @name_count, header: @header })
   }
+
+  claim (old self).is_in_header() or @header == old @header
 
   claim if succeeds and result { @ring_count == old @ring_count + 1 and not @radii.is_empty() }
 
@@ -103,9 +119,13 @@ pub fn Parser.parse_line(edit self, line: [u8], has_end: Bool) -> Bool {
 
   text = line.trim()
   if text.is_empty() or text[0] == '#' { return false }
+  if edit @header is some(header) and not header.is_done() {
+    header.add_line(text) catch problem { fail Problem.bad_header(problem) }
+    return false
+  }
 
   // If any line that isn't numbers counted as column names, a garbled first ring would be lost.
-  if @ring_count == 0 and text.starts_with_no_case_ascii("dept") {
+  if @header is none and @ring_count == 0 and text.starts_with_no_case_ascii("dept") {
     if @name_count is not none { fail Problem.second_names }
     @name_count = count_names(text)
     return false
@@ -115,7 +135,7 @@ pub fn Parser.parse_line(edit self, line: [u8], has_end: Bool) -> Bool {
   if not has_end { fail Problem.no_line_end }
 
   expected = @radii.size
-  depth = parse_fields(text, @missing, edit @radii)
+  depth = parse_fields(text, @missing, @header, edit @radii)
   if @radii.is_empty() { fail Problem.no_radii }
   if @ring_count > 0 {
     if @radii.size != expected { fail Problem.wrong_count(@radii.size, expected) }
@@ -144,20 +164,29 @@ fn count_names(text: [u8]) -> Int {
   names
 }
 
-// Returns the depth, and replaces `radii` with the rest of the fields.
-fn parse_fields(text: [u8], missing: Missing, edit radii: List<Reading>) -> Bounded {
+// Returns the depth, and replaces `radii` with the feelers' fields.
+fn parse_fields(
+  text: [u8],
+  missing: Missing,
+  header: Header?,
+  edit radii: List<Reading>,
+) -> Bounded {
   radii.clear()
 
   // A line keeps to one separator, so that "100,5 78,2" isn't taken for four numbers.
   has_commas = text.has(',')
   var at: Size = 0
   depth = next_field(text, edit at, has_commas) else fail Problem.bad_number(1)
+  var fields = 1
   while at <= text.size {
-    if missing.ignored.has(radii.size) {
+    fields += 1
+    if header is some(listed) and listed.is_feeler.get(fields - 1) != true {
+      _ = next_word(text, edit at, has_commas)
+    } else if missing.ignored.has(radii.size) {
       _ = next_word(text, edit at, has_commas)
       radii.push(none)
     } else if next_field(text, edit at, has_commas) is some(number) {
-      if missing.stand_ins.has(number) {
+      if missing.stand_ins.has(number) or header?.null == number {
         radii.push(none)
       } else {
         radius = Radius.of(number) else fail Problem.negative_radius(radii.size + 1)
@@ -166,8 +195,12 @@ fn parse_fields(text: [u8], missing: Missing, edit radii: List<Reading>) -> Boun
     } else if missing.allows_empty and next_word(text, edit at, has_commas).is_empty() {
       radii.push(none)
     } else {
-      fail Problem.bad_number(radii.size + 2)
+      fail Problem.bad_number(fields)
     }
+  }
+
+  if header is some(listed) and fields != listed.is_feeler.size {
+    fail Problem.columns_dont_fit(fields, listed.is_feeler.size)
   }
 
   depth

@@ -1,6 +1,6 @@
 // Returns each ring as "depth: radius radius", with "?" for a missing one.
-fn parse(log: Str, missing: Missing = Missing {}) -> List<Text> {
-  var parser = Parser(missing), found = List<Text>()
+fn parse(log: Str, missing: Missing = Missing {}, header: Header? = none) -> List<Text> {
+  var parser = Parser(missing, header), found = List<Text>()
   for line in log.lines() {
     if parser.parse_line(line, has_end: true) {
       radii =
@@ -63,6 +63,39 @@ test "an ignored feeler's field may hold anything, but has to be there" {
     == ["1: 7 ? 9", "2: 7 ? 9", "3: 7 ? 9", "4: 7 ? 9"]
   expect parse("1,7,{word},", missing) fails :bad_number(4)
   expect parse("1 7 {word}\n2 7", missing) fails :wrong_count(1, 2)
+}
+
+fn parse_las(rings: Str, missing: Missing = Missing {}) -> List<Text> {
+  header = "# well 7\n\n~W\nNULL. -9 :\n ~C\nD.\nA.\nR1.\n#R2.\nB.\nR2.\nC.\n~A\n"
+  parse("{header}{rings}", missing, Header("R"))
+}
+
+test "a LAS ring's other columns may hold any word" {
+  expect parse_las(each("1 -5 7\t10:15 8 #", "1,,7, a b ,8,", "\n# stuck\n1 ~ 7 -9 8 1E3"))
+    == ["1: 7 8"]
+}
+
+test "NULL is a stand-in beside the user's, and ignored feelers go by their own numbers" {
+  expect parse_las("-9 a -9.0 b 0 c") == ["-9: ? 0"]
+  expect parse_las("-9 a -9.0 b 0 c", Missing { stand_ins: [0] }) == ["-9: ? ?"]
+  expect parse_las("1 a 7 b x c", Missing { ignored: Set.of([1]) }) == ["1: 7 ?"]
+  expect parse_las("1,a,7,b,,c") fails :bad_number(5)
+  expect parse_las("1 a 7 b -8 c") fails :negative_radius(2)
+}
+
+test "a LAS ring has exactly one field for each column" {
+  expect parse_las("1") fails :columns_dont_fit(1, 6)
+  expect parse_las("1 a 7 b 8") fails :columns_dont_fit(5, 6)
+  expect parse_las("0 a 7 b 8 c\n{each("1 a 7 b 8 c x", "1,a,7,b,8,c,")}") fails :columns_dont_fit(
+    7,
+    6,
+  )
+}
+
+test "everything after ~A is a ring, by the rules for any other" {
+  expect parse_las(each("~Other", "~A", "DEPT A R1 B R2 C")) fails :bad_number(1)
+  expect parse_las("1 a 7e0 b 8 c") fails :bad_number(3)
+  expect parse_las("1 a 7 b 8 c\n2 a 7 b 8 c\n-9 a 7 b 8 c") fails :depth_turns_back
 }
 
 // Returns the first line that's refused, with the reason.
@@ -168,10 +201,10 @@ test "every short line is read as the plain version reads it" {
     line = padded.trim()
     var radii = List<Reading>()
     if plain_fields(line, missing) is some(numbers) {
-      expect parse_fields(line, missing, edit radii) == numbers[0]
+      expect parse_fields(line, missing, none, edit radii) == numbers[0]
       expect radii.map(radius => radius?.units) == numbers[1..].map(number => number?.units)
     } else {
-      expect parse_fields(line, missing, edit radii) fails _
+      expect parse_fields(line, missing, none, edit radii) fails _
     }
   }
 }
