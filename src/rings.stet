@@ -51,6 +51,10 @@ pub data Missing {
   ignored: Set<Size> = Set(),
 }
 
+fn Missing.is_empty(self) -> Bool {
+  @stand_ins.is_empty() and not @allows_empty and @ignored.is_empty()
+}
+
 pub type Parser {
   pub readonly missing: Missing,
   pub readonly header: Header?,  // Only a LAS log has one.
@@ -135,7 +139,14 @@ pub fn Parser.parse_line(edit self, line: [u8], has_end: Bool) -> Bool {
   if not has_end { fail Problem.no_line_end }
 
   expected = @radii.size
-  depth = parse_fields(text, @missing, @header, edit @radii)
+
+  // With constants, a plain log gets its own copy of the loop, which tests for nothing else.
+  depth = if @header is none and @missing.is_empty() {
+    parse_fields(text, Missing {}, none, edit @radii)
+  } else {
+    parse_fields(text, @missing, @header, edit @radii)
+  }
+
   if @radii.is_empty() { fail Problem.no_radii }
   if @ring_count > 0 {
     if @radii.size != expected { fail Problem.wrong_count(@radii.size, expected) }
@@ -165,7 +176,7 @@ fn count_names(text: [u8]) -> Int {
 }
 
 // Returns the depth, and replaces `radii` with the feelers' fields.
-fn parse_fields(
+inline fn parse_fields(
   text: [u8],
   missing: Missing,
   header: Header?,
@@ -210,6 +221,14 @@ fn parse_fields(
 // A field that isn't a number leaves it where it was.
 inline fn next_field(text: [u8], edit at: Size, has_commas: Bool) -> Bounded? {
   (number, number_end) = try length.scan(text, skip_blanks(text, at))
+
+  // Usually the separator comes next, and there's no need to look for blanks.
+  separator: u8 = if has_commas { ',' } else { ' ' }
+  if text.get(number_end) == separator {
+    at = number_end + 1
+    return number
+  }
+
   end = if has_commas { skip_blanks(text, number_end) } else { number_end }
   if end < text.size and text[end] != ',' and not is_blank(text[end]) { return none }
   at = end + 1
