@@ -22,3 +22,19 @@ awk 'BEGIN {
 }' | "$PROGRAM" - --normal 50 --warn 2 --step 1 --out wide > listing
 
 echo 'page-0001.png: depth 0 to 99, 99 marks, 0 hidden' | diff - listing
+
+# The same as LAS, with a dropout after each pit, and the first half of the feelers ignored.
+awk 'BEGIN {
+  print "~W\nNULL. -1 :\n~C\nDEPT.M :"
+  for (feeler = 1; feeler <= 20000; feeler++) print "R" feeler ".MM :"
+  print "~A"
+  for (ring = 0; ring < 100; ring++) {
+    printf "%d", ring
+    for (feeler = 1; feeler <= 20000; feeler++)
+      printf " %d", feeler == ring * 200 ? 53 : feeler == ring * 200 + 1 ? -1 : 50
+    print ""
+  }
+}' | "$PROGRAM" - --normal 50 --warn 2 --step 1 --out field --las R --ignore "$(seq -s , 10000)" \
+  > listing
+
+echo 'page-0001.png: depth 0 to 99, 49 marks, 0 hidden, 50 incomplete' | diff - listing

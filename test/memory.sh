@@ -7,13 +7,14 @@ if ! env time -f %M true 2> /dev/null; then
   exit 0
 fi
 
-# Plots a log into a new folder, checks the exit code, and prints the peak in KB.
+# Plots a log into a new folder with any more options, checks the exit code, and prints the peak in KB.
 peak() {
   expected_code=$1
   log=$2
+  shift 2
   rm -rf plots
   code=0
-  env time -o peak -f %M "$PROGRAM" "$log" --normal 50 --warn 2 --step 1000 --out plots \
+  env time -o peak -f %M "$PROGRAM" "$log" --normal 50 --warn 2 --step 1000 --out plots "$@" \
     > listing 2> errors || code=$?
   [ "$code" = "$expected_code" ] || { echo "exit code $code: $(cat errors)" >&2; exit 1; }
   tail -n 1 peak
@@ -53,6 +54,20 @@ log 30000 1000 '\n' | expect_peak "a log of 300 pages" $((short + slack)) 0 -
 log 2000000 1 ' ' > one-line
 expect_peak "a log with no line ends" $((short + slack + 2048)) 1 one-line
 echo "ridge-plot: line 1: it's over 1,000,000 bytes" | diff - errors
+
+# Prints the start of a LAS header, and then two million numbered lines of it.
+long_header() {
+  awk -v start="$1" 'BEGIN { print start; for (n = 1; n <= 2000000; n++) print "R" n ". :" }'
+}
+
+{ long_header '~W\nNULL. 40'; printf '~C\nD.\nR1.\nR2.\nR3.\n~A\n'; cat long; } |
+  expect_peak "a long LAS log with dropouts" $((short + slack)) 0 - --las R --missing 41 --ignore 1
+grep -q '100 incomplete' listing
+
+# Like a line, the list of columns stops growing at 1 MB.
+long_header '~C\nD.' > columns
+expect_peak "a header with endless columns" $((short + slack + 2048)) 1 columns --las R
+echo "ridge-plot: line 1000002: there are more columns than a ring could have fields" | diff - errors
 
 # Prints a page of rings whose radii vary by this much. They're wide, so that the page takes 7 MB,
 # and anything that grows with it stands out.

@@ -36,11 +36,19 @@ def read_png(path):
     return lambda x: rows[1 + x // 4 :: stride].translate(INKS[x % 4])
 
 
+def ink_for(departure):
+    return RED if departure > 20 else BLUE if departure < -20 else BLACK
+
+
 def trace(departures, baseline, spacing):
-    """Returns each column's top, bottom and ink. A departure is in tenths, which are pixels."""
+    """Returns each column's top, bottom and ink, or None in a gap. A departure is in pixels."""
     closed = departures + departures[:1]
-    points = [(baseline - closed[0], closed[0])]
-    for left, right in zip(closed, closed[1:]):
+    tips = [None if kept is None else (baseline - kept, kept) for kept in closed]
+    points = tips[:1]
+    for left, right, tip in zip(closed, closed[1:], tips[1:]):
+        if left is None or right is None:
+            points += [None] * (spacing - 1) + [tip]
+            continue
         for step in range(1, spacing + 1):
             # This is the nearest pixel to the straight line. A tie goes to the right feeler's side.
             climb = int(abs(right - left) * step / spacing + 0.5)
@@ -48,16 +56,17 @@ def trace(departures, baseline, spacing):
             points.append((y, left if step <= spacing / 2 else right))
 
     # The rows between two columns' points are shared out, and the left one gets any odd row.
-    reached = [[y] for y, _ in points]
+    reached = [point and [point[0]] for point in points]
     for x in range(1, len(points)):
+        if not (points[x - 1] and points[x]):
+            continue
         start, end = points[x - 1][0], points[x][0]
         between = range(start, end, 1 if end > start else -1)[1:]
         middle = (len(between) + 1) // 2
         reached[x - 1] += between[:middle][-1:]
         reached[x] += between[middle:][:1]
     return [
-        (min(rows), max(rows), RED if departure > 20 else BLUE if departure < -20 else BLACK)
-        for rows, (_, departure) in zip(reached, points)
+        point and (min(rows), max(rows), ink_for(point[1])) for rows, point in zip(reached, points)
     ]
 
 
@@ -71,7 +80,7 @@ def paint(strokes):
             inks[rows.start : rows.stop] = bytes([ink]) * len(rows)
 
     behind = None
-    for top, bottom, ink in reversed(strokes):
+    for top, bottom, ink in filter(None, reversed(strokes)):
         if behind is not None:
             fill(min(bottom, behind[1]) + 1, max(top, behind[0]) - 1, PAPER)
         fill(top, bottom, ink)
@@ -79,7 +88,33 @@ def paint(strokes):
     return inks
 
 
-def check(values, repeats):
+def field_log(rings, rng):
+    """Returns a LAS log with dropouts and two stuck feelers, and sets those readings to None."""
+    names = "".join(f"R{feeler + 1}.MM :\n" for feeler in range(len(rings[0])))
+    log = f"~W\nNULL. -999.25 :\n~C\nDEPT.M :\nTIME. :\n{names}~A\n"
+    for index, ring in enumerate(rings):
+        if index % 3 == 0:
+            loss = rng.choice([0, 0.3, 0.7, 0.9, 1])
+        fields = []
+        for feeler, value in enumerate(ring):
+            if feeler + 1 in (3, 5):
+                ring[feeler] = None
+                fields.append(rng.choice(["44", "NaN"]))
+            elif rng.random() < loss:
+                ring[feeler] = None
+                fields.append(rng.choice(["-999.250", "9999", ""]))
+            else:
+                fields.append(f"{50 + value / 10:.1f}")
+        log += f"{index},10:15,{','.join(fields)}\n"
+    return log
+
+
+def greatest(readings):
+    real = [departure for departure in readings if departure is not None]
+    return max(real, key=lambda departure: (abs(departure), departure), default=None)
+
+
+def check(values, repeats, has_gaps=False):
     """Plots four pages, each rougher than the last, with three rings to a profile."""
     rng = random.Random(1)
     rings = [
@@ -92,8 +127,11 @@ def check(values, repeats):
         for index, ring in enumerate(rings)
     )
     feelers = values * repeats
-    folder = f"{feelers}-feelers"
+    folder = f"{feelers}-feelers-{has_gaps}"
     command = [os.environ["PROGRAM"], *f"- --normal 50 --warn 2 --step 3 --out {folder}".split()]
+    if has_gaps:
+        log = field_log(rings, rng)
+        command += "--las R --missing 9999 --ignore 3,5".split()
     subprocess.run(command, input=log.encode(), check=True)
 
     assert len(os.listdir(folder)) == 4
@@ -103,12 +141,13 @@ def check(values, repeats):
         profiles = []
         for row in range(100):
             band = rings[page * 300 + row * 3 :][:3]
-            kept = [max(readings, key=lambda d: (abs(d), d)) for readings in zip(*band)]
+            kept = [greatest(readings) for readings in zip(*band)]
             profiles.append(trace(kept, FRONT_BASELINE - 10 * row, max(WIDTH // feelers, 1)))
         for x, strokes in enumerate(zip(*profiles), LEFT):
             assert column(x)[TOP : BOTTOM + 1] == paint(strokes), f"{path} differs in column {x}"
 
 
-check(8, repeats=3)  # Level stretches join slopes, and feelers are 40 columns apart.
-check(56, repeats=1)  # They're 17 apart, which leaves the plot a little narrower.
-check(1001, repeats=1)  # They're in neighboring columns, on a wider page.
+for gaps in (False, True):
+    check(8, repeats=3, has_gaps=gaps)  # Level stretches join slopes, and feelers are 40 apart.
+    check(56, repeats=1, has_gaps=gaps)  # They're 17 apart, which leaves the plot narrower.
+    check(1001, repeats=1, has_gaps=gaps)  # They're in neighboring columns, on a wider page.
