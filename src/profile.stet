@@ -125,34 +125,76 @@ pub fn Projection.trace(self, band: Band, baseline: Int) -> List<Stroke?> {
     line_meets_tips(self, band, baseline)
   }
 
-  spacing = @spacing()
+  spec spacing = @spacing()
   var strokes = List<Stroke?>()
   strokes.reserve(@columns())
-  var from = @point(band.departure(0), baseline)
-  strokes.push(from.map(dot))
+  strokes.push(@point(band, baseline, 0).map(dot))
   proof line_at(self, band, baseline, 0, 0)
-  for feeler in 1..@feelers + 1 {
-    // The line is traced as far as the previous feeler's column, and `from` is its point.
-    invariant strokes.size == (feeler - 1) * spacing + 1 and @is_traced(band, baseline, strokes)
-    invariant from?.y == @tip(band, baseline, (feeler - 1) % @feelers)
-    invariant from?.y == @line(band, baseline, strokes.size - 1)
-    invariant every f in 0..min(feeler, @feelers) {
+  for feeler in 0..@feelers {
+    // The line is traced as far as this feeler's column.
+    invariant strokes.size == feeler * spacing + 1 and @is_traced(band, baseline, strokes)
+    invariant every f in 0..min(feeler + 1, @feelers) {
       f * spacing < strokes.size and strokes[f * spacing]?.ink == @ink_at(band, f)
     }
 
-    to = @point(band.departure(feeler % @feelers), baseline)
-    prove to?.y == @tip(band, baseline, feeler % @feelers)
-    if from is some(start) and to is some(end) {
-      add_slope(edit strokes, start, end, spacing)
-    } else {
-      strokes.grow_by(spacing - 1, none)
-      strokes.push(to.map(dot))
-    }
-
-    from = to
+    @trace_to_next(edit strokes, band, baseline, feeler)
   }
 
   strokes
+}
+
+// Carries the profile on from a feeler's column to the next one's.
+fn Projection.trace_to_next(
+  self,
+  edit strokes: List<Stroke?>,
+  band: Band,
+  baseline: Int,
+  feeler: Size,
+) {
+  spec size = (old strokes).size
+  proved require band.feelers() == @feelers and feeler < @feelers
+  proved require strokes.size == feeler * @spacing() + 1 and @is_traced(band, baseline, strokes)
+  claim strokes.size == size + @spacing() and @is_traced(band, baseline, strokes)
+  claim every x in 0..size { strokes[x]?.ink == (old strokes)[x]?.ink }
+  claim strokes[strokes.size - 1]?.ink == @ink_at(band, (feeler + 1) % @feelers)
+
+  spacing = @spacing()
+  next = @point(band, baseline, (feeler + 1) % @feelers)
+  (some(from), some(to)) = (@point(band, baseline, feeler), next) else {
+    proof line_at(self, band, baseline, feeler, 0)
+    for step in 1..spacing + 1 {
+      invariant strokes.size == size + step - 1 and @is_traced(band, baseline, strokes)
+      invariant every x in 0..size { strokes[x] == (old strokes)[x] }
+      invariant if step > spacing { strokes[strokes.size - 1]?.ink == next?.ink }
+
+      proof line_at(self, band, baseline, feeler, step - 1)
+      proof line_at(self, band, baseline, feeler, step)
+      strokes.push(if step == spacing { next.map(dot) } else { none })
+    }
+
+    return
+  }
+
+  proof line_at(self, band, baseline, feeler, 0)
+  var last_y = from.y
+  for step in 1..spacing + 1 {
+    invariant strokes.size == size + step - 1 and @is_traced(band, baseline, strokes)
+    invariant last_y == @line(band, baseline, strokes.size - 1)
+    invariant every x in 0..size { strokes[x]?.ink == (old strokes)[x]?.ink }
+    invariant if step > spacing { strokes[strokes.size - 1]?.ink == to.ink }
+
+    y = from.y + interpolate(to.y - from.y, step, spacing)
+    prove y == @line(band, baseline, strokes.size) by {
+      line_at(self, band, baseline, feeler, step)
+    }
+
+    join(edit strokes, last_y, Point {
+      y,
+      ink: if 2 * step <= spacing { from.ink } else { to.ink },
+    })
+
+    last_y = y
+  }
 }
 
 proof fn line_at(projection: Projection, band: Band, baseline: Int, feeler: Int, step: Int) {
@@ -187,27 +229,16 @@ proof fn line_meets_tips(projection: Projection, band: Band, baseline: Int) {
 
 data Point { y: Int, ink: Ink }
 
-fn Projection.point(self, kept: Bounded?, baseline: Int) -> Point? {
-  departure = try kept
+fn Projection.point(self, band: Band, baseline: Int, feeler: Size) -> Point? {
+  require feeler < band.feelers()
+  claim result?.y == @tip(band, baseline, feeler) and result?.ink == @ink_at(band, feeler)
+
+  departure = try band.departure(feeler)
   ink = marks.damage_of(departure, @limit).map(ink_for) else :black
   Point { y: baseline - @rise(departure), ink }
 }
 
 fn dot(point: Point) -> Stroke { Stroke { top: point.y, bottom: point.y, ink: point.ink } }
-
-// Carries the line on from one feeler's point, which is in the last column, to the next one's.
-fn add_slope(edit strokes: List<Stroke?>, from: Point, to: Point, spacing: Int) {
-  var last_y = from.y
-  for step in 1..spacing + 1 {
-    y = from.y + interpolate(to.y - from.y, step, spacing)
-    join(edit strokes, last_y, Point {
-      y,
-      ink: if 2 * step <= spacing { from.ink } else { to.ink },
-    })
-
-    last_y = y
-  }
-}
 
 // Returns `change * step / steps` to the nearest whole number. It divides first, since a wild
 // reading can be far enough off the page for that product to overflow.
