@@ -37,6 +37,8 @@ pub Misfit is Shown {
 
 // Checks the ignored feelers against the number that the log has.
 pub fn check(ignored: Set<Size>, feelers: Size) {
+  claim succeeds == (ignored.size != feelers and every feeler in ignored { feeler < feelers })
+
   for feeler in ignored {
     if feeler >= feelers { fail Misfit.no_such_feeler(feeler, feelers) }
   }

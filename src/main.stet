@@ -150,6 +150,9 @@ fn plot_line(
   claim if (old plot) is none { save_page never called }
   claim before Plotter.new(_, _, ring) { (old parser).names_fit(ring) }
 
+  // Nor is there one unless the ignored feelers fit that ring.
+  claim before Plotter.new(given, _, ring) { ignore.check(given.ignored, ring.size) returned _ }
+
   // A page that the plotter is done with gets saved.
   claim if succeeds { save_page never failed }
   claim fails or Plotter.emit_page never called or save_page returned _

@@ -233,6 +233,9 @@ fn Plotter.draw_band(edit self) {
     depth == (old @settings).depth_label((old @extent).band_on(on, old @settings))
   }
 
+  // The only feelers that a NO DATA mark leaves out are those that the heading is given.
+  claim before Page.add(_, _, _, _, ignored) { ignored == (old @settings).ignored }
+
   row = @row_at(@extent.last_depth) else panic("a page's last ring is on that page")
   @page.add(
     @band,

@@ -109,6 +109,12 @@ pub spec fn Projection.is_traced(self, band: Band, baseline: Int, strokes: [Stro
     }
 }
 
+pub spec fn is_gap(band: Band, feeler: Int) -> Bool {
+  require 0 <= feeler < band.feelers()
+
+  every ring in band.rings { ring[feeler] is none }
+}
+
 pub fn Projection.trace(self, band: Band, baseline: Int) -> List<Stroke?> {
   require band.feelers() == @feelers
   claim result.size == @columns() and @is_traced(band, baseline, result)
@@ -123,6 +129,14 @@ pub fn Projection.trace(self, band: Band, baseline: Int) -> List<Stroke?> {
     }
   } by {
     line_meets_tips(self, band, baseline)
+  }
+
+  // Nothing is drawn for a feeler with no reading, all the way to the points on either side of it.
+  claim every x in 0..result.size {
+    (left, right) = (x / @spacing(), x / @spacing() + if x % @spacing() == 0 { 0 } else { 1 })
+    (result[x] is none) == (is_gap(band, left % @feelers) or is_gap(band, right % @feelers))
+  } by {
+    line_in_column(self, band, baseline, x)
   }
 
   spec spacing = @spacing()
@@ -216,6 +230,16 @@ proof fn line_at(projection: Projection, band: Band, baseline: Int, feeler: Int,
   prove if step == spacing {
     (feeler * spacing + step) / spacing == feeler + 1 and (feeler * spacing + step) % spacing == 0
   }
+}
+
+proof fn line_in_column(projection: Projection, band: Band, baseline: Int, x: Int) {
+  spec spacing = projection.spacing()
+
+  require band.feelers() == projection.feelers and x >= 0
+
+  claim (projection.line(band, baseline, x) is none)
+    == (is_gap(band, x / spacing % band.feelers())
+      or (x % spacing != 0 and is_gap(band, (x / spacing + 1) % band.feelers())))
 }
 
 proof fn line_meets_tips(projection: Projection, band: Band, baseline: Int) {

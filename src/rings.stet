@@ -55,6 +55,27 @@ fn Missing.is_empty(self) -> Bool {
   @stand_ins.is_empty() and not @allows_empty and @ignored.is_empty()
 }
 
+// Whether the readings leave out every ignored feeler and every stand-in.
+pub spec fn Missing.is_left_out(self, radii: [Reading], header: Header?) -> Bool {
+  opaque
+
+  every f in 0..radii.size {
+    if radii[f] is some(radius) {
+      not @ignored.has(f) and not @stand_ins.has(radius) and header?.null != radius
+    }
+  }
+}
+
+// Whether each reading that's missing has an option or a NULL to account for it.
+pub spec fn Missing.accounts_for(self, radii: [Reading], header: Header?) -> Bool {
+  opaque
+
+  @allows_empty
+    or not @stand_ins.is_empty()
+    or header?.null is not none
+    or every f in 0..radii.size { radii[f] is not none or @ignored.has(f) }
+}
+
 pub type Parser {
   pub readonly missing: Missing,
   pub readonly header: Header?,  // Only a LAS log has one.
@@ -102,6 +123,12 @@ pub fn Parser.parse_line(edit self, line: [u8], has_end: Bool) -> Bool {
   claim (old self).is_in_header() or @header == old @header
 
   claim if succeeds and result { @ring_count == old @ring_count + 1 and not @radii.is_empty() }
+
+  // No stand-in or ignored field passes for a reading, and none goes missing unasked.
+  claim identical(@missing, old @missing)
+  claim if succeeds and result {
+    @missing.is_left_out(@radii, @header) and @missing.accounts_for(@radii, @header)
+  }
 
   // A ring with no line end is refused for that, whatever else is wrong with it.
   claim (fails Problem.no_line_end)
@@ -182,6 +209,10 @@ inline fn parse_fields(
   header: Header?,
   edit radii: List<Reading>,
 ) -> Bounded {
+  claim if succeeds {
+    missing.is_left_out(radii, header) and missing.accounts_for(radii, header)
+  }
+
   radii.clear()
 
   // A line keeps to one separator, so that "100,5 78,2" isn't taken for four numbers.
@@ -190,6 +221,8 @@ inline fn parse_fields(
   depth = next_field(text, edit at, has_commas) else fail Problem.bad_number(1)
   var fields = 1
   while at <= text.size {
+    invariant missing.is_left_out(radii, header) and missing.accounts_for(radii, header)
+
     fields += 1
     if header is some(listed) and listed.is_feeler.get(fields - 1) != true {
       _ = next_word(text, edit at, has_commas)
