@@ -106,6 +106,7 @@ fn Horizon.paint(self, profile: [Stroke?], edit canvas: Canvas) {
   }
 
   for column, part in profile {
+    // The columns so far are painted, and the rest are as they were.
     invariant every x in 0..canvas.width {
       every y in 0..canvas.height() {
         canvas.get(x, y) == @painted(profile[..column], x - @frame.left, y, (old canvas).get(x, y))

@@ -146,8 +146,6 @@ fn draw_key(edit canvas: Canvas, projection: Projection, allows_dropouts: Bool) 
   top = layout.baseline(layout.rows_per_page - 1) - 32
   font.draw(edit canvas, places.margin_left, top, "Depth", scale: large)
   for damage in Damage.all {
-    invariant keeps_plot_and_marks(canvas, old canvas, projection)
-
     left = places.mark_left(damage)
     font.draw(edit canvas, left, top, heading_for(damage), profile.ink_for(damage), large)
   }

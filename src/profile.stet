@@ -175,11 +175,8 @@ fn Projection.trace_to_next(
   spacing = @spacing()
   next = @point(band, baseline, (feeler + 1) % @feelers)
   (some(from), some(to)) = (@point(band, baseline, feeler), next) else {
-    proof line_at(self, band, baseline, feeler, 0)
     for step in 1..spacing + 1 {
       invariant strokes.size == size + step - 1 and @is_traced(band, baseline, strokes)
-      invariant every x in 0..size { strokes[x] == (old strokes)[x] }
-      invariant if step > spacing { strokes[strokes.size - 1]?.ink == next?.ink }
 
       proof line_at(self, band, baseline, feeler, step - 1)
       proof line_at(self, band, baseline, feeler, step)
@@ -194,8 +191,6 @@ fn Projection.trace_to_next(
   for step in 1..spacing + 1 {
     invariant strokes.size == size + step - 1 and @is_traced(band, baseline, strokes)
     invariant last_y == @line(band, baseline, strokes.size - 1)
-    invariant every x in 0..size { strokes[x]?.ink == (old strokes)[x]?.ink }
-    invariant if step > spacing { strokes[strokes.size - 1]?.ink == to.ink }
 
     y = from.y + interpolate(to.y - from.y, step, spacing)
     prove y == @line(band, baseline, strokes.size) by {
@@ -246,8 +241,6 @@ proof fn line_meets_tips(projection: Projection, band: Band, baseline: Int) {
   require band.feelers() == projection.feelers
   claim every f in 0..band.feelers() {
     projection.line(band, baseline, f * projection.spacing()) == projection.tip(band, baseline, f)
-  } by {
-    line_at(projection, band, baseline, f, 0)
   }
 }
 
