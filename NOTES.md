@@ -1,7 +1,7 @@
 # Notes
 
 ## Open questions
-None.
+- Should a `NULL` line that has lost its dot, as in `NULL 9999 :`, be refused? The ticket has it skipped like any other header line, so 9999 is then marked as a pit.
 
 ## Rules that must always hold
 1. A farther profile never shows through nearer ground, and whatever isn't behind nearer ground is drawn. A gap adds no ground, and takes none away.

@@ -21,12 +21,15 @@ That saves two pages in out/well-7, and lists them:
 | `--step DEPTH` | The depth that one profile covers, 0.1 by default. A page has 100 profiles. |
 | `--relief PIXELS` | How high the warning limit is drawn, from 1 to 1000, and 20 by default. Less relief hides less. |
 | `--title TEXT` | The pages' heading, in place of the log's file name. |
+| `--las PREFIX` | Read the log as LAS 2.0, whose feelers are named PREFIX and then a number. |
+| `--missing VALUE` | A stand-in for a missing reading, such as -999.25. Empty radii are then missing too. |
+| `--ignore 7,12` | Feelers that are stuck or dead. All of their readings are taken as missing. |
 
 It exits with 0 when the whole log is plotted, damaged or not, with 1 for a bad log, and with 2 for a bad option or a file that can't be read or written. That includes standard output, so `| head` stops the run with a message.
 
 ## The log
 
-The log is plain text, so a LAS or DLIS file has to be exported first. Each line is a ring: a depth, and then each feeler's radius, in order around the pipe. Separate them with commas or with blanks. A line may end in LF, CR LF or CR, and may have up to a million bytes. Name `-` as the log to read standard input.
+The log is plain text, or LAS with `--las`. A DLIS file has to be exported first. In a plain log, each line is a ring: a depth, and then each feeler's radius, in order around the pipe. Separate them with commas or with blanks. A line may end in LF, CR LF or CR, and may have up to a million bytes. Name `-` as the log to read standard input.
 
     # Comments and blank lines are ignored.
     depth,f1,f2,f3,f4
@@ -39,12 +42,38 @@ Every ring needs its line end, even the last, since the log may otherwise have b
 
 Any units will do, if the options use the same ones. Depths may rise or fall, and may repeat, but can't turn back.
 
+### LAS
+
+With `--las FING`, this has two feelers, and one missing reading:
+
+    ~Well
+    NULL.      -999.25 : no reading
+    ~Curves
+    DEPT.M             : depth
+    FING01.MM          : feeler 1
+    FING02.MM          : feeler 2
+    FINGMAX.MM         : not a feeler
+    ~A
+    1500.00  78.5  -999.25  78.5
+
+A section is known by the letter after its `~`, and case doesn't matter anywhere in the header. `~C` lists the columns, each with a dot after its name. The first is the depth. The feelers are the later ones named PREFIX and then only digits, and have to be numbered 1, 2, 3… in order. Other columns may hold any word. `NULL` in `~W` is a stand-in, and may be given once. `WRAP` in `~V` has to be `NO`, if it's given. The rest of the header is skipped.
+
+Everything after `~A` is rings, with one field for each column. The rules for comments, line ends, separators, numbers and depths are those of a plain log.
+
+### Missing readings
+
+A radius that equals a stand-in as a number is missing, in either kind of log. So is an empty one between commas, if you give `--missing`. Any other empty or negative radius is refused, and a depth is always read as it stands.
+
+An ignored feeler's field may hold anything, and the feeler keeps its number and its place. It's a bad option to ignore a feeler that the log lacks, or all of them.
+
+### Limits
+
 Some faults can't be told from a log's text, so look out for them yourself:
 
 - A log that was cut between lines passes for whole. Check the last depth in the listing.
-- Every column after the depth is taken for a feeler, even one of tension.
-- A stand-in for a missing reading, such as 0 or 9999, is taken for a reading. It's marked as damage, in place of any lesser damage of that kind on its row.
-- A ring that has lost the line end before it is lost too, if it has joined a comment. So is one with blanks that has joined names with commas, as in `depth,f1,f2 1.0 54 50`, since it reads as part of the last name.
+- In a plain log, every column after the depth is taken for a feeler, even one of tension.
+- A stand-in for a missing reading, such as 0 or 9999, is taken for a reading unless `--missing` or `NULL.` gives it, and so is a stuck feeler's unless it's ignored. It's marked as damage, in place of any lesser damage of that kind on its row.
+- A ring that has lost the line end before it is lost too, if it has joined a comment or the `~A` line. So is one with blanks that has joined names with commas, as in `depth,f1,f2 1.0 54 50`, since it reads as part of the last name.
 
 ## Reading a page
 
@@ -54,6 +83,9 @@ Some faults can't be told from a log's text, so look out for them yourself:
 - `▲ 3.27 F14` in the margin says that this profile's worst pit is 3.27 deep, at feeler 14. `▼` is its worst dent.
 - `HIDDEN F14` says that feeler 14 has damage of that kind whose tip you can't see. It's behind nearer ground, runs off the plot, or lost its place in the profile to a departure the other way.
 - `HIDDEN F14 +2` says that two more feelers have such damage, which may be anywhere around the pipe. To see them, try a lower `--relief` or a shorter `--step`.
+- A feeler with no real reading on a row is a gap in that profile, from one neighbor's point to the other's. A gap hides nothing, and uncovers nothing. A feeler between two gaps is a single pixel.
+- `NO DATA F7 +2` says that feeler 7 and two later ones each lack a reading in at least one of that row's rings. The listing counts such rows apart from the marks, as `, 3 incomplete`.
+- Ignored feelers are left out of that mark. Every page's heading names them instead, and counts any that don't fit.
 
 It holds one page, at two bits a pixel, with two horizon arrays and the current profile, and writes each file a piece at a time. A 5 km log with 120 million readings (740 MB, 500 pages) took 2.2 seconds and 1.4 MB of memory.
 
@@ -62,7 +94,7 @@ It holds one page, at two bits a pixel, with two horizon arrays and the current 
 The proofs run from a line that has been read as a ring to the pixels of the plot, and to the call that letters each mark.
 
 **Rings**
-- A line is only skipped if it's blank, a comment, or the one line of column names above the first ring. Any other is added to the plot as the ring that was read from it, or the run fails. Splitting the log into lines and reading their numbers are only tested.
+- A line is only skipped if it's blank, a comment, in a LAS header, or the one line of column names above the first ring. Any other is added to the plot as the ring that was read from it, or the run fails. Splitting the log into lines, reading their numbers, and reading a LAS header and finding its end are only tested.
 - A ring that has no line end is never plotted. The run fails, and saves no more pages. Telling whether a line had its end is only tested.
 - If a log has column names, no page is saved unless its first ring has a field for each, and no more. Counting the names is only tested.
 - A finished page has every ring that was added since it began, on the row that stands for its depth, and no others. Its rows were drawn from front to back, each once. The depths that are written beside the rows are only tested.
@@ -70,7 +102,7 @@ The proofs run from a line that has been read as a ring to the pixels of the plo
 - The departure that a shared profile keeps for a feeler is a real reading's, and none of its rings has a greater one. A pit is kept over an equal dent.
 
 **The plot**
-- A profile passes through each feeler's departure, to the nearest pixel, in red or blue exactly when that's past the limit. Between feelers it follows the straight line, with no gaps. Its ink there, and just where a steep line steps to the next column, are only tested.
+- A profile passes through each feeler's departure, to the nearest pixel, in red or blue exactly when that's past the limit. Between feelers it follows the straight line, unbroken where both have a reading. Its ink there, and just where a steep line steps to the next column, are only tested.
 - Drawing a profile inks exactly those of its pixels that are in the plot and not behind the ground of those drawn before it, and changes no other pixel.
 - No later profile, mark or label changes a pixel of the plot that's been inked, and marks and labels ink none.
 
@@ -79,13 +111,19 @@ The proofs run from a line that has been read as a ring to the pixels of the plo
 - A mark says HIDDEN exactly when some feeler has damage of that kind and this profile didn't ink that feeler's point in that kind's color. It names the worst such feeler, and counts them all.
 - That's the mark that the page passes to its lettering code, for that row. No label, and no other row's mark, is drawn over its line. The lettering is only tested.
 
+**Missing readings**
+- A ring never has a stand-in, or an ignored feeler's field, as a reading. With no `--missing` or `NULL`, only the ignored feelers' readings are missing. That nothing else is lost with them, and picking out a LAS ring's feelers, are only tested.
+- A profile leaves out exactly the columns between the neighbors of a feeler that has no real reading on its row. The ground in those columns stays as it was. The rules above hold for the real readings, whatever is missing.
+- A row gets a NO DATA mark exactly when a feeler that isn't ignored lacks a reading in one of its rings. The mark has the first such feeler, and counts them all. Its lettering, and the heading's list of ignored feelers, are only tested.
+
 ## What's only tested
 
+- Reading a LAS header, and the list after `--ignore`.
 - Splitting lines, counting column names and reading numbers, which are compared with plain versions, that a good line is accepted, the messages for bad ones, and passing the options on to the plot.
 - The marks' lettering, which is read back from the pixels and compared with a model, and the counts in the listing.
 - The heading, both axes and the key, which are read back from the pixels.
-- The PNG files, which are decoded by Python's zlib. Every pixel of the plot is compared with a back-to-front painting.
-- Memory use. test/memory.sh compares the built command's peak on long logs with a short one's, and on rough pipe with smooth. It needs GNU time, and is skipped without it.
+- The PNG files, which are decoded by Python's zlib. Every pixel of the plot is compared with a back-to-front painting, with and without gaps.
+- Memory use. test/memory.sh compares the built command's peak on long logs and LAS headers with a short one's, and on rough pipe with smooth. It needs GNU time, and is skipped without it.
 - Failures, including a kill, a power cut, a full disk and a closed pipe, and two runs into one folder.
 
 Indexes and arithmetic that the compiler couldn't prove safe are checked at run time, and so is each ring's number of feelers as it joins a profile. The proofs don't rule out a panic.
