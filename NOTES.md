@@ -1,19 +1,23 @@
 # Notes
 
 ## Open questions
-- Should a `NULL` line that has lost its dot, as in `NULL 9999 :`, be refused? The ticket has it skipped like any other header line, so 9999 is then marked as a pit.
+- Should `--damage-only` skip a page whose only marks are NO DATA? The ticket would list it as "no damage", though part of that pipe wasn't measured. That's against rule 9, so it's saved.
+- Should `--ignore` keep a page from being skipped too? It doesn't, or no page of such a log could be. The user chose those feelers, and every saved page's heading names them.
 
 ## Rules that must always hold
 1. A farther profile never shows through nearer ground, and whatever isn't behind nearer ground is drawn. A gap adds no ground, and takes none away.
 2. When readings share a profile, each feeler keeps the greatest departure from the normal radius among its real readings.
 3. Damage past the warning limit always gets a margin mark, even when the view hides it. Sound pipe gets none.
 4. If I can't see a feeler's damage in the plot, its row's mark names that feeler or counts it.
-5. Every ring is plotted beside its own depth, or the log is refused. Outside a LAS header, no line is skipped or guessed at.
+5. Every ring is plotted beside its own depth, or is on a page that `--damage-only` lists as skipped, or the log is refused. Outside a LAS header, no line is skipped or guessed at.
 6. A longer or rougher log takes no more memory.
 7. A ring that has no line end is never plotted, and its log never ends in success.
 8. A log whose column names don't match its first ring in number gets no page.
 9. A missing reading never passes for sound pipe or for damage. It's never drawn, and its row's mark or its page's heading names or counts its feeler.
 10. Every real reading is kept, hidden and marked by rules 1 to 4, whatever is missing around it.
+11. Every page that has a pit or dent mark is saved, and so is the log's last.
+12. A page that's saved is the same, byte for byte, with or without `--damage-only`.
+13. The listing has one line for each page, saved or not, in order.
 
 ## Other rules
 - A line of over 1,000,000 bytes is refused, even a comment. With no limit, a log that had lost its line ends would be held whole, against rule 6.
@@ -23,7 +27,8 @@
 - `--missing` and `--ignore` may each be given more than once, and every use counts.
 - An `--ignore` list has only digits and commas. It's checked against the log once the first ring has been accepted, so a fault up to there exits with 1.
 - Blanks may come before a section's `~`, and between that and its letter. Sections may come in any order before `~A`, and a second `~C` adds to the columns. After `~A`, a line with `~` or with column names is a bad ring.
-- A header's value runs to the end of a line that has no colon. Outside `~C`, a line with no dot is skipped.
+- A header's value runs to the end of a line that has no colon. Outside `~C`, a line with no dot is skipped, unless it's in `~W` and its first word is `NULL`.
+- That word ends at a blank, a dot, a colon or the line's end, so `NULLS 3` and `NULL=9999` are other lines. A second `NULL` that lacks its dot is refused for the dot.
 - A feeler's column whose first dot is in its remark, as in `R3 : feeler no. 3`, is refused for having no dot. As some other column, its damage would go unmarked, against rule 3.
 - In a ring with commas, a field that isn't read may be empty or have blanks in it. A ring's bad numbers are reported before its number of fields.
 - With `--las` or `--missing`, every page has the column and the key for NO DATA marks, even if it has no such mark.
