@@ -56,7 +56,7 @@ With `--las FING`, this has two feelers, and one missing reading:
     ~A
     1500.00  78.5  -999.25  78.5
 
-A section is known by the letter after its `~`, and case doesn't matter anywhere in the header. `~C` lists the columns, each with a dot after its name. The first is the depth. The feelers are the later ones named PREFIX and then only digits, and have to be numbered 1, 2, 3… in order. Other columns may hold any word. `NULL` in `~W` is a stand-in, and may be given once. `WRAP` in `~V` has to be `NO`, if it's given. The rest of the header is skipped.
+A section is known by the letter after its `~`, and case doesn't matter anywhere in the header. `~C` lists the columns, each with a dot after its name. The first is the depth. The feelers are the later ones named PREFIX and then only digits, and have to be numbered 1, 2, 3… in order. Other columns may hold any word. `NULL` in `~W` is a stand-in, and may be given once. A line there whose first word is `NULL` is refused unless a dot comes next, with or without blanks before it. `WRAP` in `~V` has to be `NO`, if it's given. The rest of the header is skipped.
 
 Everything after `~A` is rings, with one field for each column. The rules for comments, line ends, separators, numbers and depths are those of a plain log.
 

@@ -3,6 +3,7 @@ import ./length { Bounded }
 import ./lines
 
 const blanks = ascii_set(" \t")
+const word_ends = ascii_set(" \t.:")
 
 // No ring could have a field for more. Without a limit, memory would grow with the header.
 const max_columns = lines.max_line_bytes
@@ -13,6 +14,7 @@ pub type Problem =
   | wrapped
   | second_null
   | bad_null
+  | null_without_dot
   | no_dot
   | too_many_columns
   | out_of_order(expected: Int)
@@ -25,6 +27,7 @@ pub Problem is Shown {
       :wrapped => "WRAP has to be NO"
       :second_null => "NULL is repeated"
       :bad_null => "NULL isn't a plain decimal with at most nine whole digits"
+      :null_without_dot => "NULL has no dot after it"
       :no_dot => "this column has no dot after its name"
       :too_many_columns => "there are more columns than a ring could have fields"
       :out_of_order(expected) =>
@@ -71,7 +74,12 @@ pub fn Header.add_line(edit self, line: [u8]) {
     :version => if value_of("WRAP", line) is some(value) {
       if not value.equals_no_case_ascii("NO") { fail Problem.wrapped }
     }
-    :well => if value_of("NULL", line) is some(value) { @set_null(value) }
+    :well => if value_of("NULL", line) is some(value) {
+      @set_null(value)
+    } else if line[..line.find_in_or_end(word_ends)].equals_no_case_ascii("NULL") {
+      // If this line were skipped, its stand-in would be marked as damage.
+      fail Problem.null_without_dot
+    }
     :columns => @add_column(line)
     :other => {}
     :rings => panic("a header ends at ~A")

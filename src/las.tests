@@ -25,13 +25,25 @@ test "NULL has to be one plain decimal, given once" {
   expect header_of("~W\nNULL. 0\n{each("", "~W\n")}NULL. 0") fails :second_null
 }
 
+test "in ~W, the word NULL needs a dot next" {
+  word = each("NULL", "null", "nUlL")
+  rest = each("", " 3", " 9999 :", "\t9999.25 :", ":", ": no. 9", " : 9.", " MM. 9")
+  expect header_of("~W\n{each("", "NULL. 0\n")}{word}{rest}") fails :null_without_dot
+}
+
+test "a longer word needs no dot, and nor does NULL in another section" {
+  expect header_of("~W\n{each("NULLS 3 : count", "NULL2", "NULL=9", "NUL 9", "X NULL 9")}").null
+    is none
+  expect header_of("~{each("V", "P", "Other")}\nNULL 9999 :").null is none
+}
+
 test "WRAP has to be NO" {
   _ = header_of("~V\nWRAP. NO : one line\nwrap .  no")
   expect header_of("~V\nWRAP. NO\nwrap.{each(" YES :", " : NO", "NO :", " NOT")}") fails :wrapped
 }
 
 test "other lines are skipped, and so are NULL and WRAP in each other's sections" {
-  expect header_of("~V\nNULL. 1\nno dot\n~W\nWRAP. YES\nNULLS. 2\nNULL 3\nX. NULL. 4").null is none
+  expect header_of("~V\nNULL. 1\nno dot\n~W\nWRAP. YES\nNULLS. 2\nX. NULL. 4").null is none
 }
 
 test "the feelers are the later columns that are named by the prefix and then only digits" {

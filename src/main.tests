@@ -321,6 +321,27 @@ test "a LAS log may have NULL, another stand-in and ignored feelers at once" wit
   })
 }
 
+test "a NULL line that has lost its dot is refused, with no page" with scenarios {
+  with_tool(() => {
+    for (line, value) in [("NULL 9999 :", "9999"), (" null  9999.25 : no reading", "9999.25")] {
+      write_file("log", "~W\n{line}\n~C\nDEPT.M :\nR1.MM :\nR2.MM :\n~A\n1.0 50 {value}\n")
+      expect run_command("log {options} --las R") == refusal(1, "line 2: NULL has no dot after it")
+      expect read_file_bytes("plots/page-0001.png") is none
+    }
+  })
+}
+
+test "NULL may have blanks before its dot, and lines that only look like it are skipped"
+    with scenarios {
+  with_tool(() => {
+    log = "~W\nNULLS 3 : count\nNULL  . 9999 :\n~Other\nNULL 53 in an older run\n"
+      + "~C\nDEPT.M :\nR1.MM :\nR2.MM :\n~A\n1.0 53 9999\n"
+    write_file("log", log)
+    expect run_command("log {options} --las R")
+      == CommandResult { stdout: "page-0001.png: depth 1 to 1, 1 mark, 0 hidden, 1 incomplete\n" }
+  })
+}
+
 test "a bad LAS log is refused with its reason, and any line" with scenarios {
   with_tool(() => {
     for (log, expected) in [
