@@ -24,8 +24,23 @@ That saves two pages in out/well-7, and lists them:
 | `--las PREFIX` | Read the log as LAS 2.0, whose feelers are named PREFIX and then a number. |
 | `--missing VALUE` | A stand-in for a missing reading, such as -999.25. Empty radii are then missing too. |
 | `--ignore 7,12` | Feelers that are stuck or dead. All of their readings are taken as missing. |
+| `--damage-only` | Save only the pages with a pit, dent or NO DATA mark, and the last. |
 
 It exits with 0 when the whole log is plotted, damaged or not, with 1 for a bad log, and with 2 for a bad option or a file that can't be read or written. That includes standard output, so `| head` stops the run with a message.
+
+### Saving only the damage
+
+With `--damage-only`, a page with no mark isn't saved. Its line keeps its place in the listing:
+
+    skipped: depth 0 to 9.9, no damage
+    page-0002.png: depth 10 to 12, 1 mark, 0 hidden
+    skipped: depth 20 to 29.95, no damage
+    page-0004.png: depth 30 to 31, 0 marks, 0 hidden
+
+- A saved page is the same as without the option, and keeps its number.
+- The log's last page is always saved. A run that stops early has listed just the pages that it had finished, and none is headed "last".
+- A page with a NO DATA mark is saved, since what wasn't measured may be damaged.
+- "No damage" says nothing about the feelers that you `--ignore`.
 
 ## The log
 

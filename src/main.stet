@@ -26,6 +26,7 @@ data Options {
   las: Text?,  // read the log as LAS 2.0, whose feelers are named PREFIX and then a number
   missing: List<Bounded>,  // a radius that stands for a missing reading, as empty ones then do
   ignore: List<FeelerList>,  // feelers whose readings are all taken as missing, such as 7,12
+  damage_only: Bool,  // save only the pages with a pit, dent or NO DATA mark, and the last
 }
 
 Options is cli.Cli {
@@ -39,6 +40,10 @@ Options is cli.Cli {
   missing as "--missing VALUE",
   ignore as "--ignore FEELERS"
 }
+
+// Where the pages go, and which of them. The plotter isn't told, so it draws them the same either
+// way.
+data Output { folder: Path, damage_only: Bool }
 
 type BadLog = bad_line(number: Int, rings.Problem) | long_line(number: Int) | no_rings
 
@@ -66,7 +71,7 @@ fn run(options: Options) {
   // No page is headed "last" until what came after the last line end has been accepted.
   claim before Plotter.finish(_, _) { lines.Splitter.finish returned _ and plot_line never failed }
 
-  folder = options.out.path()
+  output = Output { folder: options.out.path(), damage_only: options.damage_only }
   settings = Settings {
     title: options.title else default_title(options.log),
     normal: options.normal,
@@ -84,7 +89,7 @@ fn run(options: Options) {
   }
 
   input = io.reader_or_stdin(options.log.path())
-  prepare_folder(folder)
+  prepare_folder(output.folder)
 
   header = options.las.map(prefix => las.Header(prefix))
   var parser = rings.Parser(missing, header), splitter = lines.Splitter()
@@ -92,7 +97,7 @@ fn run(options: Options) {
   each_line(input, edit splitter, line => {
     invariant is_in_step(parser, plot)
 
-    plot_line(line, edit parser, edit plot, settings, folder)
+    plot_line(line, edit parser, edit plot, settings, output)
   }) catch failure {
     match failure {
       rings.Problem(problem) => fail BadLog.bad_line(splitter.line_number, problem)
@@ -103,7 +108,7 @@ fn run(options: Options) {
   }
 
   last = plot else fail BadLog.no_rings
-  last.finish((page, extent) => save_page(folder, page, extent))
+  last.finish((page, extent) => save_or_skip(output, page, extent))
 }
 
 // Whether the plotter has got as far as the parser, and agrees about the way that the log runs.
@@ -122,7 +127,7 @@ fn plot_line(
   edit parser: rings.Parser,
   edit plot: Plotter?,
   settings: Settings,
-  folder: Path,
+  output: Output,
 ) {
   proved require is_in_step(parser, plot)
   claim if succeeds { is_in_step(parser, plot) }
@@ -137,9 +142,9 @@ fn plot_line(
 
   claim if (old plot) is not none { Plotter.new never called }
 
-  // A line that may have been cut off changes no plot and saves no page.
+  // A line that may have been cut off changes no plot, and saves or lists no page.
   claim if not line.has_end {
-    Plotter.new never called and Plotter.add never called and save_page never called
+    Plotter.new never called and Plotter.add never called and save_or_skip never called
   }
 
   // There's no page before a first ring that fits the column names.
@@ -147,19 +152,19 @@ fn plot_line(
     parser.name_count == (old parser).name_count_after(line.text.trim())
   }
 
-  claim if (old plot) is none { save_page never called }
+  claim if (old plot) is none { save_or_skip never called }
   claim before Plotter.new(_, _, ring) { (old parser).names_fit(ring) }
 
   // Nor is there one unless the ignored feelers fit that ring.
   claim before Plotter.new(given, _, ring) { ignore.check(given.ignored, ring.size) returned _ }
 
-  // A page that the plotter is done with gets saved.
-  claim if succeeds { save_page never failed }
-  claim fails or Plotter.emit_page never called or save_page returned _
+  // A page that the plotter is done with gets saved, or listed as skipped.
+  claim if succeeds { save_or_skip never failed }
+  claim fails or Plotter.emit_page never called or save_or_skip returned _
 
   if not parser.parse_line(line.text, line.has_end) { return }
   if edit plot is some(started) {
-    started.add(parser.depth, parser.radii, (page, extent) => save_page(folder, page, extent))
+    started.add(parser.depth, parser.radii, (page, extent) => save_or_skip(output, page, extent))
   } else {
     ignore.check(settings.ignored, parser.radii.size)
     plot = Plotter(settings, parser.depth, parser.radii)
@@ -194,12 +199,24 @@ fn prepare_folder(folder: Path) {
   }
 }
 
+fn save_or_skip(output: Output, page: Page, extent: Extent) {
+  if output.damage_only and page.is_unmarked() and not extent.is_last {
+    io.write_stdout("skipped: depth {depths_of(extent)}, no damage\n")
+  } else {
+    save_page(output.folder, page, extent)
+  }
+}
+
+fn depths_of(extent: Extent) -> Text {
+  "{length.format(extent.first_depth)} to {length.format(extent.last_depth)}"
+}
+
 fn save_page(folder: Path, page: Page, extent: Extent) {
   claim if succeeds { save_picture(picture: page.canvas) returned _ }
 
   name = "page-{extent.page_number.zero_pad(4)}.png"
   save_picture(folder, name, page.canvas)
-  depths = "{length.format(extent.first_depth)} to {length.format(extent.last_depth)}"
+  depths = depths_of(extent)
   marks = page.mark_count.with_noun("mark", "marks")
   incomplete = if page.incomplete_count > 0 { ", {page.incomplete_count} incomplete" } else { "" }
   io.write_stdout("{name}: depth {depths}, {marks}, {page.hidden_count} hidden{incomplete}\n")

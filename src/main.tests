@@ -372,6 +372,130 @@ test "a bad LAS log is refused with its reason, and any line" with scenarios {
   })
 }
 
+// The names of all the files in a folder, in order.
+fn files_in(folder: Str) -> List<Text> {
+  var names = List<Text>()
+  scenarios.main_host().edit_disk(disk => {
+    for path, _ in disk.files {
+      if path.cut_text("{folder}/").1 is some(name) { names.push(name) }
+    }
+  })
+
+  names.sorted()
+}
+
+test "--damage-only lists each sound page in its place, and saves the rest under their numbers"
+    with scenarios {
+  with_tool(() => {
+    log = "0,50,50\n9.9,50.5,49\n10,50,50\n12,50,53\n20,50,50\n29.95,50,50\n30,50,50\n"
+      + "40,50,50\n41,50,50\n"
+    write_file("log", log)
+    stdout = "skipped: depth 0 to 9.9, no damage\n"
+      + "page-0002.png: depth 10 to 12, 1 mark, 0 hidden\n"
+      + "skipped: depth 20 to 29.95, no damage\n"
+      + "skipped: depth 30 to 30, no damage\n"
+      + "page-0005.png: depth 40 to 41, 0 marks, 0 hidden\n"
+    expect run_command("log {options} --damage-only") == CommandResult { stdout }
+    expect files_in("plots") == ["page-0002.png", "page-0005.png"]
+  })
+}
+
+test "--damage-only saves the least dent and hidden damage, but not readings on the limit"
+    with scenarios {
+  with_tool(() => {
+    input = "100 52 48\n90.1 48 52\n90 50 47.999999\n80 50 200\n70 53 47\n"
+    stdout = "skipped: depth 100 to 90.1, no damage\n"
+      + "page-0002.png: depth 90 to 90, 1 mark, 0 hidden\n"
+      + "page-0003.png: depth 80 to 80, 1 mark, 1 hidden\n"
+      + "page-0004.png: depth 70 to 70, 2 marks, 0 hidden\n"
+    expect run_command("- {options} --damage-only", input: input) == CommandResult { stdout }
+  })
+}
+
+test "--damage-only saves a sound log's only page, since it's the last" with scenarios {
+  with_tool(() => {
+    write_file("log", "1.0,50,50\n1.1,51,49\n")
+    expect run_command("log {options} --damage-only")
+      == CommandResult { stdout: "page-0001.png: depth 1 to 1.1, 0 marks, 0 hidden\n" }
+    expect files_in("plots") == ["page-0001.png"]
+  })
+}
+
+test "a run that stops early has listed just the pages that it finished, saved or not"
+    with scenarios {
+  with_tool(() => {
+    input = "0,50,50\n10,53,50\n20,50,50\n30,50,50\n40,5"
+    stdout = "skipped: depth 0 to 0, no damage\n"
+      + "page-0002.png: depth 10 to 10, 1 mark, 0 hidden\n"
+      + "skipped: depth 20 to 20, no damage\n"
+    expect run_command("- {options} --damage-only", input: input)
+      == CommandResult { ..cut_off(5), stdout }
+    expect files_in("plots") == ["page-0002.png"]
+  })
+}
+
+test "a page with a dropout isn't said to have no damage" with scenarios {
+  with_tool(() => {
+    (header, option) = each(("", "--missing 0"), ("~W\nNULL. 0\n~C\nD.\nR1.\nR2.\n~A\n", "--las R"))
+    input = "{header}0 50 0\n0.05 50 50\n10 50 50\n20 0 0\n30 50 50\n"
+    stdout = "page-0001.png: depth 0 to 0.05, 0 marks, 0 hidden, 1 incomplete\n"
+      + "skipped: depth 10 to 10, no damage\n"
+      + "page-0003.png: depth 20 to 20, 0 marks, 0 hidden, 1 incomplete\n"
+      + "page-0004.png: depth 30 to 30, 0 marks, 0 hidden\n"
+    expect run_command("- {options} {option} --damage-only", input: input)
+      == CommandResult { stdout }
+  })
+}
+
+test "an ignored feeler doesn't keep a page from being skipped" with scenarios {
+  with_tool(() => {
+    stdout = "skipped: depth 0 to 0, no damage\npage-0002.png: depth 10 to 10, 0 marks, 0 hidden\n"
+    expect run_command("- {options} --ignore 2 --damage-only", input: "0 50 99\n10 50 99\n")
+      == CommandResult { stdout }
+  })
+}
+
+// A page's rings, as their second feeler's radii, which share a profile in pairs. 0 is a stand-in.
+type Radius = Int where it == 0 or 47 <= it <= 53
+type PageRadii = List<Radius> where 1 <= it.size <= 3
+type Well = List<PageRadii> where it.size <= 4
+
+test "--damage-only changes nothing but which pages are saved" (
+  well: Well,
+  is_upward: Bool,
+  is_cut_off: Bool,
+) with scenarios {
+  with_tool(() => {
+    var input = ""
+    for index, radii in well {
+      for ring, radius in radii {
+        depth = index * 1000 + ring / 2
+        input.add("{if is_upward { -depth } else { depth }} 50 {radius}\n")
+      }
+    }
+
+    if is_cut_off { input.add("9999 5") }
+    command = "- --normal 50 --warn 2 --step 1 --missing 0"
+    whole = run_command("{command} --out whole", input: input)
+    outcome = run_command("{command} --out some --damage-only", input: input)
+
+    var stdout = "", saved = List<Text>()
+    for index, line in whole.stdout.lines() {
+      if index == well.size - 1 or well[index].any(radius => not (48 <= radius <= 52)) {
+        stdout.add("{line}\n")
+        saved.push(line.cut(':').0)
+      } else {
+        stdout.add("skipped{line[line.find_or_end(':')..line.find_or_end(',')]}, no damage\n")
+      }
+    }
+
+    expect outcome == CommandResult { ..whole, stdout }
+    expect files_in("some") == saved
+    are_alike = saved.all(name => read_file_bytes("some/{name}") == read_file_bytes("whole/{name}"))
+    expect are_alike
+  })
+}
+
 test "an option that's out of range is refused" with scenarios {
   with_tool(() => {
     for (good, bad) in [
@@ -392,7 +516,8 @@ test "an option that's out of range is refused" with scenarios {
 test "new pages are never mixed with old ones" with scenarios {
   with_tool(() => {
     write_file("plots/page-0009.png", "old")
-    expect run_command("log {options}") == refusal(2, "the output folder already has page-0009.png")
+    expect run_command("log {options}{each("", " --damage-only")}")
+      == refusal(2, "the output folder already has page-0009.png")
     expect read_file("plots/page-0009.png") == "old"
     expect read_file_bytes("plots/page-0001.png") is none
   })
@@ -442,7 +567,7 @@ test "a full disk is reported, and leaves no part of a page" with scenarios {
 
 test "a run that's cut short by a closed pipe says so" with scenarios {
   with_tool(() => {
-    tool = scenarios.start_command("- {options}")
+    tool = scenarios.start_command("- {options}{each("", " --damage-only")}")
     tool.close_output()
     tool.type_text("0 50\n10 50\n20 56\n")
     tool.close_input()

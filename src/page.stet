@@ -52,6 +52,9 @@ pub spec fn Page.is_free_from(self, first: Int) -> Bool {
   every row, rings in @rows { row < first or rings.is_empty() }
 }
 
+// A NO DATA mark counts too, since pipe that wasn't measured mustn't pass for sound.
+pub fn Page.is_unmarked(self) -> Bool { @mark_count == 0 and @incomplete_count == 0 }
+
 // Starts again with the same canvas, so that two are never held at once.
 pub fn Page.clear(edit self) {
   claim @projection == old @projection and @is_empty()
