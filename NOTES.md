@@ -45,3 +45,4 @@
 - With more than 960 feelers the page gets wider, so that each has its own pixel column.
 - A title is drawn in capitals, with "?" for a character that the font lacks, and is shortened to fit.
 - A page is saved whole or not at all, and never replaces a file. A run that stops early leaves the pages that it had finished, and none of them is headed "last". If it's killed, it may also leave a draft whose name begins with a dot, which can be deleted.
+- A `--damage-only` run locks its folder, so a second one waits for it, and is then refused if there are pages. A run without the option takes no lock.

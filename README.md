@@ -41,6 +41,7 @@ With `--damage-only`, a page with no mark isn't saved. Its line keeps its place 
 - The log's last page is always saved. A run that stops early has listed just the pages that it had finished, and none is headed "last".
 - A page with a NO DATA mark is saved, since what wasn't measured may be damaged.
 - "No damage" says nothing about the feelers that you `--ignore`.
+- Two such runs into one folder take turns, and the second is refused if the first saved a page. A run without the option doesn't wait, so don't start one of each into the same folder.
 
 ## The log
 

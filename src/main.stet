@@ -89,7 +89,7 @@ fn run(options: Options) {
   }
 
   input = io.reader_or_stdin(options.log.path())
-  prepare_folder(output.folder)
+  _lock = prepare_folder(output)
 
   header = options.las.map(prefix => las.Header(prefix))
   var parser = rings.Parser(missing, header), splitter = lines.Splitter()
@@ -192,11 +192,16 @@ fn default_title(log: cli.FileOrDash) -> Text {
 type FolderInUse { page: Text }
 
 // Pages that were left by a longer log would pass for this one's.
-fn prepare_folder(folder: Path) {
-  io.make_folders(folder)
-  for name in io.list_names(folder) {
+fn prepare_folder(output: Output) -> io.Lock? {
+  io.make_folders(output.folder)
+
+  // Of two runs that save every page, one fails at the first. Two that skip some may share no name.
+  lock = if output.damage_only { some(io.lock("{output.folder}/")) } else { none }
+  for name in io.list_names(output.folder) {
     if name.starts_with("page-") and name.ends_with(".png") { fail FolderInUse { page: name } }
   }
+
+  lock
 }
 
 fn save_or_skip(output: Output, page: Page, extent: Extent) {

@@ -543,6 +543,13 @@ test "of two runs into one folder, only one writes pages" with scenarios {
   with_tool(() => check_concurrent("log {options}", "other {options}"))
 }
 
+test "two --damage-only runs don't mix their pages, even if they'd share no number" with scenarios {
+  with_tool(() => {
+    write_file("log", "0 50\n10 56\n20 50\n")
+    check_concurrent("log {options} --damage-only", "other {options} --damage-only")
+  })
+}
+
 test "a bad line stops the run, and leaves the pages that were finished" with scenarios {
   with_tool(() => {
     expect run_command("- {options}", input: "0 50\n10 50\n9 50\n") == CommandResult {
