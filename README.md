@@ -114,7 +114,7 @@ The proofs run from a line that has been read as a ring to the pixels of the plo
 - A ring that has no line end is never plotted. The run fails, and saves no more pages. Telling whether a line had its end is only tested.
 - If a log has column names, no page is saved unless its first ring has a field for each, and no more. Counting the names is only tested.
 - A finished page has every ring that was added since it began, on the row that stands for its depth, and no others. Its rows were drawn from front to back, each once. The depths that are written beside the rows are only tested.
-- Rings only leave a page once it has been passed to the code that labels and saves it, and a run only succeeds if the last page was too, and no read of the log or save of a page failed. A file gets a page's name only after it was written without a failure. What's in that file is only tested.
+- Rings only leave a page once it has been passed to the code that labels it and saves or skips it. A run only succeeds if the last page was saved, and no read of the log or save of a page failed. A file gets a page's name only after it was written without a failure. What's in that file is only tested.
 - The departure that a shared profile keeps for a feeler is a real reading's, and none of its rings has a greater one. A pit is kept over an equal dent.
 
 **The plot**
@@ -131,6 +131,10 @@ The proofs run from a line that has been read as a ring to the pixels of the plo
 - A ring never has a stand-in, or an ignored feeler's field, as a reading. With no `--missing` or `NULL`, only the ignored feelers' readings are missing. That nothing else is lost with them, and picking out a LAS ring's feelers, are only tested.
 - A profile leaves out exactly the columns between the neighbors of a feeler that has no real reading on its row. The ground in those columns stays as it was. The rules above hold for the real readings, whatever is missing.
 - A row gets a NO DATA mark exactly when a feeler that isn't ignored lacks a reading in one of its rings. The mark has the first such feeler, and counts them all. Its lettering, and the heading's list of ignored feelers, are only tested.
+
+**Skipped pages**
+- With `--damage-only`, a page is skipped exactly when it isn't the last, none of its readings is past the limit, and none is missing but an ignored feeler's. Any other page is saved, as all are without the option, or the run fails.
+- Saving or skipping a page writes to the listing exactly once, or the run fails. What the lines say and their order are only tested, and so is that a saved page is the same as without the option.
 
 ## What's only tested
 

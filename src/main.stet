@@ -65,6 +65,8 @@ fn run(options: Options) {
     any save_page(_, _, extent) returned _ { extent.is_last }
   }
 
+  claim never uses save_page except [save_or_skip]
+
   // A read that fails isn't taken for the end of the log.
   claim if succeeds { io.Reader.fill never failed }
 
@@ -205,6 +207,16 @@ fn prepare_folder(output: Output) -> io.Lock? {
 }
 
 fn save_or_skip(output: Output, page: Page, extent: Extent) {
+  // A page is saved exactly when all were asked for, or it's the last, or it has a mark.
+  spec is_wanted =
+    not output.damage_only or extent.is_last or page.mark_count != 0 or page.incomplete_count != 0
+  claim if succeeds and is_wanted { save_picture(picture: page.canvas) returned _ }
+  claim if not is_wanted { save_picture never called }
+
+  // Saved or not, it gets one line of the listing.
+  claim io.write_stdout.calls.size <= 1
+  claim if succeeds { io.write_stdout returned _ }
+
   if output.damage_only and page.is_unmarked() and not extent.is_last {
     io.write_stdout("skipped: depth {depths_of(extent)}, no damage\n")
   } else {

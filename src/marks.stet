@@ -1,7 +1,7 @@
 // Decides what a profile's margin says. A mark comes from the readings, so the view can't take it
 // away. The view only decides whether the mark says that something is hidden.
 import ./band { Amount, Band, Damage, amount_of }
-import ./length { Bounded, Positive }
+import ./length { Bounded, Positive, Radius, Reading }
 
 pub data Mark {
   feeler: Size,          // where the damage is worst, counting from 0
@@ -122,6 +122,15 @@ pub fn mark_for(band: Band, damage: Damage, limit: Positive, in_view: [Bool]) ->
 fn worst_past(limit: Positive, amounts: [Amount]) -> Size? {
   worst = try amounts.find_max_by(amount => amount)
   if amounts[worst] > limit { worst } else { none }
+}
+
+// Whether every feeler that isn't ignored has a reading, and no reading is past the limit.
+pub spec fn is_sound(ring: [Reading], normal: Radius, limit: Positive, ignored: Set<Size>) -> Bool {
+  opaque
+
+  every f in 0..ring.size {
+    if ring[f] is some(radius) { (radius - normal).abs() <= limit } else { ignored.has(f) }
+  }
 }
 
 pub data NoData {

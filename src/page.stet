@@ -22,6 +22,7 @@ pub type Page {
   pub readonly rows: ProofOnly<List<List<List<Reading>>>> = proof_only(empty_rows()),
 }
   claim @rows.size == rows_per_page
+  claim @mark_count >= 0 and @incomplete_count >= 0
   claim @horizon.frame == frame and @horizon.columns() == @projection.columns()
   claim @canvas.width >= frame.left + @projection.columns() and @canvas.height() > frame.bottom
 
@@ -45,7 +46,7 @@ pub fn Page.new(projection: Projection, allows_dropouts: Bool) -> Page {
 }
 
 pub spec fn Page.is_empty(self) -> Bool {
-  @canvas.is_blank() and @horizon.drawn.is_empty() and @is_free_from(0)
+  @canvas.is_blank() and @horizon.drawn.is_empty() and @is_free_from(0) and @is_unmarked()
 }
 
 pub spec fn Page.is_free_from(self, first: Int) -> Bool {
@@ -120,6 +121,11 @@ pub fn Page.add(edit self, band: Band, row: Row, depth: Str, ignored: Set<Size>)
       }
     }
   }
+
+  // The page stays unmarked exactly when the band has no damage and no dropout.
+  claim @is_unmarked()
+    == ((old self).is_unmarked()
+      and every ring in band.rings { marks.is_sound(ring, band.normal, projection.limit, ignored) })
 
   // Each mark that's drawn is the one that the readings call for, beside this row's depth.
   claim before Page.draw_mark(_, mark_row, kind, mark, mark_depth) {
@@ -200,6 +206,7 @@ fn Page.draw_profile(edit self, band: Band, row: Row) {
 pub fn Page.label(edit self, settings: Settings, extent: Extent) {
   claim layout.has_same_plot(@canvas, old @canvas, @projection) and @rows == old @rows
   claim layout.has_same_marks(@canvas, old @canvas, 0, rows_per_page - 1)
+  claim @is_unmarked() == (old self).is_unmarked()
 
   labels.draw(edit @canvas, @projection, settings, extent)
 }
@@ -210,6 +217,7 @@ table symbol_for(damage: Damage) -> Str {
 }
 
 fn Page.draw_mark(edit self, row: Row, damage: Damage, mark: Mark, depth: Str) {
+  claim @mark_count == old @mark_count + 1 and @incomplete_count == old @incomplete_count
   claim layout.has_same_plot(@canvas, old @canvas, @projection)
   claim every other: Row {
     other == row or layout.has_same_marks(@canvas, old @canvas, other, other)
@@ -234,6 +242,7 @@ fn Page.draw_mark(edit self, row: Row, damage: Damage, mark: Mark, depth: Str) {
 }
 
 fn Page.draw_no_data(edit self, row: Row, mark: NoData, depth: Str) {
+  claim @incomplete_count == old @incomplete_count + 1 and @mark_count == old @mark_count
   claim layout.has_same_plot(@canvas, old @canvas, @projection)
   claim every other: Row {
     other == row or layout.has_same_marks(@canvas, old @canvas, other, other)

@@ -5,6 +5,7 @@
 import ./band { Band }
 import ./layout { Row, rows_per_page }
 import ./length { Bounded, Positive, Reading }
+import ./marks
 import ./page { Page }
 import ./profile { Projection, Relief }
 import ./rings { Direction }
@@ -26,6 +27,10 @@ pub fn Settings.band_at(self, depth: Bounded) -> Int {
 }
 
 pub fn Settings.depth_label(self, band: Int) -> Text { length.format_like(@step * band, @step) }
+
+pub spec fn Settings.is_sound(self, radii: [Reading]) -> Bool {
+  marks.is_sound(radii, @normal, @limit, @ignored)
+}
 
 // The part of the log that's on a page. Its depths are those of its first and last rings.
 pub data Extent {
@@ -137,6 +142,10 @@ pub type Plotter {
     }
   }
 
+  // Any damage or dropout has a mark, or is in the band that's waiting. There are no other marks.
+  claim (every ring in @rings { @settings.is_sound(ring.radii) })
+    == (@page.is_unmarked() and every radii in @band.rings { @settings.is_sound(radii) })
+
 // This is false once `add` has failed, since the band for the last depth has then been drawn.
 pub spec fn Plotter.is_open(self) -> Bool { not @band.rings.is_empty() }
 
@@ -176,6 +185,11 @@ pub fn Plotter.add<E>(edit self, depth: Bounded, ring: [Reading], emit: fn(Page,
     is_plotted(old @rings, full.page, full.extent, old @settings)
   }
 
+  // A page leaves unmarked exactly when none of its rings has damage or a dropout.
+  claim before Plotter.emit_page(full, _) {
+    full.page.is_unmarked() == every each in old @rings { (old @settings).is_sound(each.radii) }
+  }
+
   if depth < @extent.last_depth { @turn_up() }
   if @settings.band_at(depth) != @settings.band_at(@extent.last_depth) {
     @draw_band()
@@ -185,6 +199,15 @@ pub fn Plotter.add<E>(edit self, depth: Bounded, ring: [Reading], emit: fn(Page,
       @extent.page_number += 1
       @extent.first_depth = depth
       @rings = proof_only([])
+    }
+  }
+
+  // The band now stands for this ring's row, on this page or a new one.
+  prove every row, drawn in @page.rows {
+    if row == @extent.row_of(depth, @settings) {
+      drawn.is_empty() and @band.rings == @extent.rings_on(row, @rings, @settings)
+    } else {
+      drawn == @extent.rings_on(row, @rings, @settings)
     }
   }
 
