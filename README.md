@@ -107,15 +107,23 @@ It holds one page, at two bits a pixel, with two horizon arrays and the current 
 
 ## What's proved
 
-The proofs run from a line that has been read as a ring to the pixels of the plot, and to the call that letters each mark.
+The proofs cover how rings become a page's plot and marks. The rules below rely on these steps, which are only tested:
+
+- Reading the log: splitting it into lines, telling whether each had its end, passing every line on, and reading numbers, column names and a LAS header.
+- Passing your options on, such as `--warn`, `--missing` and `--damage-only`.
+- Lettering the marks, the depths and the heading.
+- Handing each page over, as it was drawn, to be saved or skipped, and telling which page is the last.
+- Writing a page's pixels as a PNG.
 
 **Rings**
-- A line is only skipped if it's blank, a comment, in a LAS header, or the one line of column names above the first ring. Any other is added to the plot as the ring that was read from it, or the run fails. Splitting the log into lines, reading their numbers, and reading a LAS header and finding its end are only tested.
-- A ring that has no line end is never plotted. The run fails, and saves no more pages. Telling whether a line had its end is only tested.
-- If a log has column names, no page is saved unless its first ring has a field for each, and no more. Counting the names is only tested.
-- A finished page has every ring that was added since it began, on the row that stands for its depth, and no others. Its rows were drawn from front to back, each once. The depths that are written beside the rows are only tested.
-- Rings only leave a page once it has been passed to the code that labels it and saves or skips it. A run only succeeds if the last page was saved, and no read of the log or save of a page failed. A file gets a page's name only after it was written without a failure. What's in that file is only tested.
-- The departure that a shared profile keeps for a feeler is a real reading's, and none of its rings has a greater one. A pit is kept over an equal dent.
+- A line is only skipped if it's blank, a comment, in a LAS header, or the one line of column names above the first ring. Any other is added to the plot as the ring that was read from it, or the run fails.
+- A ring that has no line end is never plotted. The run fails, and saves no more pages.
+- If a log has column names, no page is saved unless its first ring has a field for each, and no more.
+- A finished page has every ring that was added since it began, on the row that stands for its depth, and no others. Its rows were drawn from front to back, each once.
+- A new page is only begun once the one before has been finished.
+- A run only succeeds if it saved the page that it took for the last, and no read of the log or save of a page failed.
+- A file gets a page's name only after it was written without a failure.
+- When rings share a profile, each feeler keeps the greatest departure among its real readings. A pit is kept over an equal dent.
 
 **The plot**
 - A profile passes through each feeler's departure, to the nearest pixel, in red or blue exactly when that's past the limit. Between feelers it follows the straight line, unbroken where both have a reading. Its ink there, and just where a steep line steps to the next column, are only tested.
@@ -124,22 +132,23 @@ The proofs run from a line that has been read as a ring to the pixels of the plo
 
 **Marks**
 - A row gets a pit or a dent mark exactly when one of its readings is past the limit that way, whatever is in view. The mark has the worst reading, and the first feeler that met it.
-- A mark says HIDDEN exactly when some feeler has damage of that kind and this profile didn't ink that feeler's point in that kind's color. It names the worst such feeler, and counts them all.
-- That's the mark that the page passes to its lettering code, for that row. No label, and no other row's mark, is drawn over its line. The lettering is only tested.
+- A mark says HIDDEN exactly when some feeler has damage of that kind whose tip wasn't drawn, in red for a pit or blue for a dent. It names the worst such feeler, and counts them all.
+- No label, and no other row's mark, is drawn over a mark.
 
 **Missing readings**
-- A ring never has a stand-in, or an ignored feeler's field, as a reading. With no `--missing` or `NULL`, only the ignored feelers' readings are missing. That nothing else is lost with them, and picking out a LAS ring's feelers, are only tested.
+- A ring never has a stand-in, or an ignored feeler's field, as a reading. With no `--missing` or `NULL`, only the ignored feelers' readings are missing. With either, it's only tested that no real reading is taken as missing.
 - A profile leaves out exactly the columns between the neighbors of a feeler that has no real reading on its row. The ground in those columns stays as it was. The rules above hold for the real readings, whatever is missing.
-- A row gets a NO DATA mark exactly when a feeler that isn't ignored lacks a reading in one of its rings. The mark has the first such feeler, and counts them all. Its lettering, and the heading's list of ignored feelers, are only tested.
+- A row gets a NO DATA mark exactly when a feeler that isn't ignored lacks a reading in one of its rings. The mark counts all such feelers. That it names the first of them, and never an ignored one, is only tested.
 
 **Skipped pages**
-- With `--damage-only`, a page is skipped exactly when it isn't the last, none of its readings is past the limit, and none is missing but an ignored feeler's. Any other page is saved, as all are without the option, or the run fails.
+- With `--damage-only`, a page before the last is skipped exactly when none of its readings is past the limit, and none is missing but an ignored feeler's. That's so even if some of its rows have no rings.
+- A page that isn't skipped is saved, or the run fails. Without the option, none is skipped.
 - Saving or skipping a page writes to the listing exactly once, or the run fails. What the lines say and their order are only tested, and so is that a saved page is the same as without the option.
 
 ## What's only tested
 
 - Reading a LAS header, and the list after `--ignore`.
-- Splitting lines, counting column names and reading numbers, which are compared with plain versions, that a good line is accepted, the messages for bad ones, and passing the options on to the plot.
+- Splitting lines, counting column names and reading numbers, which are compared with plain versions, that a good line is accepted, the messages for bad ones, picking out a LAS ring's feelers, and passing the options on to the plot.
 - The marks' lettering, which is read back from the pixels and compared with a model, and the counts in the listing.
 - The heading, both axes and the key, which are read back from the pixels.
 - The PNG files, which are decoded by Python's zlib. Every pixel of the plot is compared with a back-to-front painting, with and without gaps.
