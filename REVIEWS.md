@@ -50,3 +50,27 @@ Each of these slips was made in a scratch copy. All 163 claims were still proved
 - `run` passes over a line that has no end, so that a cut log would succeed.
 - `run` takes `--normal` for the warning limit.
 - A NO DATA mark names an ignored feeler, in place of the first with a dropout.
+
+## 2027-01-08, second review, at 1b9add4
+
+**No new bug was found.** The dropped last feeler, above, is still there. Examples are run as above.
+
+### For the owner to decide
+
+Each of these was seen, and may be as intended. The worst come first, and the numbers go on from the last list. All but 12 exit with 0.
+
+9. **A ring whose depth is a spreadsheet's error passes for a comment.** The lines `0,50,50`, `#N/A,50,57`, `0.2,50,50` and `10,50,50` give `skipped: depth 0 to 0.2, no damage` with `--damage-only`. The pit is lost in the same way in `##### 50 57`, as a column that's too narrow is printed. README.md's limits don't give this.
+10. **A last feeler whose name is slightly off passes for another column.** In the log of the bug above, make line 4 `R2_1.MM :`, `R 2.MM :` or `RO2.MM :`, or put a no-break space beside `R2` in `R2.MM :`. The pit gets no mark. These have their dots, so they follow README.md, and mending that bug needn't change them. The listing doesn't say how many feelers were found.
+11. **A pit between two gaps can be all but invisible, and not be named or counted.** `0 50 50 56 50 50 57` with `--ignore 2,4` is marked just `▲ 7 F6`, with 0 hidden. Feeler 3's pit of 6 is one red pixel, at the height of a row six further on. README.md gives the single pixel, but rule 4 in NOTES.md is about what a person can see.
+12. **A comma in a field that isn't read refuses a log that's separated by blanks, and the depth is blamed.** `0 57 1,5` with `--ignore 2` exits with 1 and `field 1 isn't a plain decimal…`. So does the LAS ring `0.1 50 50 1,200`, whose last column is tension. A comma is a separator, but README.md says that those fields may hold "anything" and "any word".
+13. **With `--missing`, a comma at each line's end adds a feeler.** `0,50,50,` and `10,50,50,` with `--missing -999.25` are plotted as three feelers, so the angles are off. Each ring's row says `NO DATA F3`, and `--damage-only` skips nothing.
+14. **Feeler 1 can be called HIDDEN while its tip shows at the right edge.** `0 54 118 50` and `0.1 53.1 50 50` give `HIDDEN F1`, though that tip is drawn in red at pixel (1100, 1139). It's hidden only at the left edge. This errs on the safe side, but README.md's "exactly when" doesn't mention it.
+
+### Tried, with nothing wrong
+
+- What the last review didn't model: HIDDEN tags, the plot itself and the labels. 400 random plain and LAS logs gave 720 pages, and every pixel of their plots matched a separate model. So did the listing, and what was read back from the pixels: 44,654 marks, 31,958 HIDDEN tags, 13,377 NO DATA marks, the depth labels, and the heading's depths, settings and ignored feelers. The logs had 1 to 1000 feelers, reliefs from 1 to 1000, steps from 0.000001 to 1,000,000, ties and wild readings.
+- Those logs were piped in uneven pieces, with mixed line ends, byte-order marks, and breaks between CR and LF. Another came a byte at a time through a non-blocking pipe.
+- Options in other orders and spellings, repeated or lacking a value, and odd names for the log and the folder. Of two `--warn` or `--out`, the last counts.
+- A LAS log or header given twice, remarks that look like sections, `WRAP YES` with no dot, numbers that touch, UTF-16, semicolons, and a tail of NULs or Ctrl-Z. All were refused.
+- Closed standard streams, limits on file size and open files, and an output folder that was removed during a run. Each failure exited with 2, and the limits left no draft. Page numbers go on past 9999.
+- 3 km of 360 feelers took 1 s when smooth, 4 s when rough, and 11 s when rough at `--relief 1000`. Rough pipe took 2.1 to 2.4 MB against 1.6 MB for smooth, and no more at ten times the length.
