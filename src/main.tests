@@ -372,6 +372,51 @@ test "a bad LAS log is refused with its reason, and any line" with scenarios {
   })
 }
 
+fn misnamed(line_number: Int, feeler: Int) -> CommandResult {
+  reason = "this column looks like feeler {feeler}, but has no dot right after its number"
+  refusal(1, "line {line_number}: {reason}")
+}
+
+test "a last feeler with a slip after its number is refused at its own line" with scenarios {
+  with_tool(() => {
+    for column in ["R2 MM 180.0 : feeler 2", "R2,MM : feeler no. 2", "R2_1.MM :"] {
+      write_file("log", "~C\nDEPT.M :\nR1.MM :\n{column}\n~A\n0 50 57\n10 50 50\n")
+      expect run_command("log {options} --las R --damage-only") == misnamed(4, 2)
+    }
+
+    log = "~C\nDEPT.M :\nR1.MM :\nTENS.LB :\n r02_1.MM :\nTIME.S :\n~A\n0 50 1200 57 1\n"
+    expect run_command("- {options} --las R", input: log) == misnamed(5, 2)
+    expect files_in("plots").is_empty()
+  })
+}
+
+test "a column that only begins like a feeler is another column" with scenarios {
+  with_tool(() => {
+    log = "~C\n#N/A means no reading\nDEPT.M :\nR1.MM :\nR2_RAW.MM :\nR2.MM :\nR2MAX.MM :\n"
+      + "R30X.MM :\n~A\n0\t\t50\t\t40\t\t53\t\t40\t\t40\n"
+    expect run_command("- {options} --las R", input: log)
+      == CommandResult { stdout: "page-0001.png: depth 0 to 0, 1 mark, 0 hidden\n" }
+  })
+}
+
+test "a header's other faults are reported before a misnamed feeler" with scenarios {
+  with_tool(() => {
+    for (rest, reason) in [
+      ("R3.\n~A\n", "line 5: the feelers aren't in order, since this should be number 2"),
+      ("TENS\n~A\n", "line 5: this column has no dot after its name"),
+      ("~V\nWRAP. YES\n~A\n", "line 6: WRAP has to be NO"),
+      ("", "the log has no rings"),
+    ] {
+      expect run_command("- {options} --las R", input: "~C\nD.\nR1.\nR2_1.\n{rest}")
+        == refusal(1, reason)
+    }
+
+    reason = "there are no feelers, since no column after the depth is named R and then digits"
+    expect run_command("- {options} --las R", input: "~C\nD.\nR1_1.\n~A\n")
+      == refusal(1, "line 4: {reason}")
+  })
+}
+
 // The names of all the files in a folder, in order.
 fn files_in(folder: Str) -> List<Text> {
   var names = List<Text>()
