@@ -417,6 +417,65 @@ test "a header's other faults are reported before a misnamed feeler" with scenar
   })
 }
 
+// What comes after a column's number, in place of a feeler's dot.
+table Slip | rest: Str {
+  unit     | " MM 180.0 : feeler"
+  comma    | ",MM : feeler no. 2"
+  joined   | "MM : no. 2"
+  suffix   | "_1.MM :"
+  no_break | "\u{a0}.MM :"
+}
+
+table Spelling | start: Str {
+  plain        | "Fing"
+  padded       | " FING0"
+  long         | "fing000000000000000000000"
+}
+
+// A lookalike's number is the next feeler's, plus this.
+type Offset = Int where -1 <= it <= 1
+
+type HeaderLine =
+  | feeler(Spelling)
+  | lookalike(Spelling, Offset, Slip)
+  | tenfold(Slip)
+  | tension
+  | comment
+  | new_section
+
+test "a LAS log is read with all of its feelers, or refused where one more seems to be" (
+  header: List<HeaderLine>,
+) with scenarios {
+  with_tool(() => {
+    var log: List<Text> = ["~C", "DEPT.M :", "FING1.MM :"], ring = "0 50"
+    var feelers = 1, last_feeler_line = 3, lookalikes = List<(Int, Int)>()
+    for line in header {
+      next = feelers + 1
+      log.push(match line {
+        :feeler(spelling) => "{spelling.start}{next} .MM :"
+        :lookalike(spelling, offset, slip) => "{spelling.start}{next + offset}{slip.rest}"
+        :tenfold(slip) => "FING{next}0{slip.rest}"
+        :tension => "TENS.LB :"
+        :comment => "#FING{next}_1.MM :"
+        :new_section => "~C"
+      })
+
+      if line is :feeler(_) { (feelers, last_feeler_line) = (next, log.size) }
+      if line is :lookalike(_, offset, _) { lookalikes.push((log.size, next + offset)) }
+      if not (line is :comment | :new_section) { ring.add(" 50") }
+    }
+
+    // Ignoring one too many has the run say how many feelers it found.
+    extra = feelers + 1
+    lost = lookalikes.filter(((at, number)) => at > last_feeler_line and number == extra)
+    input = "{log.join("\n")}\n~A\n{ring}\n"
+    expect run_command("- {options} --las Fing --ignore {extra}", input: input) == match lost {
+      [(at, _), ..] => misnamed(at, extra)
+      else => refusal(2, "--ignore names feeler {extra}, but the log has only {feelers}")
+    }
+  })
+}
+
 // The names of all the files in a folder, in order.
 fn files_in(folder: Str) -> List<Text> {
   var names = List<Text>()
