@@ -30,6 +30,7 @@
 - A header's value runs to the end of a line that has no colon. Outside `~C`, a line with no dot is skipped, unless it's in `~W` and its first word is `NULL`.
 - That word ends at a blank, a dot, a colon or the line's end, so `NULLS 3` and `NULL=9999` are other lines. A second `NULL` that lacks its dot is refused for the dot.
 - A feeler's column whose first dot is in its remark, as in `R3 : feeler no. 3`, is refused for having no dot. As some other column, its damage would go unmarked, against rule 3.
+- A column that looks like one more feeler is refused at its own line, but only once `~A` is reached, so any other fault in the header is reported first. The depth's column is never a feeler, whatever its name.
 - In a ring with commas, a field that isn't read may be empty or have blanks in it. A ring's bad numbers are reported before its number of fields.
 - With `--las` or `--missing`, every page has the column and the key for NO DATA marks, even if it has no such mark.
 - Feeler 1's point is at both edges of the plot, even when the last feeler is a gap.

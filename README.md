@@ -74,6 +74,8 @@ With `--las FING`, this has two feelers, and one missing reading:
 
 A section is known by the letter after its `~`, and case doesn't matter anywhere in the header. `~C` lists the columns, each with a dot after its name. The first is the depth. The feelers are the later ones named PREFIX and then only digits, and have to be numbered 1, 2, 3… in order. Other columns may hold any word. `NULL` in `~W` is a stand-in, and may be given once. A line there whose first word is `NULL` is refused unless a dot comes next, with or without blanks before it. `WRAP` in `~V` has to be `NO`, if it's given. The rest of the header is skipped.
 
+A log is refused if a column after its last feeler begins with PREFIX and then the number that the next feeler would have, as `FING03_1.MM` or `FING3 MM 180.0` would above. All the digits there count, so `FING30X` is just another column. So is `FING02_RAW`, before or after `FING02`.
+
 Everything after `~A` is rings, with one field for each column. The rules for comments, line ends, separators, numbers and depths are those of a plain log.
 
 ### Missing readings
@@ -88,6 +90,7 @@ Some faults can't be told from a log's text, so look out for them yourself:
 
 - A log that was cut between lines passes for whole. Check the last depth in the listing.
 - In a plain log, every column after the depth is taken for a feeler, even one of tension.
+- In a LAS log, other slips in the last feeler's name still lose that feeler and its damage, such as `RO2` with a letter O, or `R 2`. Check the number of feelers along the foot of a page.
 - A stand-in for a missing reading, such as 0 or 9999, is taken for a reading unless `--missing` or `NULL.` gives it, and so is a stuck feeler's unless it's ignored. It's marked as damage, in place of any lesser damage of that kind on its row.
 - A ring that has lost the line end before it is lost too, if it has joined a comment or the `~A` line. So is one with blanks that has joined names with commas, as in `depth,f1,f2 1.0 54 50`, since it reads as part of the last name.
 

@@ -4,6 +4,7 @@ import ./lines
 
 const blanks = ascii_set(" \t")
 const word_ends = ascii_set(" \t.:")
+const decimal_digits = ascii_set("0123456789")
 
 // No ring could have a field for more. Without a limit, memory would grow with the header.
 const max_columns = lines.max_line_bytes
@@ -19,6 +20,7 @@ pub type Problem =
   | too_many_columns
   | out_of_order(expected: Int)
   | no_feelers(prefix: Text)
+  | misnamed_feeler(line_number: Int, feeler: Int)
 
 pub Problem is Shown {
   fn text(self) -> Text {
@@ -34,6 +36,8 @@ pub Problem is Shown {
         "the feelers aren't in order, since this should be number {expected}"
       :no_feelers(prefix) =>
         "there are no feelers, since no column after the depth is named {prefix} and then digits"
+      :misnamed_feeler(_, feeler) =>
+        "this column looks like feeler {feeler}, but has no dot right after its number"
     }
   }
 }
@@ -54,6 +58,9 @@ pub type Header {
   pub readonly null: Bounded? = none,
   pub readonly is_feeler: List<Bool> = [],  // for each column, starting with the depth
   feelers: Size = 0,
+
+  // The line of the first column since the latest feeler that begins as the next one would.
+  lookalike_line: Int? = none,
 }
 
 pub fn Header.new(prefix: Str) -> Header { Header { prefix } }
@@ -62,10 +69,10 @@ pub fn Header.new(prefix: Str) -> Header { Header { prefix } }
 pub fn Header.is_done(self) -> Bool { @section == :rings }
 
 // The line has been trimmed, and isn't blank or a comment.
-pub fn Header.add_line(edit self, line: [u8]) {
+pub fn Header.add_line(edit self, line: [u8], line_number: Int) {
   if line.strip_prefix("~") is some(title) {
     section = section_for(title.trim().first())
-    if section is :rings and @feelers == 0 { fail Problem.no_feelers(@prefix) }
+    if section is :rings { @check_feelers() }
     @section = section
     return
   }
@@ -80,9 +87,17 @@ pub fn Header.add_line(edit self, line: [u8]) {
       // If this line were skipped, its stand-in would be marked as damage.
       fail Problem.null_without_dot
     }
-    :columns => @add_column(line)
+    :columns => @add_column(line, line_number)
     :other => {}
     :rings => panic("a header ends at ~A")
+  }
+}
+
+// Only at the header's end is it known that a lookalike isn't followed by the feeler itself.
+fn Header.check_feelers(self) {
+  if @feelers == 0 { fail Problem.no_feelers(@prefix) }
+  if @lookalike_line is some(line_number) {
+    fail Problem.misnamed_feeler(line_number, @feelers + 1)
   }
 }
 
@@ -100,29 +115,35 @@ fn Header.set_null(edit self, value: [u8]) {
   @null = number
 }
 
-fn Header.add_column(edit self, line: [u8]) {
+fn Header.add_column(edit self, line: [u8], line_number: Int) {
   (name, some(_)) = line.cut('.') else fail Problem.no_dot
 
   // In "R3 : feeler no. 3" the dot is the remark's, and the feeler would pass for another column.
-  if name.cut(':') is (start, some(_))
-      and @digits_of(start[..start.find_in_or_end(blanks)]) is not none {
+  if name.cut(':') is (start, some(_)) and @is_feeler_name(start[..start.find_in_or_end(blanks)]) {
     fail Problem.no_dot
   }
 
   if @is_feeler.size == max_columns { fail Problem.too_many_columns }
   is_depth = @is_feeler.is_empty()
-  if not is_depth and @digits_of(name.trim()) is some(digits) {
-    if digits.to_int() != @feelers + 1 { fail Problem.out_of_order(@feelers + 1) }
+  has_next_number = @digits_after_prefix(name).to_int() == @feelers + 1
+  if not is_depth and @is_feeler_name(name.trim()) {
+    if not has_next_number { fail Problem.out_of_order(@feelers + 1) }
     @feelers += 1
+    @lookalike_line = none
     @is_feeler.push(true)
   } else {
+    if has_next_number and @lookalike_line is none { @lookalike_line = line_number }
     @is_feeler.push(false)
   }
 }
 
-// What follows the prefix, if this is a feeler's name.
-fn Header.digits_of(self, name: [u8]) -> [u8]? {
-  if not name.starts_with_no_case_ascii(@prefix) { return none }
-  digits = name[@prefix.size..]
-  if not digits.is_empty() and digits.all(byte => byte.is_digit()) { digits } else { none }
+fn Header.is_feeler_name(self, name: [u8]) -> Bool {
+  digits = @digits_after_prefix(name)
+  not digits.is_empty() and name.size == @prefix.size + digits.size
+}
+
+// This is empty if the name doesn't begin with the prefix.
+fn Header.digits_after_prefix(self, name: [u8]) -> [u8] {
+  if not name.starts_with_no_case_ascii(@prefix) { return [] }
+  name[@prefix.size..name.skip(@prefix.size, decimal_digits)]
 }

@@ -1,6 +1,6 @@
 fn header_of(text: Str, prefix: Str = "R") -> Header {
   var header = Header(prefix)
-  for line in text.lines() { header.add_line(line) }
+  for index, line in text.lines() { header.add_line(line, index + 1) }
   header
 }
 
@@ -69,5 +69,5 @@ test "there have to be feelers, numbered from 1 in order" {
 
 test "no line makes the header panic" (line: List<u8>, prefix: Text) {
   var header = header_of(each("~V", "~W", "~C\nD."), prefix)
-  header.add_line(concat([each("", "~", "NULL.", prefix), line])) catch _ {}
+  header.add_line(concat([each("", "~", "NULL.", prefix), line]), 3) catch _ {}
 }

@@ -11,7 +11,7 @@ pub const max_line_bytes = 1_000_000
 pub type TooLong {}
 
 // `text` leaves out the line end. Only a log's last line can lack one.
-pub type Line { pub readonly text: [u8], pub readonly has_end: Bool }
+pub type Line { pub readonly text: [u8], pub readonly has_end: Bool, pub readonly number: Int }
 
 pub type Splitter {
   pub readonly line_number: Int = 1,  // of the line that's being read or handled
@@ -56,7 +56,7 @@ fn Splitter.end_line<E>(edit self, rest: [u8], has_end: Bool, handle: fn(Line) f
   if not @partial.is_empty() { @partial.extend(rest) }
   line = if @partial.is_empty() { rest } else { @partial[..] }
   text = if @line_number == 1 { line.strip_prefix(byte_order_mark) else line } else { line }
-  handle(Line { text, has_end })
+  handle(Line { text, has_end, number: @line_number })
   @partial.clear()
   @line_number += 1
 }

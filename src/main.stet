@@ -102,7 +102,8 @@ fn run(options: Options) {
     plot_line(line, edit parser, edit plot, settings, output)
   }) catch failure {
     match failure {
-      rings.Problem(problem) => fail BadLog.bad_line(splitter.line_number, problem)
+      rings.Problem(problem) =>
+        fail BadLog.bad_line(problem.line_number(splitter.line_number), problem)
       lines.TooLong(_) => fail BadLog.long_line(splitter.line_number)
       ignore.Misfit(reason) => fail reason
       io.Error(reason) => fail reason
@@ -164,7 +165,7 @@ fn plot_line(
   claim if succeeds { save_or_skip never failed }
   claim fails or Plotter.emit_page never called or save_or_skip returned _
 
-  if not parser.parse_line(line.text, line.has_end) { return }
+  if not parser.parse_line(line.text, line.number, line.has_end) { return }
   if edit plot is some(started) {
     started.add(parser.depth, parser.radii, (page, extent) => save_or_skip(output, page, extent))
   } else {

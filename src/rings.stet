@@ -42,6 +42,11 @@ pub Problem is Shown {
   }
 }
 
+// The line to blame, for a problem that came to light on line `found_on`.
+pub fn Problem.line_number(self, found_on: Int) -> Int {
+  if self is :bad_header(:misnamed_feeler(earlier, _)) { earlier } else { found_on }
+}
+
 fn count(radii: Int) -> Text { radii.with_noun("radius", "radii") }
 
 // Which readings the user has said are missing.
@@ -112,7 +117,7 @@ pub spec fn Parser.names_fit(self, radii: [Reading]) -> Bool {
 // Returns true if the line is a ring, which is then in `depth` and `radii`. Returns false for a
 // blank line, a comment, a line of a LAS header, or the one line of column names above the first
 // ring.
-pub fn Parser.parse_line(edit self, line: [u8], has_end: Bool) -> Bool {
+pub fn Parser.parse_line(edit self, line: [u8], line_number: Int, has_end: Bool) -> Bool {
   // Any other line is a ring or is refused.
   claim ((succeeds and not result) or (fails and (old self).is_in_header()))
     == (old self).skips(line.trim())
@@ -151,7 +156,7 @@ pub fn Parser.parse_line(edit self, line: [u8], has_end: Bool) -> Bool {
   text = line.trim()
   if text.is_empty() or text[0] == '#' { return false }
   if edit @header is some(header) and not header.is_done() {
-    header.add_line(text) catch problem { fail Problem.bad_header(problem) }
+    header.add_line(text, line_number) catch problem { fail Problem.bad_header(problem) }
     return false
   }
 

@@ -1,8 +1,8 @@
 // Returns each ring as "depth: radius radius", with "?" for a missing one.
 fn parse(log: Str, missing: Missing = Missing {}, header: Header? = none) -> List<Text> {
   var parser = Parser(missing, header), found = List<Text>()
-  for line in log.lines() {
-    if parser.parse_line(line, has_end: true) {
+  for index, line in log.lines() {
+    if parser.parse_line(line, index + 1, has_end: true) {
       radii =
         parser.radii.map(reading => reading.map(radius => length.format(radius)) else "?").join(" ")
       found.push("{length.format(parser.depth)}: {radii}")
@@ -102,7 +102,9 @@ test "everything after ~A is a ring, by the rules for any other" {
 fn first_refusal(log: [Text]) -> (Int, Text)? {
   var parser = Parser()
   for index, line in log {
-    _ = parser.parse_line(line, has_end: true) catch problem { return (index, "{problem}") }
+    _ = parser.parse_line(line, index + 1, has_end: true) catch problem {
+      return (index, "{problem}")
+    }
   }
 
   none
@@ -211,7 +213,7 @@ test "every short line is read as the plain version reads it" {
 
 test "no bytes make the parser panic" (lines: List<(List<u8>, Bool)>) {
   var parser = Parser()
-  for (line, has_end) in lines {
-    _ = parser.parse_line(line, has_end) catch _ { return }
+  for index, (line, has_end) in lines {
+    _ = parser.parse_line(line, index + 1, has_end) catch _ { return }
   }
 }
