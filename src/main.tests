@@ -196,6 +196,24 @@ test "column names needn't have the rings' separator" with scenarios {
   })
 }
 
+test "an empty cell between tabs is refused, so a pit can't move to an ignored feeler"
+    with scenarios {
+  with_tool(() => {
+    write_file("log", "0\t50\t\t57\t50\n10\t50\t\t50\t50\n")
+    reason = "two tabs between fields may be an empty cell, so use commas or add column names"
+    expect run_command("log {options} --ignore 2 --damage-only") == refusal(1, "line 1: {reason}")
+  })
+}
+
+test "a log with column names may line its fields up with tabs" with scenarios {
+  with_tool(() => {
+    log = "#####\ndepth\t\tf1\t\tf2\n0\t\t50\t \t53\n#0.1 50 43\n# N/A below\n#REFERENCE run 2\n"
+      + "0.2\t\t50\t\t50\n"
+    expect run_command("- {options}", input: log)
+      == CommandResult { stdout: "page-0001.png: depth 0 to 0.2, 1 mark, 0 hidden\n" }
+  })
+}
+
 test "rows with missing readings are counted apart, even a ring with no real one" with scenarios {
   with_tool(() => {
     log = "1.00,50,53,50\n1.05,50,-999.250,50\n1.10,50,50,50\n1.20,,50,\n"
