@@ -162,6 +162,35 @@ test "whatever is above the first ring, it may have one line of names, which has
   expect first_refusal(log) == expected
 }
 
+table Padding | spaces: Str {
+  tight       | ""
+  narrow      | " "
+  wide        | "   "
+}
+
+data Cell { number: u8?, before: Padding, after: Padding }
+
+fn Cell.text(self) -> Text {
+  "{@before.spaces}{@number.map(number => "{number}") else ""}{@after.spaces}"
+}
+
+test "each radius of a row with tabs stays in its own column, or the ring is refused" (
+  cells: List<Cell>,
+  is_first_ring: Bool,
+) {
+  row = ["1"] + cells.map(cell => cell.text()) + ["7"]
+  edge = each("", "\t \t")
+  var log: List<Text> = if is_first_ring { [] } else { ["0" + "\t7".repeat(row.size - 1)] }
+  log.push("{edge}{row.join("\t")}{edge}")
+  if cells.all(cell => cell.number is not none) {
+    expect parse(log.join("\n")).last() == "1: {row[1..].map(cell => cell.trim()).join(" ")}"
+  } else {
+    expect first_refusal(log) is some((index, reason))
+      and index == log.size - 1
+      and reason.contains("tabs")
+  }
+}
+
 // The plain version, which splits the line first and has the library read each number.
 fn plain_fields(line: Str, missing: Missing) -> List<length.Length?>? {
   fields = if line.has(',') { line.split(',').list() } else { line.words().list() }
