@@ -22,7 +22,7 @@
 ## Other rules
 - A line of over 1,000,000 bytes is refused, even a comment. With no limit, a log that had lost its line ends would be held whole, against rule 6.
 - A LAS header is refused as soon as it has more columns than such a line could have fields, for the same reason.
-- A radius is missing if its feeler is ignored, if it equals a stand-in, or if it's empty and `--missing` was given. Any other empty or negative radius is refused, since a value drawn in its place would pass for a measurement.
+- A radius is missing if its feeler is ignored, if it equals a stand-in, or if it's empty between commas and `--missing` was given. Any other empty or negative radius is refused, since a value drawn in its place would pass for a measurement.
 - A radius is compared with a stand-in after both are rounded to six places.
 - `--missing` and `--ignore` may each be given more than once, and every use counts.
 - An `--ignore` list has only digits and commas. It's checked against the log once the first ring has been accepted, so a fault up to there exits with 1.
@@ -36,7 +36,7 @@
 - Feeler 1's point is at both edges of the plot, even when the last feeler is a gap.
 - A log's digits past the sixth place are rounded off, so a reading that's past the limit by under half a millionth gets no mark. A mark's amount is cut to nine characters, so 100.000001 reads 100.00000.
 - A number has at most nine whole digits. In a log it's a plain decimal, with no exponent or plus sign. An option may have an exponent, but no more than six places.
-- A ring's missing line end is reported before its other faults, unless the line is too long. Column names that don't fit are reported after them, at the first ring's line.
+- A ring's missing line end is reported before its other faults, unless the line is too long. Two tabs between fields come next. Column names that don't fit are reported last, at the first ring's line.
 - Every ring has as many radii as the first. Column names may only come above the first ring. A second line of them there is refused as such, with or without a line end.
 - A profile covers the depths from a multiple of the step up to the next, and is labeled with the smaller one.
 - A step with no rings leaves its row empty. A new page starts at its first ring's step, so a long gap makes no empty pages.

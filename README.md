@@ -54,6 +54,8 @@ The log is plain text, or LAS with `--las`. A DLIS file has to be exported first
 
 Above the first ring there may be one line of column names, which begins with "dept" in either case. It has to have a name for each of that ring's fields, counting the depth, and only their number is checked. Names are split at commas if their line has any, so `Depth (m),Feeler 1` is two, and an empty name counts. Otherwise they're split at runs of blanks. The rings needn't use the same separator. If a log is refused for its names and you know that its rings are good, put `#` before the names.
 
+With no column names, a ring that has no comma is refused if it has two or more tabs between fields, with or without spaces. They may be an empty cell, which would renumber the later feelers. Use commas if it is one, or add column names if the tabs only line things up.
+
 Every ring needs its line end, even the last, since the log may otherwise have been cut off in the middle of a number. A last line that's blank, a comment or the column names needs none. If a log is refused for this and you know that it's whole, add the line end.
 
 Any units will do, if the options use the same ones. Depths may rise or fall, and may repeat, but can't turn back.
@@ -76,7 +78,7 @@ A section is known by the letter after its `~`, and case doesn't matter anywhere
 
 A log is refused if a column after its last feeler begins with PREFIX and then the number that the next feeler would have, as `FING03_1.MM` or `FING3 MM 180.0` would above. All the digits there count, so `FING30X` is just another column. So is `FING02_RAW`, before or after `FING02`.
 
-Everything after `~A` is rings, with one field for each column. The rules for comments, line ends, separators, numbers and depths are those of a plain log.
+Everything after `~A` is rings, with one field for each column. The rules for comments, line ends, separators, numbers and depths are those of a plain log with column names.
 
 ### Missing readings
 
@@ -90,6 +92,7 @@ Some faults can't be told from a log's text, so look out for them yourself:
 
 - A log that was cut between lines passes for whole. Check the last depth in the listing.
 - In a plain log, every column after the depth is taken for a feeler, even one of tension.
+- An empty last cell after a tab goes unseen, since blanks at either end of a line are dropped. If every ring has one and there are no column names, the pipe is plotted with a feeler too few. An empty first cell goes unseen too, and then feeler 1 is taken for the depth.
 - In a LAS log, other slips in the last feeler's name still lose that feeler and its damage, such as `RO2` with a letter O, or `R 2`. Check the number of feelers along the foot of a page.
 - A stand-in for a missing reading, such as 0 or 9999, is taken for a reading unless `--missing` or `NULL.` gives it, and so is a stuck feeler's unless it's ignored. It's marked as damage, in place of any lesser damage of that kind on its row.
 - A ring that has lost the line end before it is lost too, if it has joined a comment or the `~A` line. So is one with blanks that has joined names with commas, as in `depth,f1,f2 1.0 54 50`, since it reads as part of the last name.

@@ -13,6 +13,7 @@ pub table Direction | sign: Int {
 // Fields and feelers are counted from 1.
 pub type Problem =
   | no_line_end
+  | empty_cell
   | bad_number(field: Int)
   | negative_radius(feeler: Int)
   | no_radii
@@ -27,6 +28,8 @@ pub Problem is Shown {
   fn text(self) -> Text {
     match self {
       :no_line_end => "it has no line end, so the log may have been cut off"
+      :empty_cell =>
+        "two tabs between fields may be an empty cell, so use commas or add column names"
       :bad_number(field) => "field {field} isn't a plain decimal with at most nine whole digits"
       :negative_radius(feeler) => "feeler {feeler} has a negative radius"
       :no_radii => "there's a depth but no radii"
@@ -170,6 +173,9 @@ pub fn Parser.parse_line(edit self, line: [u8], line_number: Int, has_end: Bool)
   // What's left of a number that was cut short is still a number.
   if not has_end { fail Problem.no_line_end }
 
+  // An empty cell would renumber the later feelers, and only a list of columns would show that.
+  if @header is none and @name_count is none and has_empty_cell(text) { fail Problem.empty_cell }
+
   expected = @radii.size
 
   // With constants, a plain log gets its own copy of the loop, which tests for nothing else.
@@ -205,6 +211,17 @@ fn count_names(text: [u8]) -> Int {
   }
 
   names
+}
+
+// Whether a trimmed line with no commas has two tabs with only spaces between them.
+fn has_empty_cell(text: [u8]) -> Bool {
+  if text.has(',') or not text.has('\t') { return false }
+  if text.contains("\t\t") { return true }
+
+  // The searches only save time, since a split is much slower.
+  text.contains(" \t")
+    and text.contains("\t ")
+    and text.split('\t').any(cell => cell.all(byte => byte == ' '))
 }
 
 // Returns the depth, and replaces `radii` with the feelers' fields.

@@ -16,6 +16,14 @@ test "fields are separated by commas or by blanks" {
   expect parse(each("1.5,7,8", "1.5 7 8", " 1.5\t 7  8 ", "1.5 , 7,\t8")) == ["1.5: 7 8"]
 }
 
+test "two tabs are just blanks in a ring with commas, or where the columns are listed" {
+  expect parse("1,\t\t7\t \t,8") == ["1: 7 8"]
+  expect parse("depth f1 f2\n1\t\t7\t \t8") == ["1: 7 8"]
+  expect parse("depth f1 f2\n1\t\t8") fails :names_dont_fit(2, 3)
+  expect parse("#depth f1 f2\n1\t\t7\t \t8") fails :empty_cell
+  expect parse_las("1\t\ta\t \t7 b 8 c") == ["1: 7 8"]
+}
+
 test "blank lines, comments and column names aren't rings" {
   expect parse("# well 7\nDEPTH,F1\n\n1,7\n  # stuck\n2,8") == ["1: 7", "2: 8"]
 }
@@ -51,7 +59,7 @@ test "a radius that equals a stand-in is missing, but a depth is read as it stan
 test "an empty radius may be missing, but not an empty depth or a garbled radius" {
   missing = Missing { allows_empty: true }
   expect parse("1,, \t,7,", missing) == ["1: ? ? 7 ?"]
-  expect parse("1\t\t7", missing) == ["1: 7"]
+  expect parse("1\t\t7", missing) fails :empty_cell
   expect parse(",7", missing) fails :bad_number(1)
   expect parse("1,,{each("NaN", "-", "7 8")}", missing) fails :bad_number(3)
 }
