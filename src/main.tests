@@ -556,6 +556,20 @@ test "a run that stops early has listed just the pages that it finished, saved o
   })
 }
 
+test "a ring with a spreadsheet's error for its depth doesn't pass for a comment" with scenarios {
+  with_tool(() => {
+    reason = "field 1 isn't a plain decimal with at most nine whole digits"
+    write_file("log", "0,50,50\n#N/A,50,57\n0.2,50,50\n10,50,50\n")
+    expect run_command("log {options} --damage-only") == refusal(1, "line 2: {reason}")
+
+    write_file("log", "0,50,50\n10,50,50\n#N/A,50,57\n10.2,50,50\n20,50,50\n")
+    stdout = "skipped: depth 0 to 0, no damage\n"
+    expect run_command("log {options} --damage-only")
+      == CommandResult { ..refusal(1, "line 3: {reason}"), stdout }
+    expect run_command("- {options}", input: "0,50,50\n#N/A,50,57") == cut_off(2)
+  })
+}
+
 test "a page with a dropout isn't said to have no damage" with scenarios {
   with_tool(() => {
     (header, option) = each(("", "--missing 0"), ("~W\nNULL. 0\n~C\nD.\nR1.\nR2.\n~A\n", "--las R"))
