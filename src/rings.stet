@@ -4,6 +4,11 @@
 import ./las { Header }
 import ./length { Bounded, Radius, Reading }
 
+// What a spreadsheet puts in a cell that it can't work out. Each would pass for a comment.
+const spreadsheet_errors: List<Text> = [
+  "#N/A", "#REF!", "#VALUE!", "#DIV/0!", "#NUM!", "#NAME?", "#NULL!",
+]
+
 // Whether the tool was going down the well or coming up.
 pub table Direction | sign: Int {
   down              | 1
@@ -106,7 +111,10 @@ spec fn Parser.is_names(self, text: [u8]) -> Bool {
 }
 
 pub spec fn Parser.skips(self, text: [u8]) -> Bool {
-  text.is_empty() or text[0] == '#' or @is_in_header() or (@is_names(text) and @name_count is none)
+  text.is_empty()
+    or (text[0] == '#' and every error in spreadsheet_errors { not text.starts_with(error) })
+    or @is_in_header()
+    or (@is_names(text) and @name_count is none)
 }
 
 pub spec fn Parser.name_count_after(self, text: [u8]) -> Int? {

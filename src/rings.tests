@@ -106,6 +106,28 @@ test "everything after ~A is a ring, by the rules for any other" {
   expect parse_las("1 a 7 b 8 c\n2 a 7 b 8 c\n-9 a 7 b 8 c") fails :depth_turns_back
 }
 
+test "after any header, each spreadsheet error begins a ring, and a near miss begins a comment" {
+  error = each("#N/A", "#REF!", "#VALUE!", "#DIV/0!", "#NUM!", "#NAME?", "#NULL!")
+  near_misses: List<Text> = [
+    error.lower_ascii(),
+    error[..error.size - 1],
+    "#{error}",
+    "# {error[1..]}",
+    "#####",
+  ]
+  indent = each("", " \t")
+  for rest in ["", ",7,8", " 7 8", "\t7\t8", "x"] {
+    line = "{indent}{error}{rest}"
+    for above in ["", "depth f1 f2\n", "1 7 8\n"] {
+      expect parse("{above}{line}") fails :bad_number(1)
+      for start in near_misses { expect parse("{above}{start}{rest}") == parse(above) }
+    }
+
+    expect parse_las(line) fails :bad_number(1)
+    expect parse("{line}\n~C\nD.\n{line}\nR1.\n~A\n1 7", header: Header("R")) == ["1: 7"]
+  }
+}
+
 // Returns the first line that's refused, with the reason.
 fn first_refusal(log: [Text]) -> (Int, Text)? {
   var parser = Parser()
