@@ -37,6 +37,7 @@
 - A log's digits past the sixth place are rounded off, so a reading that's past the limit by under half a millionth gets no mark. A mark's amount is cut to nine characters, so 100.000001 reads 100.00000.
 - A number has at most nine whole digits. In a log it's a plain decimal, with no exponent or plus sign. An option may have an exponent, but no more than six places.
 - A ring's missing line end is reported before its other faults, unless the line is too long. Two tabs between fields come next. Column names that don't fit are reported last, at the first ring's line.
+- A spreadsheet's error has to be in capitals to make its line a ring, and anything may follow it. So `#n/a` is a comment, and `#N/A means none` is refused.
 - Every ring has as many radii as the first. Column names may only come above the first ring. A second line of them there is refused as such, with or without a line end.
 - A profile covers the depths from a multiple of the step up to the next, and is labeled with the smaller one.
 - A step with no rings leaves its row empty. A new page starts at its first ring's step, so a long gap makes no empty pages.

@@ -52,6 +52,8 @@ The log is plain text, or LAS with `--las`. A DLIS file has to be exported first
     1500.00,78.5,78.6,81.2,78.4
     1500.01,78.5,78.5,80.9,78.4
 
+A comment begins with `#`. But outside a LAS header, a line that begins with exactly `#N/A`, `#REF!`, `#VALUE!`, `#DIV/0!`, `#NUM!`, `#NAME?` or `#NULL!`, after any blanks, is a ring, and is refused for its depth.
+
 Above the first ring there may be one line of column names, which begins with "dept" in either case. It has to have a name for each of that ring's fields, counting the depth, and only their number is checked. Names are split at commas if their line has any, so `Depth (m),Feeler 1` is two, and an empty name counts. Otherwise they're split at runs of blanks. The rings needn't use the same separator. If a log is refused for its names and you know that its rings are good, put `#` before the names.
 
 With no column names, a ring that has no comma is refused if it has two or more tabs between fields, with or without spaces. They may be an empty cell, which would renumber the later feelers. Use commas if it is one, or add column names if the tabs only line things up.
@@ -95,6 +97,7 @@ Some faults can't be told from a log's text, so look out for them yourself:
 - An empty last cell after a tab goes unseen, since blanks at either end of a line are dropped. If every ring has one and there are no column names, the pipe is plotted with a feeler too few. An empty first cell goes unseen too, and then feeler 1 is taken for the depth.
 - In a LAS log, other slips in the last feeler's name still lose that feeler and its damage, such as `RO2` with a letter O, or `R 2`. Check the number of feelers along the foot of a page.
 - A stand-in for a missing reading, such as 0 or 9999, is taken for a reading unless `--missing` or `NULL.` gives it, and so is a stuck feeler's unless it's ignored. It's marked as damage, in place of any lesser damage of that kind on its row.
+- `##### 50 57` is a comment, though that's how a spreadsheet prints a depth that's too wide for its column. That ring is lost.
 - A ring that has lost the line end before it is lost too, if it has joined a comment or the `~A` line. So is one with blanks that has joined names with commas, as in `depth,f1,f2 1.0 54 50`, since it reads as part of the last name.
 
 ## Reading a page

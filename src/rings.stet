@@ -165,9 +165,14 @@ pub fn Parser.parse_line(edit self, line: [u8], line_number: Int, has_end: Bool)
   }
 
   text = line.trim()
-  if text.is_empty() or text[0] == '#' { return false }
+  if text.is_empty() { return false }
   if edit @header is some(header) and not header.is_done() {
+    if text[0] == '#' { return false }
     header.add_line(text, line_number) catch problem { fail Problem.bad_header(problem) }
+    return false
+  }
+
+  if text[0] == '#' and not spreadsheet_errors.any(error => text.starts_with(error)) {
     return false
   }
 
