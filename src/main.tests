@@ -512,9 +512,9 @@ test "--damage-only lists each sound page in its place, and saves the rest under
     log = "0,50,50\n9.9,50.5,49\n10,50,50\n12,50,53\n20,50,50\n29.95,50,50\n30,50,50\n"
       + "40,50,50\n41,50,50\n"
     write_file("log", log)
-    stdout = "skipped: depth 0 to 9.9, no damage\n"
+    stdout = "skipped: depth 0 to 9.9, no damage, 98 empty rows\n"
       + "page-0002.png: depth 10 to 12, 1 mark, 0 hidden\n"
-      + "skipped: depth 20 to 29.95, no damage\n"
+      + "skipped: depth 20 to 29.95, no damage, 98 empty rows\n"
       + "skipped: depth 30 to 30, no damage\n"
       + "page-0005.png: depth 40 to 41, 0 marks, 0 hidden\n"
     expect run_command("log {options} --damage-only") == CommandResult { stdout }
@@ -526,11 +526,23 @@ test "--damage-only saves the least dent and hidden damage, but not readings on 
     with scenarios {
   with_tool(() => {
     input = "100 52 48\n90.1 48 52\n90 50 47.999999\n80 50 200\n70 53 47\n"
-    stdout = "skipped: depth 100 to 90.1, no damage\n"
+    stdout = "skipped: depth 100 to 90.1, no damage, 98 empty rows\n"
       + "page-0002.png: depth 90 to 90, 1 mark, 0 hidden\n"
       + "page-0003.png: depth 80 to 80, 1 mark, 1 hidden\n"
       + "page-0004.png: depth 70 to 70, 2 marks, 0 hidden\n"
     expect run_command("- {options} --damage-only", input: input) == CommandResult { stdout }
+  })
+}
+
+test "a skipped page's line counts its empty rows, and a saved page's doesn't" with scenarios {
+  with_tool(() => {
+    depths = ["0", "9.9", "10", "10.05", "10.2", "20", "20.1", "30", "35"]
+    write_file("log", depths.map(depth => "{depth} 50 50\n").join(""))
+    stdout = "skipped: depth 0 to 9.9, no damage, 98 empty rows\n"
+      + "skipped: depth 10 to 10.2, no damage, 1 empty row\n"
+      + "skipped: depth 20 to 20.1, no damage\n"
+      + "page-0004.png: depth 30 to 35, 0 marks, 0 hidden\n"
+    expect run_command("log {options} --damage-only") == CommandResult { stdout }
   })
 }
 
