@@ -644,6 +644,55 @@ test "--damage-only changes nothing but which pages are saved" (
   })
 }
 
+// How far a ring is from the one before. A row covers 3, and so a page covers 300.
+table Move | distance: Int {
+  stall    | 0
+  creep    | 1
+  step     | 3
+  skip     | 5
+  stride   | 97
+  jump     | 296
+}
+
+type Moves = List<Move> where it.size <= 16
+
+test "a skipped page owns up to every row between its depths that has no ring" (
+  start: i8,
+  is_upward: Bool,
+  moves: Moves,
+) with scenarios {
+  with_tool(() => {
+    var depths: List<Int> = [Int(start)]
+    for distance in moves.map(move => move.distance) + [1000] {
+      depths.push(depths[depths.size - 1] + if is_upward { -distance } else { distance })
+    }
+
+    var stdout = "", first = 0
+    for index, depth in depths {
+      if (depth.floor_div(3) - depths[first].floor_div(3)).abs() < 100 { continue }
+      (from, to) = (depths[first], depths[index - 1])
+      var unmeasured = Set<Int>()
+      for between in min(from, to)..=max(from, to) {
+        row = between.floor_div(3)
+        if depths.all(ring => ring.floor_div(3) != row) { unmeasured.add(row) }
+      }
+
+      count = match unmeasured.size {
+        0 => ""
+        1 => ", 1 empty row"
+        else => ", {unmeasured.size} empty rows"
+      }
+
+      stdout.add("skipped: depth {from} to {to}, no damage{count}\n")
+      first = index
+    }
+
+    input = depths.map(depth => "{depth} 50\n").join("")
+    outcome = run_command("- {options} --step 3 --damage-only", input: input)
+    expect outcome.exit_code == 0 and outcome.stdout.cut_text("page-").0 == stdout
+  })
+}
+
 test "an option that's out of range is refused" with scenarios {
   with_tool(() => {
     for (good, bad) in [
