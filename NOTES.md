@@ -1,9 +1,5 @@
 # Notes
 
-## Open questions
-- Should `--damage-only` skip a page whose only marks are NO DATA? The ticket would list it as "no damage", though part of that pipe wasn't measured. That's against rule 9, so it's saved.
-- Should `--ignore` keep a page from being skipped too? It doesn't, or no page of such a log could be. The user chose those feelers, and every saved page's heading names them.
-
 ## Rules that must always hold
 1. A farther profile never shows through nearer ground, and whatever isn't behind nearer ground is drawn. A gap adds no ground, and takes none away.
 2. When readings share a profile, each feeler keeps the greatest departure from the normal radius among its real readings.
@@ -13,11 +9,12 @@
 6. A longer or rougher log takes no more memory.
 7. A ring that has no line end is never plotted, and its log never ends in success.
 8. A log whose column names don't match its first ring in number gets no page.
-9. A missing reading never passes for sound pipe or for damage. It's never drawn, and its row's mark or its page's heading names or counts its feeler.
+9. A missing reading never passes for sound pipe or for damage. It's never drawn, and its row's mark or its page's heading names or counts its feeler. So `--damage-only` saves a page whose only marks are NO DATA. An ignored feeler doesn't keep a page from being skipped, since the user chose it, and every saved page's heading names or counts it.
 10. Every real reading is kept, hidden and marked by rules 1 to 4, whatever is missing around it.
-11. Every page that has a pit or dent mark is saved, and so is the log's last.
+11. Every page that has a pit, dent or NO DATA mark is saved, and so is the log's last. `--damage-only` skips every other, even with `--ignore` or empty rows.
 12. A page that's saved is the same, byte for byte, with or without `--damage-only`.
 13. The listing has one line for each page, saved or not, in order.
+14. A skipped page's line counts every empty row between its two depths.
 
 ## Other rules
 - A line of over 1,000,000 bytes is refused, even a comment. With no limit, a log that had lost its line ends would be held whole, against rule 6.

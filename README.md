@@ -34,13 +34,14 @@ With `--damage-only`, a page with no mark isn't saved. Its line keeps its place 
 
     skipped: depth 0 to 9.9, no damage
     page-0002.png: depth 10 to 12, 1 mark, 0 hidden
-    skipped: depth 20 to 29.95, no damage
+    skipped: depth 20 to 29.95, no damage, 98 empty rows
     page-0004.png: depth 30 to 31, 0 marks, 0 hidden
 
 - A saved page is the same as without the option, and keeps its number.
 - The log's last page is always saved. A run that stops early has listed just the pages that it had finished, and none is headed "last".
 - A page with a NO DATA mark is saved, since what wasn't measured may be damaged.
 - "No damage" says nothing about the feelers that you `--ignore`.
+- Nor does it cover empty rows, which are those with no ring between the page's first ring and its last. A skipped page's line counts them, if it has any. Depths between one line's last and the next line's first have no rings either, and aren't counted.
 - Two such runs into one folder take turns, and the second is refused if the first saved a page. A run without the option doesn't wait, so don't start one of each into the same folder.
 
 ## The log

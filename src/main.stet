@@ -219,7 +219,9 @@ fn save_or_skip(output: Output, page: Page, extent: Extent) {
   claim if succeeds { io.write_stdout returned _ }
 
   if output.damage_only and page.is_unmarked() and not extent.is_last {
-    io.write_stdout("skipped: depth {depths_of(extent)}, no damage\n")
+    rows = page.empty_row_count
+    empty = if rows > 0 { ", {rows.with_noun("empty row", "empty rows")}" } else { "" }
+    io.write_stdout("skipped: depth {depths_of(extent)}, no damage{empty}\n")
   } else {
     save_page(output.folder, page, extent)
   }

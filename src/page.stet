@@ -17,6 +17,8 @@ pub type Page {
   pub readonly mark_count: Int = 0,
   pub readonly hidden_count: Int = 0,      // how many of the marks say that damage is hidden
   pub readonly incomplete_count: Int = 0,  // how many rows say NO DATA
+  pub readonly empty_row_count: Int = 0,   // how many rows in front of the last profile have none
+  next_row: Int = 0,                       // the one just behind the last profile
 
   // For each row, the rings that share its profile.
   pub readonly rows: ProofOnly<List<List<List<Reading>>>> = proof_only(empty_rows()),
@@ -65,6 +67,8 @@ pub fn Page.clear(edit self) {
   @mark_count = 0
   @hidden_count = 0
   @incomplete_count = 0
+  @empty_row_count = 0
+  @next_row = 0
   @rows = proof_only(empty_rows())
 }
 
@@ -167,6 +171,8 @@ pub fn Page.add(edit self, band: Band, row: Row, depth: Str, ignored: Set<Size>)
   }
 
   if marks.no_data_for(band, ignored) is some(mark) { @draw_no_data(row, mark, depth) }
+  @empty_row_count += row - @next_row
+  @next_row = row + 1
   @rows = proof_only(@rows.with_item_at(row, band.rings))
 }
 
