@@ -237,6 +237,22 @@ test "a gap neither uncovers a hidden pit nor hides one" with scenarios {
   })
 }
 
+test "damage between two gaps is listed as hidden" with scenarios {
+  with_tool(() => {
+    expect run_command("- {options} --ignore 2,4", input: "0 50 50 56 50 50 57\n")
+      == CommandResult { stdout: "page-0001.png: depth 0 to 0, 1 mark, 1 hidden\n" }
+
+    input = "0 50 0 56 0 50 57\n10 47 0 50 50 50 0\n20 56 0 50 50 50 50\n"
+      + "30 50 0 56 0 50 50\n30.05 50 50 50 0 50 50\n"
+    stdout = "page-0001.png: depth 0 to 0, 1 mark, 1 hidden, 1 incomplete\n"
+      + "page-0002.png: depth 10 to 10, 1 mark, 1 hidden, 1 incomplete\n"
+      + "page-0003.png: depth 20 to 20, 1 mark, 0 hidden, 1 incomplete\n"
+      + "page-0004.png: depth 30 to 30.05, 1 mark, 0 hidden, 1 incomplete\n"
+    expect run_command("- --normal 50 --warn 2 --out gaps --missing 0", input: input)
+      == CommandResult { stdout }
+  })
+}
+
 test "a negative radius that isn't a stand-in is still refused" with scenarios {
   with_tool(() => {
     expect run_command("- {options} --missing 0", input: "0,0,50\n10,50,50\n10.1,-999.25,50\n")
@@ -333,7 +349,7 @@ test "a LAS log may have NULL, another stand-in and ignored feelers at once" wit
     log = "~W\nNULL. -999.25 :\n~C\nMD.FT :\nR1. :\nR2. :\nR3. :\nR4. :\n~A\n"
       + "1.0 50 0 47 60\n1.1 50 NaN 50 -999.25\n1.2 9999 -1 50 60\n1.3 50 0 -999.25 60\n"
     input = log.replace("\n", each("\n", "\r\n", "\r"))
-    stdout = "page-0001.png: depth 1 to 1.3, 1 mark, 0 hidden, 2 incomplete\n"
+    stdout = "page-0001.png: depth 1 to 1.3, 1 mark, 1 hidden, 2 incomplete\n"
     expect run_command("- {options} --las R --missing 9999 --ignore 4,2,4", input: input)
       == CommandResult { stdout }
   })
@@ -356,7 +372,7 @@ test "NULL may have blanks before its dot, and lines that only look like it are 
       + "~C\nDEPT.M :\nR1.MM :\nR2.MM :\n~A\n1.0 53 9999\n"
     write_file("log", log)
     expect run_command("log {options} --las R")
-      == CommandResult { stdout: "page-0001.png: depth 1 to 1, 1 mark, 0 hidden, 1 incomplete\n" }
+      == CommandResult { stdout: "page-0001.png: depth 1 to 1, 1 mark, 1 hidden, 1 incomplete\n" }
   })
 }
 

@@ -38,6 +38,12 @@ test "damage that runs off the plot is marked as hidden" {
   expect margin([[500, 0]]) == ["7.5 ▲ 450 F1 HIDDEN F1 ▼ 50 F2 HIDDEN F2"]
 }
 
+test "damage between two gaps is marked as hidden, and just once if it's off the plot too" {
+  expect margin([[50, none, 56, none, 50, 57]], ignored: [1, 3]) == ["7.5 ▲ 7 F6 HIDDEN F3"]
+  expect margin([[47, none]], ignored: [1]) == ["7.5 ▼ 3 F1 HIDDEN F1"]
+  expect margin([[53, none, 500, none]], ignored: [1, 3]) == ["7.5 ▲ 450 F3 HIDDEN F3 +1"]
+}
+
 test "the longest marks fit in the margin" {
   var ring = List.filled(1001, some(Radius(50)))
   ring[999] = 999_999_999.999999
@@ -54,13 +60,13 @@ test "the longest marks fit in the margin" {
 
 test "a row that lacks readings names the first such feeler, and counts the others" {
   expect margin([[50, none, 50], [50, 50, 50], [none, 53, none], [none, none, none]])
-    == ["7.5 NO DATA F2", "", "7.5 ▲ 3 F2 NO DATA F1 +1", "7.5 NO DATA F1 +2"]
+    == ["7.5 NO DATA F2", "", "7.5 ▲ 3 F2 HIDDEN F2 NO DATA F1 +1", "7.5 NO DATA F1 +2"]
 }
 
 test "a NO DATA mark leaves out the ignored feelers, and the others keep their numbers" {
   expect margin([[none, 50, none, 53], [none, none, none, 50], [none, none, none, none]], ignored: [
     0, 2,
-  ]) == ["7.5 ▲ 3 F4", "7.5 NO DATA F2", "7.5 NO DATA F2 +1"]
+  ]) == ["7.5 ▲ 3 F4 HIDDEN F4", "7.5 NO DATA F2", "7.5 NO DATA F2 +1"]
 }
 
 test "the longest NO DATA mark fits beside the longest dent mark" {
