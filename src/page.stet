@@ -109,6 +109,17 @@ pub spec fn Page.has_inked(
     and @canvas.get(x, y) == profile.ink_for(damage).code
 }
 
+// Whether a person can see a feeler's damage. Between two gaps it's one pixel, with no line to it.
+spec fn Page.shows(self, before: Page, band: Band, row: Row, feeler: Int, damage: Damage) -> Bool {
+  require 0 <= feeler < band.feelers()
+
+  last = band.feelers() - 1
+  left = if feeler == 0 { last } else { feeler - 1 }
+  right = if feeler == last { 0 } else { feeler + 1 }
+  @has_inked(before, band, row, feeler, damage)
+    and not (profile.is_gap(band, left) and profile.is_gap(band, right))
+}
+
 // Draws a band's profile and its marks. Rows have to be added from front to back.
 pub fn Page.add(edit self, band: Band, row: Row, depth: Str, ignored: Set<Size>) {
   spec projection = old @projection
@@ -138,15 +149,15 @@ pub fn Page.add(edit self, band: Band, row: Row, depth: Str, ignored: Set<Size>)
       and marks.mark_for(band, kind, projection.limit, (old self).in_view(band, row)) == mark
   }
 
-  // A mark says HIDDEN exactly when a damaged feeler's point didn't get that damage's ink.
+  // A mark says HIDDEN exactly when the plot doesn't show some feeler's damage.
   claim before Page.draw_mark(page, _, kind, mark, _) {
     match mark.hidden {
       some(f) => f < band.feelers()
         and marks.is_damaged(band, kind, f, projection.limit)
-        and not page.has_inked(old self, band, row, f, kind)
+        and not page.shows(old self, band, row, f, kind)
       none => every f in 0..band.feelers() {
         if marks.is_damaged(band, kind, f, projection.limit) {
-          page.has_inked(old self, band, row, f, kind)
+          page.shows(old self, band, row, f, kind)
         }
       }
     }
@@ -196,11 +207,11 @@ fn Page.draw_profile(edit self, band: Band, row: Row) {
   require band.feelers() == @projection.feelers
   claim @has_gained(old self, projection.trace(band, layout.baseline(row)))
 
-  // A damaged feeler's point gets that damage's ink exactly when it isn't hidden.
+  // The plot shows a feeler's damage exactly when it isn't hidden.
   claim every kind: Damage {
     every f in 0..band.feelers() {
       if marks.is_damaged(band, kind, f, projection.limit) {
-        @has_inked(old self, band, row, f, kind)
+        @shows(old self, band, row, f, kind)
           != marks.is_hidden(band, kind, f, projection.limit, (old self).in_view(band, row))
       }
     }

@@ -115,8 +115,9 @@ test "every damaged feeler is either seen in the plot or owned up to in the marg
         departures = rings.filter_map(ring => ring[feeler])
         amount = departures.map(departure => sign * departure).max() else continue
         (x, y) = (frame.left + 240 * feeler, layout.baseline(row) - 10 * sign * amount)
-        is_seen = before.get(x, y) == Ink.paper.code and page.canvas.get(x, y) == ink.code
-        if amount > 2 and not is_seen { unseen += 1 }
+        is_inked = before.get(x, y) == Ink.paper.code and page.canvas.get(x, y) == ink.code
+        has_slope = [1, 3].any(turn => rings.any(ring => ring[(feeler + turn) % 4] is not none))
+        if amount > 2 and not (is_inked and has_slope) { unseen += 1 }
       }
 
       expect said_to_be_hidden(page, row, damage) == unseen

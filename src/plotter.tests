@@ -86,7 +86,8 @@ fn model_margins(readings: [Sample]) -> List<Text> {
         height = row + departure
         is_behind = nearer.any(((f, h)) => f == each.feeler and h >= height)
           and nearer.any(((f, h)) => f == each.feeler and h <= height)
-        is_behind or height < -8 or height > 107 or departure.sign() != sign
+        is_alone = kept.count(point => point is none) == 2
+        is_behind or is_alone or height < -8 or height > 107 or departure.sign() != sign
       })
 
       if hidden.first() is some(each) { line.add(" HIDDEN F{each.feeler + 1}") }
