@@ -4,7 +4,7 @@
 1. A farther profile never shows through nearer ground, and whatever isn't behind nearer ground is drawn. A gap adds no ground, and takes none away.
 2. When readings share a profile, each feeler keeps the greatest departure from the normal radius among its real readings.
 3. Damage past the warning limit always gets a margin mark, even when the view hides it. Sound pipe gets none.
-4. If I can't see a feeler's damage in the plot, its row's mark names that feeler or counts it.
+4. If I can't see a feeler's damage in the plot, its row's mark names that feeler or counts it. That includes all damage between two gaps.
 5. Every ring is plotted beside its own depth, or is on a page that `--damage-only` lists as skipped, or the log is refused. Outside a LAS header, no line is skipped or guessed at.
 6. A longer or rougher log takes no more memory.
 7. A ring that has no line end is never plotted, and its log never ends in success.

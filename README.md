@@ -107,9 +107,9 @@ Some faults can't be told from a log's text, so look out for them yourself:
 - Rings within one step share a profile, and each feeler keeps its greatest departure from normal.
 - Past the limit, a pit is red and a dent is blue.
 - `▲ 3.27 F14` in the margin says that this profile's worst pit is 3.27 deep, at feeler 14. `▼` is its worst dent.
-- `HIDDEN F14` says that feeler 14 has damage of that kind whose tip you can't see. It's behind nearer ground, runs off the plot, or lost its place in the profile to a departure the other way.
+- `HIDDEN F14` says that feeler 14 has damage of that kind whose tip you can't see. It's behind nearer ground, runs off the plot, is between two gaps, or lost its place in the profile to a departure the other way.
 - `HIDDEN F14 +2` says that two more feelers have such damage, which may be anywhere around the pipe. To see them, try a lower `--relief` or a shorter `--step`.
-- A feeler with no real reading on a row is a gap in that profile, from one neighbor's point to the other's. A gap hides nothing, and uncovers nothing. A feeler between two gaps is a single pixel.
+- A feeler with no real reading on a row is a gap in that profile, from one neighbor's point to the other's. A gap hides nothing, and uncovers nothing. A feeler between two gaps is a single pixel, so its damage always counts as hidden. The first and last feelers are neighbors, and of two feelers, each is both neighbors of the other.
 - `NO DATA F7 +2` says that feeler 7 and two later ones each lack a reading in at least one of that row's rings. The listing counts such rows apart from the marks, as `, 3 incomplete`.
 - Ignored feelers are left out of that mark. Every page's heading names them instead, and counts any that don't fit.
 

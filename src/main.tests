@@ -272,7 +272,7 @@ test "a second --missing doesn't turn the first one's stand-in into damage" with
 
 test "an ignored feeler no longer takes a real dent's mark, however it's listed" with scenarios {
   with_tool(() => {
-    listed = CommandResult { stdout: "page-0001.png: depth 1 to 2, 1 mark, 0 hidden\n" }
+    listed = CommandResult { stdout: "page-0001.png: depth 1 to 2, 1 mark, 1 hidden\n" }
     expect run_command("- {options} --ignore 1,3", input: "1 0 47 60\n2 0 50 60\n") == listed
     lists = each("3,1,3", "03,1", "3 --ignore 1")
     expect run_command(

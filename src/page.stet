@@ -192,13 +192,16 @@ fn Page.in_view(self, band: Band, row: Row) -> List<Bool> {
   require band.feelers() == @projection.feelers
   claim result.size == band.feelers() and every f in 0..band.feelers() {
     tip = @projection.tip(band, layout.baseline(row), f)
-    result[f] == (tip is some(y) and @horizon.shows(@projection.column_of(f), y))
+    result[f]
+      == (tip is some(y)
+        and @horizon.shows(@projection.column_of(f), y)
+        and not profile.is_between_gaps(band, f))
   }
 
   List.filled_by(band.feelers(), feeler => {
     departure = band.departure(feeler) else return false
     y = layout.baseline(row) - @projection.rise(departure)
-    @horizon.shows(@projection.column_of(feeler), y)
+    @horizon.shows(@projection.column_of(feeler), y) and not profile.is_between_gaps(band, feeler)
   })
 }
 

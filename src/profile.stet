@@ -115,6 +115,15 @@ pub spec fn is_gap(band: Band, feeler: Int) -> Bool {
   every ring in band.rings { ring[feeler] is none }
 }
 
+// The first and last feelers are neighbors.
+pub fn is_between_gaps(band: Band, feeler: Size) -> Bool {
+  require feeler < band.feelers()
+
+  last = band.feelers() - 1
+  band.departure(if feeler > 0 { feeler - 1 } else { last }) is none
+    and band.departure(if feeler < last { feeler + 1 } else { 0 }) is none
+}
+
 pub fn Projection.trace(self, band: Band, baseline: Int) -> List<Stroke?> {
   require band.feelers() == @feelers
   claim result.size == @columns() and @is_traced(band, baseline, result)
