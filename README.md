@@ -126,7 +126,7 @@ The proofs cover how rings become a page's plot and marks. The rules below rely 
 - Writing a page's pixels as a PNG.
 
 **Rings**
-- A line is only skipped if it's blank, a comment, in a LAS header, or the one line of column names above the first ring. Any other is added to the plot as the ring that was read from it, or the run fails.
+- A line is only skipped if it's blank, a comment, in a LAS header, or the one line of column names above the first ring. Outside a header, one that begins with any of the seven spreadsheet errors is no comment. A line that isn't skipped is added to the plot as the ring that was read from it, or the run fails.
 - A ring that has no line end is never plotted. The run fails, and saves no more pages.
 - If a log has column names, no page is saved unless its first ring has a field for each, and no more.
 - A finished page has every ring that was added since it began, on the row that stands for its depth, and no others. Its rows were drawn from front to back, each once.
@@ -142,7 +142,7 @@ The proofs cover how rings become a page's plot and marks. The rules below rely 
 
 **Marks**
 - A row gets a pit or a dent mark exactly when one of its readings is past the limit that way, whatever is in view. The mark has the worst reading, and the first feeler that met it.
-- A mark says HIDDEN exactly when some feeler has damage of that kind whose tip wasn't drawn, in red for a pit or blue for a dent. It names the worst such feeler, and counts them all.
+- A mark says HIDDEN exactly when some feeler has damage of that kind that's between two gaps, or whose tip wasn't drawn, in red for a pit or blue for a dent. It names the worst such feeler, and counts each of them once. Feeler 1 goes by its tip at the left edge.
 - No label, and no other row's mark, is drawn over a mark.
 
 **Missing readings**
@@ -152,12 +152,14 @@ The proofs cover how rings become a page's plot and marks. The rules below rely 
 
 **Skipped pages**
 - With `--damage-only`, a page before the last is skipped exactly when none of its readings is past the limit, and none is missing but an ignored feeler's. That's so even if some of its rows have no rings.
+- Each page before the last is handed over with the exact number of rows that have no ring, between its first depth and its last. Printing that number is only tested.
 - A page that isn't skipped is saved, or the run fails. Without the option, none is skipped.
 - Saving or skipping a page writes to the listing exactly once, or the run fails. What the lines say and their order are only tested, and so is that a saved page is the same as without the option.
 
 ## What's only tested
 
 - Reading a LAS header, and the list after `--ignore`.
+- Refusing a misnamed last feeler, and an empty cell between tabs. Both are tried on generated logs.
 - Splitting lines, counting column names and reading numbers, which are compared with plain versions, that a good line is accepted, the messages for bad ones, picking out a LAS ring's feelers, and passing the options on to the plot.
 - The marks' lettering, which is read back from the pixels and compared with a model, and the counts in the listing.
 - The heading, both axes and the key, which are read back from the pixels.

@@ -18,7 +18,7 @@ pub type Page {
   pub readonly hidden_count: Int = 0,      // how many of the marks say that damage is hidden
   pub readonly incomplete_count: Int = 0,  // how many rows say NO DATA
   pub readonly empty_row_count: Int = 0,   // how many rows in front of the last profile have none
-  next_row: Int = 0,                       // the one just behind the last profile
+  pub readonly next_row: Int = 0,          // the one just behind the last profile
 
   // For each row, the rings that share its profile.
   pub readonly rows: ProofOnly<List<List<List<Reading>>>> = proof_only(empty_rows()),
@@ -27,6 +27,7 @@ pub type Page {
   claim @mark_count >= 0 and @incomplete_count >= 0
   claim @horizon.frame == frame and @horizon.columns() == @projection.columns()
   claim @canvas.width >= frame.left + @projection.columns() and @canvas.height() > frame.bottom
+  claim is_tally_of(@rows, @next_row, @empty_row_count)
 
   // Nothing has been drawn beyond the ground.
   claim every column in 0..@projection.columns() {
@@ -36,6 +37,33 @@ pub type Page {
   }
 
 spec fn empty_rows() -> [List<List<Reading>>] { range_list(0, rows_per_page).map(_ => []) }
+
+// Whether the last profile is just in front of `next_row`, and has this many empty rows before it.
+spec fn is_tally_of(rows: [List<List<Reading>>], next_row: Int, empty: Int) -> Bool {
+  opaque
+
+  0 <= next_row <= rows.size
+    and (next_row == 0 or not rows[next_row - 1].is_empty())
+    and (every row in next_row..rows.size { rows[row].is_empty() })
+    and empty == rows[..next_row].count(rings => rings.is_empty())
+}
+
+proof fn one_more_row(
+  rows: [List<List<Reading>>],
+  next_row: Int,
+  empty: Int,
+  row: Int,
+  added: [List<Reading>],
+) {
+  require is_tally_of(rows, next_row, empty) and 0 <= row < rows.size and not added.is_empty()
+  require every later in row..rows.size { rows[later].is_empty() }
+  claim is_tally_of(rows.with_item_at(row, added), row + 1, empty + row - next_row)
+
+  spec after = rows.with_item_at(row, added)
+  prove next_row <= row
+  prove after[..row + 1] == rows[..next_row] + rows[next_row..row] + [added]
+  prove rows[next_row..row].count(rings => rings.is_empty()) == row - next_row
+}
 
 pub fn Page.new(projection: Projection, allows_dropouts: Bool) -> Page {
   claim result.projection == projection and result.is_empty()
@@ -182,6 +210,7 @@ pub fn Page.add(edit self, band: Band, row: Row, depth: Str, ignored: Set<Size>)
   }
 
   if marks.no_data_for(band, ignored) is some(mark) { @draw_no_data(row, mark, depth) }
+  proof one_more_row(@rows, @next_row, @empty_row_count, row, band.rings)
   @empty_row_count += row - @next_row
   @next_row = row + 1
   @rows = proof_only(@rows.with_item_at(row, band.rings))
@@ -226,7 +255,7 @@ fn Page.draw_profile(edit self, band: Band, row: Row) {
 pub fn Page.label(edit self, settings: Settings, extent: Extent) {
   claim layout.has_same_plot(@canvas, old @canvas, @projection) and @rows == old @rows
   claim layout.has_same_marks(@canvas, old @canvas, 0, rows_per_page - 1)
-  claim @is_unmarked() == (old self).is_unmarked()
+  claim @is_unmarked() == (old self).is_unmarked() and @empty_row_count == old @empty_row_count
 
   labels.draw(edit @canvas, @projection, settings, extent)
 }

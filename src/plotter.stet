@@ -107,6 +107,32 @@ pub spec fn is_plotted(rings: [Ring], page: Page, extent: Extent, settings: Sett
     and every row, drawn in page.rows { drawn == extent.rings_on(row, rings, settings) }
 }
 
+// How many rows have none of the rings, from the page's first depth to its last.
+spec fn Extent.empty_rows(self, rings: [Ring], settings: Settings) -> Int {
+  opaque
+
+  range_list(0, @row_of(@last_depth, settings) + 1)
+    .count(row => every ring in rings { @row_of(ring.depth, settings) != row })
+}
+
+proof fn empty_rows_agree(rings: [Ring], page: Page, extent: Extent, settings: Settings) {
+  spec last_row = extent.row_of(extent.last_depth, settings)
+
+  require is_plotted(rings, page, extent, settings)
+  require not rings.is_empty() and rings[rings.size - 1].depth == extent.last_depth
+  require every ring in rings { extent.row_of(ring.depth, settings) <= last_row }
+
+  claim page.empty_row_count == extent.empty_rows(rings, settings)
+
+  prove not page.rows[last_row].is_empty()
+  prove page.next_row == last_row + 1
+  prove every row in 0..last_row + 1 {
+    page.rows[row].is_empty() == every ring in rings { extent.row_of(ring.depth, settings) != row }
+  }
+
+  prove page.empty_row_count == range_list(0, last_row + 1).count(row => page.rows[row].is_empty())
+}
+
 pub type Plotter {
   pub readonly settings: Settings,
   pub readonly extent: Extent,
@@ -190,10 +216,16 @@ pub fn Plotter.add<E>(edit self, depth: Bounded, ring: [Reading], emit: fn(Page,
     full.page.is_unmarked() == every each in old @rings { (old @settings).is_sound(each.radii) }
   }
 
+  // It leaves with a count of all the rows between its depths where nothing was measured.
+  claim before Plotter.emit_page(full, _) {
+    full.page.empty_row_count == full.extent.empty_rows(old @rings, old @settings)
+  }
+
   if depth < @extent.last_depth { @turn_up() }
   if @settings.band_at(depth) != @settings.band_at(@extent.last_depth) {
     @draw_band()
     if @row_at(depth) is none {
+      proof empty_rows_agree(@rings, @page, @extent, @settings)
       @emit_page(emit)
       @page.clear()
       @extent.page_number += 1
