@@ -58,11 +58,6 @@ proof fn one_more_row(
   require is_tally_of(rows, next_row, empty) and 0 <= row < rows.size and not added.is_empty()
   require every later in row..rows.size { rows[later].is_empty() }
   claim is_tally_of(rows.with_item_at(row, added), row + 1, empty + row - next_row)
-
-  spec after = rows.with_item_at(row, added)
-  prove next_row <= row
-  prove after[..row + 1] == rows[..next_row] + rows[next_row..row] + [added]
-  prove rows[next_row..row].count(rings => rings.is_empty()) == row - next_row
 }
 
 pub fn Page.new(projection: Projection, allows_dropouts: Bool) -> Page {
