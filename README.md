@@ -96,7 +96,7 @@ Some faults can't be told from a log's text, so look out for them yourself:
 - A log that was cut between lines passes for whole. Check the last depth in the listing.
 - In a plain log, every column after the depth is taken for a feeler, even one of tension.
 - An empty last cell after a tab goes unseen, since blanks at either end of a line are dropped. If every ring has one and there are no column names, the pipe is plotted with a feeler too few. An empty first cell goes unseen too, and then feeler 1 is taken for the depth.
-- In a LAS log, other slips in the last feeler's name still lose that feeler and its damage, such as `RO2` with a letter O, or `R 2`. Check the number of feelers along the foot of a page.
+- In a LAS log, other slips in the last feeler's name still lose that feeler and its damage, such as `RO2` with a letter O, or `R 2`. Check that name in `~C`.
 - A stand-in for a missing reading, such as 0 or 9999, is taken for a reading unless `--missing` or `NULL.` gives it, and so is a stuck feeler's unless it's ignored. It's marked as damage, in place of any lesser damage of that kind on its row.
 - `##### 50 57` is a comment, though that's how a spreadsheet prints a depth that's too wide for its column. That ring is lost.
 - A ring that has lost the line end before it is lost too, if it has joined a comment or the `~A` line. So is one with blanks that has joined names with commas, as in `depth,f1,f2 1.0 54 50`, since it reads as part of the last name.
