@@ -126,7 +126,7 @@ The proofs cover how rings become a page's plot and marks. The rules below rely 
 - Writing a page's pixels as a PNG.
 
 **Rings**
-- A line is only skipped if it's blank, a comment, in a LAS header, or the one line of column names above the first ring. Outside a header, one that begins with any of the seven spreadsheet errors is no comment. A line that isn't skipped is added to the plot as the ring that was read from it, or the run fails.
+- A line is only skipped if it's blank, a comment, in a LAS header, or the one line of column names above the first ring. Outside a header, one that begins with a spreadsheet's error is no comment, though the list of those errors is only tested. A line that isn't skipped is added to the plot as the ring that was read from it, or the run fails.
 - A ring that has no line end is never plotted. The run fails, and saves no more pages.
 - If a log has column names, no page is saved unless its first ring has a field for each, and no more.
 - A finished page has every ring that was added since it began, on the row that stands for its depth, and no others. Its rows were drawn from front to back, each once.
