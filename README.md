@@ -77,7 +77,7 @@ With `--las FING`, this has two feelers, and one missing reading:
     ~A
     1500.00  78.5  -999.25  78.5
 
-A section is known by the letter after its `~`, and case doesn't matter anywhere in the header. `~C` lists the columns, each with a dot after its name. The first is the depth. The feelers are the later ones named PREFIX and then only digits, and have to be numbered 1, 2, 3… in order. Other columns may hold any word. `NULL` in `~W` is a stand-in, and may be given once. A line there whose first word is `NULL` is refused unless a dot comes next, with or without blanks before it. `WRAP` in `~V` has to be `NO`, if it's given. The rest of the header is skipped.
+A section is known by the letter after its `~`, and case doesn't matter anywhere in the header. `~C` lists the columns, each with a dot after its name. The first is the depth. The feelers are the later ones named PREFIX and then only digits, and have to be numbered 1, 2, 3… in order. Other columns aren't read. `NULL` in `~W` is a stand-in, and may be given once. A line there whose first word is `NULL` is refused unless a dot comes next, with or without blanks before it. `WRAP` in `~V` has to be `NO`, if it's given. The rest of the header is skipped.
 
 A log is refused if a column after its last feeler begins with PREFIX and then the number that the next feeler would have, as `FING03_1.MM` or `FING3 MM 180.0` would above. All the digits there count, so `FING30X` is just another column. So is `FING02_RAW`, before or after `FING02`.
 
@@ -87,14 +87,20 @@ Everything after `~A` is rings, with one field for each column. The rules for co
 
 A radius that equals a stand-in as a number is missing, in either kind of log. So is an empty one between commas, if you give `--missing`. Any other empty or negative radius is refused, and a depth is always read as it stands.
 
-An ignored feeler's field may hold anything, and the feeler keeps its number and its place. It's a bad option to ignore a feeler that the log lacks, or all of them.
+An ignored feeler's field isn't read, and the feeler keeps its number and its place. It's a bad option to ignore a feeler that the log lacks, or all of them.
 
 ### Limits
+
+A field that isn't read, such as an ignored feeler's or another LAS column's, may hold any word. In a ring with commas, it may also be empty or have blanks in it. But it can't hold a comma, which is always taken for a separator. So `0 57 1,5` is refused even with `--ignore 2`, and the message blames the depth.
+
+A log that's a link to somewhere else is refused if that link is in the output folder. The run exits with 2, and says that access is denied. Name the file that the link leads to, or choose another folder.
 
 Some faults can't be told from a log's text, so look out for them yourself:
 
 - A log that was cut between lines passes for whole. Check the last depth in the listing.
 - In a plain log, every column after the depth is taken for a feeler, even one of tension.
+- With no column names, decimal commas can pass for separators. `1500,0,50,1,50,2` is read as a depth of 1500 and five radii. Add column names to have such a log refused.
+- With `--missing`, a comma at each line's end adds a feeler that never has a reading. The angles are then off, every row with a ring says NO DATA, and `--damage-only` skips nothing.
 - An empty last cell after a tab goes unseen, since blanks at either end of a line are dropped. If every ring has one and there are no column names, the pipe is plotted with a feeler too few. An empty first cell goes unseen too, and then feeler 1 is taken for the depth.
 - In a LAS log, other slips in the last feeler's name still lose that feeler and its damage, such as `RO2` with a letter O, or `R 2`. Check that name in `~C`.
 - A stand-in for a missing reading, such as 0 or 9999, is taken for a reading unless `--missing` or `NULL.` gives it, and so is a stuck feeler's unless it's ignored. It's marked as damage, in place of any lesser damage of that kind on its row.
