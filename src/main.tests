@@ -3,22 +3,59 @@ import server/scenarios {
   CommandResult, check_concurrent, read_file, read_file_bytes, run_command, write_file,
 }
 
-const options = "--normal 50 --warn 2 --out plots"
-
+// The machine starts with two logs. "log" fills two pages, and "other" fills one.
 fn with_tool(scene: fn()) {
   log = "100 50 50\n100.1 56 50\n100.2 53 50\n110 50 50\n"
   scenarios.run(main, autostart: false, files: [("log", log), ("other", "7 40\n")], scene)
+}
+
+// Adds the required options to a log's name and any others.
+fn command_for(arguments: Str, out: Str = "plots") -> Text {
+  "{arguments} --normal 50 --warn 2 --out {out}"
+}
+
+fn plot(arguments: Str, input: Str = "", out: Str = "plots") -> CommandResult {
+  run_command(command_for(arguments, out), input: input)
 }
 
 fn refusal(exit_code: u8, message: Str) -> CommandResult {
   CommandResult { exit_code, stderr: "ridge-plot: {message}\n" }
 }
 
+fn cut_off(line_number: Int) -> CommandResult {
+  refusal(1, "line {line_number}: it has no line end, so the log may have been cut off")
+}
+
+fn misnamed(line_number: Int, feeler: Int) -> CommandResult {
+  reason = "this column looks like feeler {feeler}, but has no dot right after its number"
+  refusal(1, "line {line_number}: {reason}")
+}
+
+// The names of all the files in a folder, in order.
+fn files_in(folder: Str) -> List<Text> {
+  var names = List<Text>()
+  scenarios.main_host().edit_disk(disk => {
+    for path, _ in disk.files {
+      if "/{path}".cut_text("/{folder}/").1 is some(name) { names.push(name) }
+    }
+  })
+
+  names.sorted()
+}
+
+// Whether two folders have the same bytes for a page, which has to be in both. If an `expect`
+// compared the files itself, it would print their bytes when it failed.
+fn is_same_page(name: Str, folder: Str, other_folder: Str) -> Bool {
+  page = read_file_bytes("{folder}/{name}") else panic("{folder} has no {name}")
+  other = read_file_bytes("{other_folder}/{name}") else panic("{other_folder} has no {name}")
+  page == other
+}
+
 test "each page is saved and listed" with scenarios {
   with_tool(() => {
     stdout = "page-0001.png: depth 100 to 100.2, 2 marks, 1 hidden\n"
       + "page-0002.png: depth 110 to 110, 0 marks, 0 hidden\n"
-    expect run_command("log {options}") == CommandResult { stdout }
+    expect plot("log") == CommandResult { stdout }
     for number in 1..=2 {
       expect read_file_bytes("plots/page-000{number}.png") is some(page)
         and page[1..4] == "PNG".bytes
@@ -26,16 +63,23 @@ test "each page is saved and listed" with scenarios {
   })
 }
 
+test "-o is short for --out" with scenarios {
+  with_tool(() => {
+    expect run_command("other --normal 50 --warn 2 -o short") == plot("other")
+    expect is_same_page("page-0001.png", "short", "plots")
+  })
+}
+
 test "a longer step makes rings share a profile" with scenarios {
   with_tool(() => {
-    expect run_command("log {options} --step 0.5")
+    expect plot("log --step 0.5")
       == CommandResult { stdout: "page-0001.png: depth 100 to 110, 1 mark, 0 hidden\n" }
   })
 }
 
 test "a lower relief hides less" with scenarios {
   with_tool(() => {
-    expect run_command("log {options} --relief 4").stdout.contains("2 marks, 0 hidden")
+    expect plot("log --relief 4").stdout.contains("2 marks, 0 hidden")
   })
 }
 
@@ -43,25 +87,24 @@ test "a second hidden pit on a row doesn't pass for sound pipe" with scenarios {
   with_tool(() => {
     ridge = "1 50 50 50 50\n1.1 56 56 56 56\n"
     for (folder, ring) in [("one", "1.2 54 50 50 50"), ("two", "1.2 54 50 53.9 50")] {
-      expect run_command("- --normal 50 --warn 2 --out {folder}", input: "{ridge}{ring}\n")
+      expect plot("-", input: "{ridge}{ring}\n", out: folder)
         == CommandResult { stdout: "page-0001.png: depth 1 to 1.2, 2 marks, 1 hidden\n" }
     }
 
-    are_alike = read_file_bytes("one/page-0001.png") == read_file_bytes("two/page-0001.png")
-    expect not are_alike
+    expect not is_same_page("page-0001.png", "one", "two")
   })
 }
 
 test "a log can come from standard input, as Windows writes it" with scenarios {
   with_tool(() => {
-    expect run_command("- {options}", input: "\u{feff}Depth,F1\r\n1,47\r\n")
+    expect plot("-", input: "\u{feff}Depth,F1\r\n1,47\r\n")
       == CommandResult { stdout: "page-0001.png: depth 1 to 1, 1 mark, 0 hidden\n" }
   })
 }
 
 test "a carriage return alone ends a line, so a comment can't swallow rings" with scenarios {
   with_tool(() => {
-    expect run_command("- {options}", input: "# c\r1 50\r2 56\r\n3 50\n")
+    expect plot("-", input: "# c\r1 50\r2 56\r\n3 50\n")
       == CommandResult { stdout: "page-0001.png: depth 1 to 3, 1 mark, 0 hidden\n" }
   })
 }
@@ -69,7 +112,7 @@ test "a carriage return alone ends a line, so a comment can't swallow rings" wit
 test "lines are counted alike whatever they end in" with scenarios {
   with_tool(() => {
     for end in ["\n", "\r\n", "\r"] {
-      expect run_command("- {options}", input: "depth f1{end}1 50{end}{end}2{end}")
+      expect plot("-", input: "depth f1{end}1 50{end}{end}2{end}")
         == refusal(1, "line 4: there's a depth but no radii")
     }
   })
@@ -77,28 +120,24 @@ test "lines are counted alike whatever they end in" with scenarios {
 
 test "a bad log is refused with its reason" with scenarios {
   with_tool(() => {
-    expect run_command("- {options}", input: "# nothing\n") == refusal(1, "the log has no rings")
-    expect run_command("- {options}", input: "1 50 50\n\n2 50\n")
+    expect plot("-", input: "# nothing\n") == refusal(1, "the log has no rings")
+    expect plot("-", input: "1 50 50\n\n2 50\n")
       == refusal(1, "line 3: this ring has 1 radius, but the first had 2")
-    expect run_command("x {options}") == refusal(2, "\"x\": no such file or folder")
+    expect plot("x") == refusal(2, "\"x\": no such file or folder")
   })
-}
-
-fn cut_off(line_number: Int) -> CommandResult {
-  refusal(1, "line {line_number}: it has no line end, so the log may have been cut off")
 }
 
 test "a log that was cut off in its last number is refused" with scenarios {
   with_tool(() => {
     write_file("log", "1.0,50,50\n1.1,50,{each("52", "5")}")
-    expect run_command("log {options}") == cut_off(2)
-    expect read_file_bytes("plots/page-0001.png") is none
+    expect plot("log") == cut_off(2)
+    expect files_in("plots").is_empty()
   })
 }
 
 test "a log that was cut off leaves the pages that were finished" with scenarios {
   with_tool(() => {
-    expect run_command("- {options}", input: "0,53,50\n10,50,50\n20,5")
+    expect plot("-", input: "0,53,50\n10,50,50\n20,5")
       == CommandResult { ..cut_off(3), stdout: "page-0001.png: depth 0 to 0, 1 mark, 0 hidden\n" }
   })
 }
@@ -106,7 +145,7 @@ test "a log that was cut off leaves the pages that were finished" with scenarios
 test "a missing line end is reported before a ring's other faults" with scenarios {
   with_tool(() => {
     for ring in ["3 x", "3 -1", "3", "3 50 50", "1 50", "depth f1"] {
-      expect run_command("- {options}", input: "1 50\n2 50\n{ring}") == cut_off(3)
+      expect plot("-", input: "1 50\n2 50\n{ring}") == cut_off(3)
     }
   })
 }
@@ -114,7 +153,7 @@ test "a missing line end is reported before a ring's other faults" with scenario
 test "a last comment needs no line end" with scenarios {
   with_tool(() => {
     write_file("log", "1.0,50,50\n1.1,50,52.9\n# end of run")
-    expect run_command("log {options}")
+    expect plot("log")
       == CommandResult { stdout: "page-0001.png: depth 1 to 1.1, 1 mark, 0 hidden\n" }
   })
 }
@@ -126,7 +165,7 @@ test "wherever a log is cut, only its whole lines are plotted, and part of a rin
     log = ["dept f1", "0 47.5", "# a", " ", " 10 52.9 ", "20,53"]
     var whole_lines = ""
     for index, line in log {
-      whole = run_command("- --normal 50 --warn 2 --out {index}", input: whole_lines)
+      whole = plot("-", input: whole_lines, out: "{index}")
       pages = whole.stdout.lines()
       for size in 1..=line.size {
         part = line[..size]
@@ -136,13 +175,10 @@ test "wherever a log is cut, only its whole lines are plotted, and part of a rin
         kept = if is_ring { pages.first_items(max(pages.size - 1, 0)) } else { pages[..] }
         stdout = kept.map(page => "{page}\n").join("")
         folder = "{index}-{size}"
-        expect run_command("- --normal 50 --warn 2 --out {folder}", input: "{whole_lines}{part}")
+        expect plot("-", input: "{whole_lines}{part}", out: folder)
           == if is_ring { CommandResult { ..cut_off(index + 1), stdout } } else { whole }
-        for number in 1..=3 {
-          name = "page-000{number}.png"
-          expect read_file_bytes("{folder}/{name}")
-            == if number <= kept.size { read_file_bytes("{index}/{name}") } else { none }
-        }
+        expect files_in(folder) == kept.map(page => "{page.cut(':').0}")
+        for name in files_in(folder) { expect is_same_page(name, folder, "{index}") }
       }
 
       whole_lines.add("{line}{end}")
@@ -157,8 +193,8 @@ test "column names that don't fit the first ring are refused, with no page" with
       ("depth,f1,f2\n1500,0,50,1,50,2\n", "6 fields, but the column names number 3"),
     ] {
       write_file("log", log)
-      expect run_command("log {options}") == refusal(1, "line 2: this ring has {counts}")
-      expect read_file_bytes("plots/page-0001.png") is none
+      expect plot("log") == refusal(1, "line 2: this ring has {counts}")
+      expect files_in("plots").is_empty()
     }
   })
 }
@@ -166,9 +202,8 @@ test "column names that don't fit the first ring are refused, with no page" with
 test "a second line of column names is refused" with scenarios {
   with_tool(() => {
     write_file("log", "depth,f1,f2 1.0,54,50\ndepth,f1,f2\n1.1,50,50\n")
-    expect run_command("log {options}")
-      == refusal(1, "line 2: this is a second line of column names")
-    expect run_command("- {options}", input: "depth,f1\n\ndepth,f1")
+    expect plot("log") == refusal(1, "line 2: this is a second line of column names")
+    expect plot("-", input: "depth,f1\n\ndepth,f1")
       == refusal(1, "line 3: this is a second line of column names")
   })
 }
@@ -181,7 +216,7 @@ test "the first ring's other faults are reported before names that don't fit" wi
       ("1 -1\n", refusal(1, "line 2: feeler 1 has a negative radius")),
       ("x\n", refusal(1, "line 2: field 1 isn't a plain decimal with at most nine whole digits")),
     ] {
-      expect run_command("- {options}", input: "depth,f1,f2\n{ring}") == expected
+      expect plot("-", input: "depth,f1,f2\n{ring}") == expected
     }
   })
 }
@@ -190,9 +225,8 @@ test "column names needn't have the rings' separator" with scenarios {
   with_tool(() => {
     plotted = CommandResult { stdout: "page-0001.png: depth 1 to 1.1, 1 mark, 0 hidden\n" }
     write_file("log", "Depth (m),Feeler 1,Feeler 2\n# run 1\n1.0 50 50\n1.1 50 52.9\n")
-    expect run_command("log --normal 50 --warn 2 --out file") == plotted
-    expect run_command("- {options}", input: "DEPT  F1\tF2\r\n1.0,50,50\r\n1.1,50,52.9\r")
-      == plotted
+    expect plot("log", out: "file") == plotted
+    expect plot("-", input: "DEPT  F1\tF2\r\n1.0,50,50\r\n1.1,50,52.9\r") == plotted
   })
 }
 
@@ -201,7 +235,7 @@ test "an empty cell between tabs is refused, so a pit can't move to an ignored f
   with_tool(() => {
     write_file("log", "0\t50\t\t57\t50\n10\t50\t\t50\t50\n")
     reason = "two tabs between fields may be an empty cell, so use commas or add column names"
-    expect run_command("log {options} --ignore 2 --damage-only") == refusal(1, "line 1: {reason}")
+    expect plot("log --ignore 2 --damage-only") == refusal(1, "line 1: {reason}")
   })
 }
 
@@ -209,7 +243,7 @@ test "a log with column names may line its fields up with tabs" with scenarios {
   with_tool(() => {
     log = "#####\ndepth\t\tf1\t\tf2\n0\t\t50\t \t53\n#0.1 50 43\n# N/A below\n#REFERENCE run 2\n"
       + "0.2\t\t50\t\t50\n"
-    expect run_command("- {options}", input: log)
+    expect plot("-", input: log)
       == CommandResult { stdout: "page-0001.png: depth 0 to 0.2, 1 mark, 0 hidden\n" }
   })
 }
@@ -222,7 +256,7 @@ test "rows with missing readings are counted apart, even a ring with no real one
     stdout = "page-0001.png: depth 1 to 1.2, 1 mark, 0 hidden, 2 incomplete\n"
       + "page-0002.png: depth 20 to 20, 0 marks, 0 hidden, 1 incomplete\n"
       + "page-0003.png: depth 40 to 40, 0 marks, 0 hidden\n"
-    expect run_command("log {options} --missing -999.25") == CommandResult { stdout }
+    expect plot("log --missing -999.25") == CommandResult { stdout }
   })
 }
 
@@ -233,13 +267,13 @@ test "a gap neither uncovers a hidden pit nor hides one" with scenarios {
     write_file("log", log)
     stdout = "page-0001.png: depth 1 to 1.3, 2 marks, 1 hidden, 1 incomplete\n"
       + "page-0002.png: depth 20 to 20.2, 2 marks, 0 hidden, 1 incomplete\n"
-    expect run_command("log {options} --missing 0") == CommandResult { stdout }
+    expect plot("log --missing 0") == CommandResult { stdout }
   })
 }
 
 test "damage between two gaps is listed as hidden" with scenarios {
   with_tool(() => {
-    expect run_command("- {options} --ignore 2,4", input: "0 50 50 56 50 50 57\n")
+    expect plot("- --ignore 2,4", input: "0 50 50 56 50 50 57\n")
       == CommandResult { stdout: "page-0001.png: depth 0 to 0, 1 mark, 1 hidden\n" }
 
     input = "0 50 0 56 0 50 57\n10 47 0 50 50 50 0\n20 56 0 50 50 50 50\n"
@@ -248,24 +282,22 @@ test "damage between two gaps is listed as hidden" with scenarios {
       + "page-0002.png: depth 10 to 10, 1 mark, 1 hidden, 1 incomplete\n"
       + "page-0003.png: depth 20 to 20, 1 mark, 0 hidden, 1 incomplete\n"
       + "page-0004.png: depth 30 to 30.05, 1 mark, 0 hidden, 1 incomplete\n"
-    expect run_command("- --normal 50 --warn 2 --out gaps --missing 0", input: input)
-      == CommandResult { stdout }
+    expect plot("- --missing 0", input: input, out: "gaps") == CommandResult { stdout }
   })
 }
 
 test "a negative radius that isn't a stand-in is still refused" with scenarios {
   with_tool(() => {
-    expect run_command("- {options} --missing 0", input: "0,0,50\n10,50,50\n10.1,-999.25,50\n")
-      == CommandResult {
-        ..refusal(1, "line 3: feeler 1 has a negative radius"),
-        stdout: "page-0001.png: depth 0 to 0, 0 marks, 0 hidden, 1 incomplete\n",
-      }
+    expect plot("- --missing 0", input: "0,0,50\n10,50,50\n10.1,-999.25,50\n") == CommandResult {
+      ..refusal(1, "line 3: feeler 1 has a negative radius"),
+      stdout: "page-0001.png: depth 0 to 0, 0 marks, 0 hidden, 1 incomplete\n",
+    }
   })
 }
 
 test "a second --missing doesn't turn the first one's stand-in into damage" with scenarios {
   with_tool(() => {
-    expect run_command("- {options} --missing 0 --missing 9999", input: "1 0\n2 9999\n")
+    expect plot("- --missing 0 --missing 9999", input: "1 0\n2 9999\n")
       == CommandResult { stdout: "page-0001.png: depth 1 to 2, 0 marks, 0 hidden, 2 incomplete\n" }
   })
 }
@@ -273,23 +305,19 @@ test "a second --missing doesn't turn the first one's stand-in into damage" with
 test "an ignored feeler no longer takes a real dent's mark, however it's listed" with scenarios {
   with_tool(() => {
     listed = CommandResult { stdout: "page-0001.png: depth 1 to 2, 1 mark, 1 hidden\n" }
-    expect run_command("- {options} --ignore 1,3", input: "1 0 47 60\n2 0 50 60\n") == listed
+    expect plot("- --ignore 1,3", input: "1 0 47 60\n2 0 50 60\n") == listed
     lists = each("3,1,3", "03,1", "3 --ignore 1")
-    expect run_command(
-      "- --normal 50 --warn 2 -o same --ignore {lists}",
-      input: "1,,47,x\n2 50 50 -1\n",
-    ) == listed
-    are_alike = read_file_bytes("plots/page-0001.png") == read_file_bytes("same/page-0001.png")
-    expect are_alike
+    expect plot("- --ignore {lists}", input: "1,,47,x\n2 50 50 -1\n", out: "same") == listed
+    expect is_same_page("page-0001.png", "plots", "same")
   })
 }
 
 test "a malformed list of feelers is refused, with no page" with scenarios {
   with_tool(() => {
     for list in ["", ",", "1,", ",1", "1,,2", "0", "-1", "+1", "1.0", "1-2", "F1", "9".repeat(30)] {
-      outcome = run_command("log {options} --ignore={list}")
+      outcome = plot("log --ignore={list}")
       expect outcome.exit_code == 2 and outcome.stderr.starts_with("ridge-plot: --ignore")
-      expect read_file_bytes("plots/page-0001.png") is none
+      expect files_in("plots").is_empty()
     }
   })
 }
@@ -298,11 +326,9 @@ test "ignoring a feeler that the log lacks, or all of them, is refused with no p
     with scenarios {
   with_tool(() => {
     write_file("log", "1.0,50,50,50\n{each("", "20,50,50,50\n")}")
-    expect run_command("log {options} --ignore 4")
-      == refusal(2, "--ignore names feeler 4, but the log has only 3")
-    expect run_command("log {options} --ignore 3,1,2,1")
-      == refusal(2, "--ignore names all of the log's feelers")
-    expect read_file_bytes("plots/page-0001.png") is none
+    expect plot("log --ignore 4") == refusal(2, "--ignore names feeler 4, but the log has only 3")
+    expect plot("log --ignore 3,1,2,1") == refusal(2, "--ignore names all of the log's feelers")
+    expect files_in("plots").is_empty()
   })
 }
 
@@ -335,12 +361,11 @@ test "a LAS log is plotted from its feelers' columns alone" with scenarios {
       """
     write_file("log", "{log}\n")
     stdout = "page-0001.png: depth 1500.2 to 1500, 1 mark, 0 hidden, 1 incomplete\n"
-    expect run_command("log {options} --las fing") == CommandResult { stdout }
+    expect plot("log --las fing") == CommandResult { stdout }
 
     write_file("log", "1500.2,50,50,50\n1500.1,50,53,50\n1500.0,50,,50\n")
-    expect run_command("log --normal 50 --warn 2 -o plain --missing 0") == CommandResult { stdout }
-    are_alike = read_file_bytes("plots/page-0001.png") == read_file_bytes("plain/page-0001.png")
-    expect are_alike
+    expect plot("log --missing 0", out: "plain") == CommandResult { stdout }
+    expect is_same_page("page-0001.png", "plots", "plain")
   })
 }
 
@@ -350,8 +375,7 @@ test "a LAS log may have NULL, another stand-in and ignored feelers at once" wit
       + "1.0 50 0 47 60\n1.1 50 NaN 50 -999.25\n1.2 9999 -1 50 60\n1.3 50 0 -999.25 60\n"
     input = log.replace("\n", each("\n", "\r\n", "\r"))
     stdout = "page-0001.png: depth 1 to 1.3, 1 mark, 1 hidden, 2 incomplete\n"
-    expect run_command("- {options} --las R --missing 9999 --ignore 4,2,4", input: input)
-      == CommandResult { stdout }
+    expect plot("- --las R --missing 9999 --ignore 4,2,4", input: input) == CommandResult { stdout }
   })
 }
 
@@ -359,8 +383,8 @@ test "a NULL line that has lost its dot is refused, with no page" with scenarios
   with_tool(() => {
     for (line, value) in [("NULL 9999 :", "9999"), (" null  9999.25 : no reading", "9999.25")] {
       write_file("log", "~W\n{line}\n~C\nDEPT.M :\nR1.MM :\nR2.MM :\n~A\n1.0 50 {value}\n")
-      expect run_command("log {options} --las R") == refusal(1, "line 2: NULL has no dot after it")
-      expect read_file_bytes("plots/page-0001.png") is none
+      expect plot("log --las R") == refusal(1, "line 2: NULL has no dot after it")
+      expect files_in("plots").is_empty()
     }
   })
 }
@@ -371,7 +395,7 @@ test "NULL may have blanks before its dot, and lines that only look like it are 
     log = "~W\nNULLS 3 : count\nNULL  . 9999 :\n~Other\nNULL 53 in an older run\n"
       + "~C\nDEPT.M :\nR1.MM :\nR2.MM :\n~A\n1.0 53 9999\n"
     write_file("log", log)
-    expect run_command("log {options} --las R")
+    expect plot("log --las R")
       == CommandResult { stdout: "page-0001.png: depth 1 to 1, 1 mark, 1 hidden, 1 incomplete\n" }
   })
 }
@@ -400,26 +424,21 @@ test "a bad LAS log is refused with its reason, and any line" with scenarios {
       ("~C\nD.\nR1.\n1.0 50\n", refusal(1, "the log has no rings")),
     ] {
       write_file("log", log)
-      expect run_command("log {options} --las R") == expected
-      expect read_file_bytes("plots/page-0001.png") is none
+      expect plot("log --las R") == expected
+      expect files_in("plots").is_empty()
     }
   })
-}
-
-fn misnamed(line_number: Int, feeler: Int) -> CommandResult {
-  reason = "this column looks like feeler {feeler}, but has no dot right after its number"
-  refusal(1, "line {line_number}: {reason}")
 }
 
 test "a last feeler with a slip after its number is refused at its own line" with scenarios {
   with_tool(() => {
     for column in ["R2 MM 180.0 : feeler 2", "R2,MM : feeler no. 2", "R2_1.MM :"] {
       write_file("log", "~C\nDEPT.M :\nR1.MM :\n{column}\n~A\n0 50 57\n10 50 50\n")
-      expect run_command("log {options} --las R --damage-only") == misnamed(4, 2)
+      expect plot("log --las R --damage-only") == misnamed(4, 2)
     }
 
     log = "~C\nDEPT.M :\nR1.MM :\nTENS.LB :\n r02_1.MM :\nTIME.S :\n~A\n0 50 1200 57 1\n"
-    expect run_command("- {options} --las R", input: log) == misnamed(5, 2)
+    expect plot("- --las R", input: log) == misnamed(5, 2)
     expect files_in("plots").is_empty()
   })
 }
@@ -428,7 +447,7 @@ test "a column that only begins like a feeler is another column" with scenarios 
   with_tool(() => {
     log = "~C\n#N/A means no reading\nDEPT.M :\nR1.MM :\nR2_RAW.MM :\nR2.MM :\nR2MAX.MM :\n"
       + "R30X.MM :\n~A\n0\t\t50\t\t40\t\t53\t\t40\t\t40\n"
-    expect run_command("- {options} --las R", input: log)
+    expect plot("- --las R", input: log)
       == CommandResult { stdout: "page-0001.png: depth 0 to 0, 1 mark, 0 hidden\n" }
   })
 }
@@ -441,13 +460,11 @@ test "a header's other faults are reported before a misnamed feeler" with scenar
       ("~V\nWRAP. YES\n~A\n", "line 6: WRAP has to be NO"),
       ("", "the log has no rings"),
     ] {
-      expect run_command("- {options} --las R", input: "~C\nD.\nR1.\nR2_1.\n{rest}")
-        == refusal(1, reason)
+      expect plot("- --las R", input: "~C\nD.\nR1.\nR2_1.\n{rest}") == refusal(1, reason)
     }
 
     reason = "there are no feelers, since no column after the depth is named R and then digits"
-    expect run_command("- {options} --las R", input: "~C\nD.\nR1_1.\n~A\n")
-      == refusal(1, "line 4: {reason}")
+    expect plot("- --las R", input: "~C\nD.\nR1_1.\n~A\n") == refusal(1, "line 4: {reason}")
   })
 }
 
@@ -503,23 +520,11 @@ test "a LAS log is read with all of its feelers, or refused where one more seems
     extra = feelers + 1
     lost = lookalikes.filter(((at, number)) => at > last_feeler_line and number == extra)
     input = "{log.join("\n")}\n~A\n{ring}\n"
-    expect run_command("- {options} --las Fing --ignore {extra}", input: input) == match lost {
+    expect plot("- --las Fing --ignore {extra}", input: input) == match lost {
       [(at, _), ..] => misnamed(at, extra)
       else => refusal(2, "--ignore names feeler {extra}, but the log has only {feelers}")
     }
   })
-}
-
-// The names of all the files in a folder, in order.
-fn files_in(folder: Str) -> List<Text> {
-  var names = List<Text>()
-  scenarios.main_host().edit_disk(disk => {
-    for path, _ in disk.files {
-      if path.cut_text("{folder}/").1 is some(name) { names.push(name) }
-    }
-  })
-
-  names.sorted()
 }
 
 test "--damage-only lists each sound page in its place, and saves the rest under their numbers"
@@ -533,7 +538,7 @@ test "--damage-only lists each sound page in its place, and saves the rest under
       + "skipped: depth 20 to 29.95, no damage, 98 empty rows\n"
       + "skipped: depth 30 to 30, no damage\n"
       + "page-0005.png: depth 40 to 41, 0 marks, 0 hidden\n"
-    expect run_command("log {options} --damage-only") == CommandResult { stdout }
+    expect plot("log --damage-only") == CommandResult { stdout }
     expect files_in("plots") == ["page-0002.png", "page-0005.png"]
   })
 }
@@ -546,7 +551,7 @@ test "--damage-only saves the least dent and hidden damage, but not readings on 
       + "page-0002.png: depth 90 to 90, 1 mark, 0 hidden\n"
       + "page-0003.png: depth 80 to 80, 1 mark, 1 hidden\n"
       + "page-0004.png: depth 70 to 70, 2 marks, 0 hidden\n"
-    expect run_command("- {options} --damage-only", input: input) == CommandResult { stdout }
+    expect plot("- --damage-only", input: input) == CommandResult { stdout }
   })
 }
 
@@ -558,14 +563,14 @@ test "a skipped page's line counts its empty rows, and a saved page's doesn't" w
       + "skipped: depth 10 to 10.2, no damage, 1 empty row\n"
       + "skipped: depth 20 to 20.1, no damage\n"
       + "page-0004.png: depth 30 to 35, 0 marks, 0 hidden\n"
-    expect run_command("log {options} --damage-only") == CommandResult { stdout }
+    expect plot("log --damage-only") == CommandResult { stdout }
   })
 }
 
 test "--damage-only saves a sound log's only page, since it's the last" with scenarios {
   with_tool(() => {
     write_file("log", "1.0,50,50\n1.1,51,49\n")
-    expect run_command("log {options} --damage-only")
+    expect plot("log --damage-only")
       == CommandResult { stdout: "page-0001.png: depth 1 to 1.1, 0 marks, 0 hidden\n" }
     expect files_in("plots") == ["page-0001.png"]
   })
@@ -578,8 +583,7 @@ test "a run that stops early has listed just the pages that it finished, saved o
     stdout = "skipped: depth 0 to 0, no damage\n"
       + "page-0002.png: depth 10 to 10, 1 mark, 0 hidden\n"
       + "skipped: depth 20 to 20, no damage\n"
-    expect run_command("- {options} --damage-only", input: input)
-      == CommandResult { ..cut_off(5), stdout }
+    expect plot("- --damage-only", input: input) == CommandResult { ..cut_off(5), stdout }
     expect files_in("plots") == ["page-0002.png"]
   })
 }
@@ -588,13 +592,12 @@ test "a ring with a spreadsheet's error for its depth doesn't pass for a comment
   with_tool(() => {
     reason = "field 1 isn't a plain decimal with at most nine whole digits"
     write_file("log", "0,50,50\n#N/A,50,57\n0.2,50,50\n10,50,50\n")
-    expect run_command("log {options} --damage-only") == refusal(1, "line 2: {reason}")
+    expect plot("log --damage-only") == refusal(1, "line 2: {reason}")
 
     write_file("log", "0,50,50\n10,50,50\n#N/A,50,57\n10.2,50,50\n20,50,50\n")
     stdout = "skipped: depth 0 to 0, no damage\n"
-    expect run_command("log {options} --damage-only")
-      == CommandResult { ..refusal(1, "line 3: {reason}"), stdout }
-    expect run_command("- {options}", input: "0,50,50\n#N/A,50,57") == cut_off(2)
+    expect plot("log --damage-only") == CommandResult { ..refusal(1, "line 3: {reason}"), stdout }
+    expect plot("-", input: "0,50,50\n#N/A,50,57") == cut_off(2)
   })
 }
 
@@ -606,15 +609,14 @@ test "a page with a dropout isn't said to have no damage" with scenarios {
       + "skipped: depth 10 to 10, no damage\n"
       + "page-0003.png: depth 20 to 20, 0 marks, 0 hidden, 1 incomplete\n"
       + "page-0004.png: depth 30 to 30, 0 marks, 0 hidden\n"
-    expect run_command("- {options} {option} --damage-only", input: input)
-      == CommandResult { stdout }
+    expect plot("- {option} --damage-only", input: input) == CommandResult { stdout }
   })
 }
 
 test "an ignored feeler doesn't keep a page from being skipped" with scenarios {
   with_tool(() => {
     stdout = "skipped: depth 0 to 0, no damage\npage-0002.png: depth 10 to 10, 0 marks, 0 hidden\n"
-    expect run_command("- {options} --ignore 2 --damage-only", input: "0 50 99\n10 50 99\n")
+    expect plot("- --ignore 2 --damage-only", input: "0 50 99\n10 50 99\n")
       == CommandResult { stdout }
   })
 }
@@ -639,9 +641,9 @@ test "--damage-only changes nothing but which pages are saved" (
     }
 
     if is_cut_off { input.add("9999 5") }
-    command = "- --normal 50 --warn 2 --step 1 --missing 0"
-    whole = run_command("{command} --out whole", input: input)
-    outcome = run_command("{command} --out some --damage-only", input: input)
+    command = "- --step 1 --missing 0"
+    whole = plot(command, input: input, out: "whole")
+    outcome = plot("{command} --damage-only", input: input, out: "some")
 
     var stdout = "", saved = List<Text>()
     for index, line in whole.stdout.lines() {
@@ -655,8 +657,7 @@ test "--damage-only changes nothing but which pages are saved" (
 
     expect outcome == CommandResult { ..whole, stdout }
     expect files_in("some") == saved
-    are_alike = saved.all(name => read_file_bytes("some/{name}") == read_file_bytes("whole/{name}"))
-    expect are_alike
+    for name in saved { expect is_same_page(name, "some", "whole") }
   })
 }
 
@@ -704,7 +705,7 @@ test "a skipped page owns up to every row between its depths that has no ring" (
     }
 
     input = depths.map(depth => "{depth} 50\n").join("")
-    outcome = run_command("- {options} --step 3 --damage-only", input: input)
+    outcome = plot("- --step 3 --damage-only", input: input)
     expect outcome.exit_code == 0 and outcome.stdout.cut_text("page-").0 == stdout
   })
 }
@@ -729,16 +730,16 @@ test "an option that's out of range is refused" with scenarios {
 test "new pages are never mixed with old ones" with scenarios {
   with_tool(() => {
     write_file("plots/page-0009.png", "old")
-    expect run_command("log {options}{each("", " --damage-only")}")
+    expect plot(each("log", "log --damage-only"))
       == refusal(2, "the output folder already has page-0009.png")
     expect read_file("plots/page-0009.png") == "old"
-    expect read_file_bytes("plots/page-0001.png") is none
+    expect files_in("plots") == ["page-0009.png"]
   })
 }
 
 test "a page that turns up during a run isn't replaced, and no draft is left" with scenarios {
   with_tool(() => {
-    tool = scenarios.start_command("- {options}")
+    tool = scenarios.start_command(command_for("-"))
     scenarios.wait(1s)
     write_file("plots/page-0001.png", "other")
     tool.type_text("0 50\n")
@@ -746,48 +747,45 @@ test "a page that turns up during a run isn't replaced, and no draft is left" wi
     expect tool.wait_for_exit(10s) == 2
     expect tool.stderr() == "ridge-plot: \"plots/page-0001.png\": it already exists\n"
     expect read_file("plots/page-0001.png") == "other"
-    scenarios.main_host().edit_disk(disk => {
-      expect disk.files.keys().count(path => path.contains("plots/")) == 1
-    })
+    expect files_in("plots") == ["page-0001.png"]
   })
 }
 
 test "of two runs into one folder, only one writes pages" with scenarios {
-  with_tool(() => check_concurrent("log {options}", "other {options}"))
+  with_tool(() => check_concurrent(command_for("log"), command_for("other")))
 }
 
 test "two --damage-only runs don't mix their pages, even if they'd share no number" with scenarios {
   with_tool(() => {
     write_file("log", "0 50\n10 56\n20 50\n")
-    check_concurrent("log {options} --damage-only", "other {options} --damage-only")
+    check_concurrent(command_for("log --damage-only"), command_for("other --damage-only"))
   })
 }
 
 test "a bad line stops the run, and leaves the pages that were finished" with scenarios {
   with_tool(() => {
-    expect run_command("- {options}", input: "0 50\n10 50\n9 50\n") == CommandResult {
+    expect plot("-", input: "0 50\n10 50\n9 50\n") == CommandResult {
       ..refusal(1, "line 3: the depth turns back, but a log has to run one way"),
       stdout: "page-0001.png: depth 0 to 0, 0 marks, 0 hidden\n",
     }
 
-    expect read_file_bytes("plots/page-0001.png") is not none
-    expect read_file_bytes("plots/page-0002.png") is none
+    expect files_in("plots") == ["page-0001.png"]
   })
 }
 
 test "a full disk is reported, and leaves no part of a page" with scenarios {
   with_tool(() => {
     scenarios.main_host().edit_disk(disk => { disk.free_bytes = 1000 })
-    outcome = run_command("log {options}")
+    outcome = plot("log")
     expect outcome.exit_code == 2 and outcome.stdout == ""
     expect outcome.stderr.contains("\"plots/page-0001.png\"")
-    expect read_file_bytes("plots/page-0001.png") is none
+    expect files_in("plots").is_empty()
   })
 }
 
 test "a run that's cut short by a closed pipe says so" with scenarios {
   with_tool(() => {
-    tool = scenarios.start_command("- {options}{each("", " --damage-only")}")
+    tool = scenarios.start_command(command_for(each("-", "- --damage-only")))
     tool.close_output()
     tool.type_text("0 50\n10 50\n20 56\n")
     tool.close_input()
@@ -799,14 +797,13 @@ test "a run that's cut short by a closed pipe says so" with scenarios {
 test "whatever fails, any page that's there is whole, and success means that all are"
     with scenarios {
   with_tool(() => {
-    expected = run_command("log --normal 50 --warn 2 --out whole")
+    expected = plot("log", out: "whole")
     expect expected.exit_code == 0
-    outcome = simulate(() => run_command("log {options}"))
+    outcome = simulate(() => plot("log"))
     if outcome.exit_code == 0 { expect outcome == expected }
     for name in ["page-0001.png", "page-0002.png"] {
-      page = read_file_bytes("plots/{name}")
-      if page is not none or outcome.stdout.contains(name) {
-        expect page == read_file_bytes("whole/{name}")
+      if files_in("plots").has(name) or outcome.stdout.contains(name) {
+        expect is_same_page(name, "plots", "whole")
       }
     }
   })
