@@ -3,6 +3,8 @@ import server/scenarios {
   CommandResult, check_concurrent, read_file, read_file_bytes, run_command, write_file,
 }
 
+// ## Helpers
+
 // The machine starts with two logs. "log" fills two pages, and "other" fills one.
 fn with_tool(scene: fn()) {
   log = "100 50 50\n100.1 56 50\n100.2 53 50\n110 50 50\n"
@@ -51,6 +53,8 @@ fn is_same_page(name: Str, folder: Str, other_folder: Str) -> Bool {
   page == other
 }
 
+// ## Pages and options
+
 test "each page is saved and listed" with scenarios {
   with_tool(() => {
     stdout = "page-0001.png: depth 100 to 100.2, 2 marks, 1 hidden\n"
@@ -95,6 +99,25 @@ test "a second hidden pit on a row doesn't pass for sound pipe" with scenarios {
   })
 }
 
+test "an option that's out of range is refused" with scenarios {
+  with_tool(() => {
+    for (good, bad) in [
+      ("--warn 2", "--normal 0"),
+      ("--warn 2", "--normal 1000000000"),
+      ("--normal 50", "--warn -2"),
+      ("--normal 50 --warn 2", "--step 0"),
+      ("--normal 50 --warn 2", "--relief 0"),
+      ("--normal 50 --warn 2", "--missing NaN"),
+      ("--normal 50 --warn 2", "--missing 1000000000"),
+    ] {
+      outcome = run_command("log --out plots {good} {bad}")
+      expect outcome.exit_code == 2 and outcome.stderr.starts_with("ridge-plot: {bad.cut(' ').0}")
+    }
+  })
+}
+
+// ## Lines, and bad ones
+
 test "a log can come from standard input, as Windows writes it" with scenarios {
   with_tool(() => {
     expect plot("-", input: "\u{feff}Depth,F1\r\n1,47\r\n")
@@ -126,6 +149,32 @@ test "a bad log is refused with its reason" with scenarios {
     expect plot("x") == refusal(2, "\"x\": no such file or folder")
   })
 }
+
+test "a bad line stops the run, and leaves the pages that were finished" with scenarios {
+  with_tool(() => {
+    expect plot("-", input: "0 50\n10 50\n9 50\n") == CommandResult {
+      ..refusal(1, "line 3: the depth turns back, but a log has to run one way"),
+      stdout: "page-0001.png: depth 0 to 0, 0 marks, 0 hidden\n",
+    }
+
+    expect files_in("plots") == ["page-0001.png"]
+  })
+}
+
+test "a ring with a spreadsheet's error for its depth doesn't pass for a comment" with scenarios {
+  with_tool(() => {
+    reason = "field 1 isn't a plain decimal with at most nine whole digits"
+    write_file("log", "0,50,50\n#N/A,50,57\n0.2,50,50\n10,50,50\n")
+    expect plot("log --damage-only") == refusal(1, "line 2: {reason}")
+
+    write_file("log", "0,50,50\n10,50,50\n#N/A,50,57\n10.2,50,50\n20,50,50\n")
+    stdout = "skipped: depth 0 to 0, no damage\n"
+    expect plot("log --damage-only") == CommandResult { ..refusal(1, "line 3: {reason}"), stdout }
+    expect plot("-", input: "0,50,50\n#N/A,50,57") == cut_off(2)
+  })
+}
+
+// ## A log that was cut off
 
 test "a log that was cut off in its last number is refused" with scenarios {
   with_tool(() => {
@@ -185,6 +234,8 @@ test "wherever a log is cut, only its whole lines are plotted, and part of a rin
     }
   })
 }
+
+// ## Column names and tabs
 
 test "column names that don't fit the first ring are refused, with no page" with scenarios {
   with_tool(() => {
@@ -247,6 +298,8 @@ test "a log with column names may line its fields up with tabs" with scenarios {
       == CommandResult { stdout: "page-0001.png: depth 0 to 0.2, 1 mark, 0 hidden\n" }
   })
 }
+
+// ## Missing readings and ignored feelers
 
 test "rows with missing readings are counted apart, even a ring with no real one" with scenarios {
   with_tool(() => {
@@ -331,6 +384,8 @@ test "ignoring a feeler that the log lacks, or all of them, is refused with no p
     expect files_in("plots").is_empty()
   })
 }
+
+// ## LAS
 
 test "a LAS log is plotted from its feelers' columns alone" with scenarios {
   with_tool(() => {
@@ -527,6 +582,8 @@ test "a LAS log is read with all of its feelers, or refused where one more seems
   })
 }
 
+// ## Skipping pages with --damage-only
+
 test "--damage-only lists each sound page in its place, and saves the rest under their numbers"
     with scenarios {
   with_tool(() => {
@@ -585,19 +642,6 @@ test "a run that stops early has listed just the pages that it finished, saved o
       + "skipped: depth 20 to 20, no damage\n"
     expect plot("- --damage-only", input: input) == CommandResult { ..cut_off(5), stdout }
     expect files_in("plots") == ["page-0002.png"]
-  })
-}
-
-test "a ring with a spreadsheet's error for its depth doesn't pass for a comment" with scenarios {
-  with_tool(() => {
-    reason = "field 1 isn't a plain decimal with at most nine whole digits"
-    write_file("log", "0,50,50\n#N/A,50,57\n0.2,50,50\n10,50,50\n")
-    expect plot("log --damage-only") == refusal(1, "line 2: {reason}")
-
-    write_file("log", "0,50,50\n10,50,50\n#N/A,50,57\n10.2,50,50\n20,50,50\n")
-    stdout = "skipped: depth 0 to 0, no damage\n"
-    expect plot("log --damage-only") == CommandResult { ..refusal(1, "line 3: {reason}"), stdout }
-    expect plot("-", input: "0,50,50\n#N/A,50,57") == cut_off(2)
   })
 }
 
@@ -710,22 +754,7 @@ test "a skipped page owns up to every row between its depths that has no ring" (
   })
 }
 
-test "an option that's out of range is refused" with scenarios {
-  with_tool(() => {
-    for (good, bad) in [
-      ("--warn 2", "--normal 0"),
-      ("--warn 2", "--normal 1000000000"),
-      ("--normal 50", "--warn -2"),
-      ("--normal 50 --warn 2", "--step 0"),
-      ("--normal 50 --warn 2", "--relief 0"),
-      ("--normal 50 --warn 2", "--missing NaN"),
-      ("--normal 50 --warn 2", "--missing 1000000000"),
-    ] {
-      outcome = run_command("log --out plots {good} {bad}")
-      expect outcome.exit_code == 2 and outcome.stderr.starts_with("ridge-plot: {bad.cut(' ').0}")
-    }
-  })
-}
+// ## The output folder, and failures
 
 test "new pages are never mixed with old ones" with scenarios {
   with_tool(() => {
@@ -759,17 +788,6 @@ test "two --damage-only runs don't mix their pages, even if they'd share no numb
   with_tool(() => {
     write_file("log", "0 50\n10 56\n20 50\n")
     check_concurrent(command_for("log --damage-only"), command_for("other --damage-only"))
-  })
-}
-
-test "a bad line stops the run, and leaves the pages that were finished" with scenarios {
-  with_tool(() => {
-    expect plot("-", input: "0 50\n10 50\n9 50\n") == CommandResult {
-      ..refusal(1, "line 3: the depth turns back, but a log has to run one way"),
-      stdout: "page-0001.png: depth 0 to 0, 0 marks, 0 hidden\n",
-    }
-
-    expect files_in("plots") == ["page-0001.png"]
   })
 }
 
