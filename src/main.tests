@@ -87,6 +87,23 @@ test "a lower relief hides less" with scenarios {
   })
 }
 
+test "a tall pit hides the next one even at a low relief" with scenarios {
+  with_tool(() => {
+    write_file("log", "0 50\n0.1 56\n0.2 53\n0.3 80\n0.4 53\n")
+    expect plot("log --relief 4")
+      == CommandResult { stdout: "page-0001.png: depth 0 to 0.4, 4 marks, 1 hidden\n" }
+  })
+}
+
+test "a page's hundred steps start at a multiple of the step, even below zero" with scenarios {
+  with_tool(() => {
+    write_file("log", "-0.4 53 50\n-0.1 46 50\n49.4 50 50\n49.5 50 52.5\n")
+    stdout = "page-0001.png: depth -0.4 to 49.4, 2 marks, 1 hidden\n"
+      + "page-0002.png: depth 49.5 to 49.5, 1 mark, 0 hidden\n"
+    expect plot("log --step 0.5") == CommandResult { stdout }
+  })
+}
+
 test "a second hidden pit on a row doesn't pass for sound pipe" with scenarios {
   with_tool(() => {
     ridge = "1 50 50 50 50\n1.1 56 56 56 56\n"
@@ -158,6 +175,16 @@ test "a bad line stops the run, and leaves the pages that were finished" with sc
     }
 
     expect files_in("plots") == ["page-0001.png"]
+  })
+}
+
+test "a log that runs up can't turn back, even within a step after a pause" with scenarios {
+  with_tool(() => {
+    write_file("log", "20 53\n10 50\n10 50\n10.01 50\n")
+    expect plot("log") == CommandResult {
+      ..refusal(1, "line 4: the depth turns back, but a log has to run one way"),
+      stdout: "page-0001.png: depth 20 to 20, 1 mark, 0 hidden\n",
+    }
   })
 }
 
@@ -434,6 +461,15 @@ test "a LAS log may have NULL, another stand-in and ignored feelers at once" wit
   })
 }
 
+test "~W may come between two ~C, and the depth may be named like a feeler" with scenarios {
+  with_tool(() => {
+    header = "~C\nR1.M : depth\nR1.MM :\n~W\nNULL. 0 :\n~C\nR2.MM :\nR3.MM :\n~A\n"
+    write_file("log", "{header}0 53 50 0\n")
+    expect plot("log --las R")
+      == CommandResult { stdout: "page-0001.png: depth 0 to 0, 1 mark, 0 hidden, 1 incomplete\n" }
+  })
+}
+
 test "a NULL line that has lost its dot is refused, with no page" with scenarios {
   with_tool(() => {
     for (line, value) in [("NULL 9999 :", "9999"), (" null  9999.25 : no reading", "9999.25")] {
@@ -495,6 +531,14 @@ test "a last feeler with a slip after its number is refused at its own line" wit
     log = "~C\nDEPT.M :\nR1.MM :\nTENS.LB :\n r02_1.MM :\nTIME.S :\n~A\n0 50 1200 57 1\n"
     expect plot("- --las R", input: log) == misnamed(5, 2)
     expect files_in("plots").is_empty()
+  })
+}
+
+test "of two misnamed feelers the first is blamed, even from a later section" with scenarios {
+  with_tool(() => {
+    header = "~C\nDEPT.M :\nR1.MM :\nR2_1.MM :\nR2_2.MM :\n~W\nNULL. 0 :\n~A\n"
+    write_file("log", "{header}0 50 57 57\n")
+    expect plot("log --las R") == misnamed(4, 2)
   })
 }
 
@@ -612,6 +656,16 @@ test "--damage-only saves the least dent and hidden damage, but not readings on 
   })
 }
 
+test "--damage-only goes by readings that are rounded to six places" with scenarios {
+  with_tool(() => {
+    input = "\u{feff}Depth,F1\r\n0,52.0000004\r\n0.1,47.9999995\r\n10,52.0000005\r\n20,50\r\n"
+    stdout = "skipped: depth 0 to 0.1, no damage\n"
+      + "page-0002.png: depth 10 to 10, 1 mark, 0 hidden\n"
+      + "page-0003.png: depth 20 to 20, 0 marks, 0 hidden\n"
+    expect plot("- --damage-only", input: input) == CommandResult { stdout }
+  })
+}
+
 test "a skipped page's line counts its empty rows, and a saved page's doesn't" with scenarios {
   with_tool(() => {
     depths = ["0", "9.9", "10", "10.05", "10.2", "20", "20.1", "30", "35"]
@@ -661,6 +715,20 @@ test "an ignored feeler doesn't keep a page from being skipped" with scenarios {
   with_tool(() => {
     stdout = "skipped: depth 0 to 0, no damage\npage-0002.png: depth 10 to 10, 0 marks, 0 hidden\n"
     expect plot("- --ignore 2 --damage-only", input: "0 50 99\n10 50 99\n")
+      == CommandResult { stdout }
+  })
+}
+
+test "each stand-in keeps a page from being skipped, unless it's an ignored feeler's"
+    with scenarios {
+  with_tool(() => {
+    write_file("log", "0 50 50 99\n10 50 0 99\n20 9999 50 99\n30 50 50 0\n40 50 50 99\n")
+    stdout = "skipped: depth 0 to 0, no damage\n"
+      + "page-0002.png: depth 10 to 10, 0 marks, 0 hidden, 1 incomplete\n"
+      + "page-0003.png: depth 20 to 20, 0 marks, 0 hidden, 1 incomplete\n"
+      + "skipped: depth 30 to 30, no damage\n"
+      + "page-0005.png: depth 40 to 40, 0 marks, 0 hidden\n"
+    expect plot("log --missing 0 --missing 9999 --ignore 3 --damage-only")
       == CommandResult { stdout }
   })
 }
@@ -759,6 +827,7 @@ test "a skipped page owns up to every row between its depths that has no ring" (
 test "new pages are never mixed with old ones" with scenarios {
   with_tool(() => {
     write_file("plots/page-0009.png", "old")
+    if each(false, true) { write_file("log", "0 53\n") }  // This one has just one page.
     expect plot(each("log", "log --damage-only"))
       == refusal(2, "the output folder already has page-0009.png")
     expect read_file("plots/page-0009.png") == "old"
