@@ -3,16 +3,27 @@ import ./pictures { has_text }
 import ./plotter { Plotter }
 import ./rings { Direction }
 
-fn pages_for(depths: [Bounded], step: Positive, radius: Radius = 50) -> List<Canvas> {
-  var pages = List<Canvas>()
-  var plot =
-    Plotter(Settings { title: "", normal: 50, limit: 2, step, relief: 20 }, depths[0], [radius])
-  for depth in depths[1..] {
-    plot.add(depth, [radius], (page, _) => pages.push(page.canvas))
-  }
+const plain_settings = Settings { title: "", normal: 50, limit: 2, step: 1, relief: 20 }
+const field_settings = Settings { ..plain_settings, allows_dropouts: true }
+
+// Plots the same ring at each depth.
+fn pages_for(
+  depths: [Bounded],
+  ring: [Reading] = [50],
+  settings: Settings = plain_settings,
+) -> List<Canvas> {
+  var pages = List<Canvas>(), plot = Plotter(settings, depths[0], ring)
+  for depth in depths[1..] { plot.add(depth, ring, (page, _) => pages.push(page.canvas)) }
 
   plot.finish((page, _) => pages.push(page.canvas))
   pages
+}
+
+fn with_step(step: Positive) -> Settings { Settings { ..plain_settings, step } }
+
+// A ring that's sound but for a pit at this feeler, counting from 1.
+fn ring_with_pit(feelers: Int, pitted: Int) -> List<Reading> {
+  List.filled_by(feelers, index => some(Radius(if index + 1 == pitted { 56 } else { 50 })))
 }
 
 fn has_depth(canvas: Canvas, row: Int, label: Str, scale: Int = large) -> Bool {
@@ -20,19 +31,29 @@ fn has_depth(canvas: Canvas, row: Int, label: Str, scale: Int = large) -> Bool {
   has_text(canvas, left, layout.text_top(row, scale), label, scale)
 }
 
+// The columns that have ink in this row, from the plot's left edge up to the margin.
+fn inked_columns(canvas: Canvas, y: Int, width: Int) -> List<Int> {
+  List.filled_by(width, column => frame.left + column).filter(x => canvas.get(x, y) != 0)
+}
+
+fn has_centered(canvas: Canvas, middle: Int, top: Int, text: Str, scale: Int) -> Bool {
+  has_text(canvas, middle + scale - font.width(text, scale) / 2, top, text, scale)
+}
+
 test "round depths are labeled on their own rows, whichever way the log runs" {
-  down = pages_for([100.85, 101], 0.1)[0]
+  down = pages_for([100.85, 101], settings: with_step(0.1))[0]
   expect has_depth(down, 2, "101.0") and has_depth(down, 92, "110.0")
-  up = pages_for([100.85, -0.25], 0.1)
+  up = pages_for([100.85, -0.25], settings: with_step(0.1))
   expect has_depth(up[0], 8, "100.0") and has_depth(up[1], 7, "-1.0")
 }
 
 test "a long depth is written small, and not cut" {
-  expect has_depth(pages_for([-123_456_789.00001], 0.000001)[0], 0, "-123456789.000010", 1)
+  page = pages_for([-123_456_789.00001], settings: with_step(0.000001))[0]
+  expect has_depth(page, 0, "-123456789.000010", 1)
 }
 
 test "only the last page says that it's the last" {
-  pages = pages_for([0, 10], 0.1)
+  pages = pages_for([0, 10], settings: with_step(0.1))
   for index, number in ["Page 1 (more follow)", "Page 2 (last)"] {
     left = pages[index].width - gap - font.width(number, large)
     expect has_text(pages[index], left, 30, number, large)
@@ -41,10 +62,7 @@ test "only the last page says that it's the last" {
 
 test "the heading gives the title, the page's depths and each of the settings" {
   settings = Settings { title: "Well 7", normal: 78.5, limit: 2.25, step: 0.05, relief: 30 }
-  var plot = Plotter(settings, 1500.01, [78.5]), pages = List<Canvas>()
-  plot.add(1502.37, [78.5], (page, _) => pages.push(page.canvas))
-  plot.finish((page, _) => pages.push(page.canvas))
-  page = pages[0]
+  page = pages_for([1500.01, 1502.37], [78.5], settings)[0]
 
   // The blanks show that nothing follows a line's last number.
   expect has_text(page, frame.left, 30, "Well 7  ", large)
@@ -58,7 +76,7 @@ test "the heading gives the title, the page's depths and each of the settings" {
 }
 
 test "the key explains the marks, and fits in the narrowest margin" {
-  page = page_with_pit(1, 1)
+  page = pages_for([0], [56])[0]
   margin_left = Layout(Projection { feelers: 1, limit: 2, relief: 20 }).margin_left
   for (below, line) in [
     (24, "A mark gives the profile's worst departure, and its feeler."),
@@ -68,28 +86,10 @@ test "the key explains the marks, and fits in the narrowest margin" {
   }
 }
 
-// A page of one ring, which is sound but for a pit at this feeler, counting from 1.
-fn page_with_pit(feelers: Int, pitted: Int) -> Canvas {
-  ring = List.filled_by(feelers, index => some(Radius(if index + 1 == pitted { 56 } else { 50 })))
-  var pages = List<Canvas>()
-  plot = Plotter(Settings { title: "", normal: 50, limit: 2, step: 1, relief: 20 }, 0, ring)
-  plot.finish((page, _) => pages.push(page.canvas))
-  pages[0]
-}
-
-// The columns that have ink in this row, from the plot's left edge up to the margin.
-fn inked_columns(canvas: Canvas, y: Int, width: Int) -> List<Int> {
-  List.filled_by(width, column => frame.left + column).filter(x => canvas.get(x, y) != 0)
-}
-
-fn has_centered(canvas: Canvas, middle: Int, top: Int, text: Str, scale: Int) -> Bool {
-  has_text(canvas, middle + scale - font.width(text, scale) / 2, top, text, scale)
-}
-
 test "the feeler axis starts at F1, and a pit stands over its own feeler's number" {
   (feelers, spacing, stride) = each((3, 320, 1), (56, 17, 2), (1001, 1, 34))
   pitted = 1 + 2 * stride
-  page = page_with_pit(feelers, pitted)
+  page = pages_for([0], ring_with_pit(feelers, pitted))[0]
   width = feelers * spacing + 1
   ticks = inked_columns(page, frame.bottom + 4, width)
   expect ticks == List.filled_by(feelers.ceil_div(stride), n => frame.left + n * stride * spacing)
@@ -104,7 +104,7 @@ test "the feeler axis starts at F1, and a pit stands over its own feeler's numbe
 
 test "the angles go once around the pipe, from feeler 1 back to it" {
   (feelers, width) = each((4, 960), (56, 952))
-  page = page_with_pit(feelers, 1)
+  page = pages_for([0], ring_with_pit(feelers, 1))[0]
   ticks = inked_columns(page, frame.bottom + 24, width + 1)
   expect ticks == [0, 1, 2, 3, 4].map(quarter => frame.left + quarter * width / 4)
   for index, label in [" 0°", " 90°", " 180°", " 270°", " 360°"] {
@@ -114,7 +114,7 @@ test "the angles go once around the pipe, from feeler 1 back to it" {
 
 test "every row has a depth tick, and every tenth a long one with its depth" {
   (last, sign) = each((Bounded(203), 1), (Bounded(201), -1))
-  page = pages_for([202, last], 0.25)[0]
+  page = pages_for([202, last], settings: with_step(0.25))[0]
   var ticks = List<Int>(), long_ticks = List<Int>()
   for y in frame.top..=frame.bottom {
     if page.get(frame.left - 5, y) != 0 { ticks.push(y) }
@@ -130,56 +130,39 @@ test "every row has a depth tick, and every tenth a long one with its depth" {
 }
 
 test "each column of marks is under its own heading, in its own ink" {
-  page = page_with_pit(1, 1)
+  page = pages_for([0], [56])[0]
   places = Layout(Projection { feelers: 1, limit: 2, relief: 20 })
   top = layout.baseline(99) - 32
   expect has_text(page, places.margin_left, top, "Depth", large)
   expect has_text(page, places.mark_left(:pit), top, "▲ Pits", large, :red)
   expect has_text(page, places.mark_left(:dent), top, "▼ Dents", large, :blue)
   expect has_text(page, places.mark_left(:pit), layout.text_top(0), "▲ 6 F1", 1, :red)
-  dented = pages_for([0], 1, radius: 44)[0]
+  dented = pages_for([0], [44])[0]
   expect has_text(dented, places.mark_left(:dent), layout.text_top(0), "▼ 6 F1", 1, :blue)
-}
-
-const field_settings = Settings {
-  title: "",
-  normal: 50,
-  limit: 2,
-  step: 1,
-  relief: 20,
-  allows_dropouts: true,
-}
-
-fn page_of(ring: [Reading], settings: Settings) -> Canvas {
-  var pages = List<Canvas>()
-  Plotter(settings, 0, ring).finish((page, _) => pages.push(page.canvas))
-  pages[0]
 }
 
 test "NO DATA marks are black, and have a heading and a key only if there may be some" {
   places = Layout(Projection { feelers: 1, limit: 2, relief: 20 })
-  page = page_of([none], field_settings)
+  page = pages_for([0], [none], field_settings)[0]
   expect has_text(page, places.no_data_left(), layout.baseline(99) - 32, "No data", large)
   expect has_text(page, places.no_data_left(), layout.text_top(0), "NO DATA F1  ", 1)
   line = "No data F7 +2: this row lacks a reading from F7 and 2 more feelers."
   expect has_text(page, places.margin_left, layout.baseline(0) + 60, line, 1)
 
-  plain = page_with_pit(1, 1)
+  plain = pages_for([0], [56])[0]
   expect plain.width == places.no_data_left()
   expect has_text(plain, places.margin_left, layout.baseline(0) + 60, " ".repeat(line.size), 1)
 }
 
 test "every page's heading names the ignored feelers in order" {
   settings = Settings { ..field_settings, ignored: Set.of([2, 0]) }
-  var plot = Plotter(settings, 0, [none, 50, none]), pages = List<Canvas>()
-  plot.add(100, [none, 50, none], (page, _) => pages.push(page.canvas))
-  plot.finish((page, _) => pages.push(page.canvas))
+  pages = pages_for([0, 100], [none, 50, none], settings)
   expect pages.size == 2
   for page in pages {
     expect has_text(page, frame.left, 90, "Ignored feelers: F1 F3  ", 1)
   }
 
-  expect has_text(page_of([50], field_settings), frame.left, 90, "       ", 1)
+  expect has_text(pages_for([0], [50], field_settings)[0], frame.left, 90, "       ", 1)
 }
 
 test "the heading counts the ignored feelers that don't fit" {
@@ -191,7 +174,7 @@ test "the heading counts the ignored feelers that don't fit" {
   settings = Settings { ..field_settings, ignored: Set.of(List.filled_by(199, f => Size(f))) }
   var ring: List<Reading> = List.filled(200, none)
   ring[199] = 50
-  page = page_of(ring, settings)
+  page = pages_for([0], ring, settings)[0]
   line = "Ignored feelers: {List.filled_by(63, f => "F{f + 1}").join(" ")} +136 more"
   expect has_text(page, frame.left, 90, line, 1)
   expect 0 <= page.width - gap - (frame.left + font.width(line)) < font.width(" F64")
