@@ -1,9 +1,9 @@
 // Reads the header of a LAS 2.0 log a line at a time, and keeps just what its rings need.
 import ./length { Bounded }
-import ./lines
+import ./lines { is_blank }
 
-const blanks = ascii_set(" \t")
-const word_ends = ascii_set(" \t.:")
+const blanks = ascii_set_where(is_blank)
+const word_ends = ascii_set_where(byte => is_blank(byte) or byte is '.' | ':')
 const decimal_digits = ascii_set("0123456789")
 
 // No ring could have a field for more. Without a limit, memory would grow with the header.

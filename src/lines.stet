@@ -8,6 +8,9 @@ const byte_order_mark = "\u{feff}"
 // leaves room for a hundred thousand feelers.
 pub const max_line_bytes = 1_000_000
 
+// What may separate a line's words. `trim` drops a few more kinds of byte, such as a form feed.
+pub fn is_blank(byte: u8) -> Bool { byte is ' ' | '\t' }
+
 pub type TooLong {}
 
 // `text` leaves out the line end. Only a log's last line can lack one.

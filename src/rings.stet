@@ -3,6 +3,7 @@
 // rings may have other columns too.
 import ./las { Header }
 import ./length { Bounded, Radius, Reading }
+import ./lines { is_blank }
 
 // What a spreadsheet puts in a cell that it can't work out. Each would pass for a comment.
 const spreadsheet_errors: List<Text> = [
@@ -320,5 +321,3 @@ inline fn skip_blanks(text: [u8], start: Size) -> Size {
   while at < text.size and is_blank(text[at]) { at += 1 }
   at
 }
-
-fn is_blank(byte: u8) -> Bool { byte is ' ' | '\t' }
