@@ -115,35 +115,55 @@ fn Header.set_null(edit self, value: [u8]) {
   @null = number
 }
 
+// What a column is, going by its name.
+type Column =
+  | next_feeler
+  | feeler_out_of_order
+  | lookalike  // It begins as the next feeler's name would, but has more after the number.
+  | other
+
 fn Header.add_column(edit self, line: [u8], line_number: Int) {
-  (name, some(_)) = line.cut('.') else fail Problem.no_dot
+  name = @column_name(line) else fail Problem.no_dot
+  if @is_feeler.size == max_columns { fail Problem.too_many_columns }
+
+  // The first column is the depth, whatever it's named.
+  column: Column = if @is_feeler.is_empty() { :other } else { @column_named(name) }
+  match column {
+    :next_feeler => {
+      @feelers += 1
+      @lookalike_line = none
+    }
+    :feeler_out_of_order => fail Problem.out_of_order(@feelers + 1)
+    :lookalike => if @lookalike_line is none { @lookalike_line = line_number }
+    :other => {}
+  }
+
+  @is_feeler.push(column is :next_feeler)
+}
+
+// Returns none if the name has no dot after it.
+fn Header.column_name(self, line: [u8]) -> [u8]? {
+  (name, some(_)) = line.cut('.') else return none
 
   // In "R3 : feeler no. 3" the dot is the remark's, and the feeler would pass for another column.
-  if name.cut(':') is (start, some(_)) and @is_feeler_name(start[..start.find_in_or_end(blanks)]) {
-    fail Problem.no_dot
+  if name.cut(':') is (before_remark, some(_)) {
+    word = before_remark[..before_remark.find_in_or_end(blanks)]
+    if @column_named(word) is :next_feeler | :feeler_out_of_order { return none }
   }
 
-  if @is_feeler.size == max_columns { fail Problem.too_many_columns }
-  is_depth = @is_feeler.is_empty()
-  has_next_number = @digits_after_prefix(name).to_int() == @feelers + 1
-  if not is_depth and @is_feeler_name(name.trim()) {
-    if not has_next_number { fail Problem.out_of_order(@feelers + 1) }
-    @feelers += 1
-    @lookalike_line = none
-    @is_feeler.push(true)
+  name.trim()
+}
+
+fn Header.column_named(self, name: [u8]) -> Column {
+  if not name.starts_with_no_case_ascii(@prefix) { return :other }
+  digits_end = name.skip(@prefix.size, decimal_digits)
+  digits = name[@prefix.size..digits_end]
+  if digits.is_empty() { return :other }
+
+  is_next = digits.to_int() == @feelers + 1
+  if digits_end == name.size {
+    if is_next { :next_feeler } else { :feeler_out_of_order }
   } else {
-    if has_next_number and @lookalike_line is none { @lookalike_line = line_number }
-    @is_feeler.push(false)
+    if is_next { :lookalike } else { :other }
   }
-}
-
-fn Header.is_feeler_name(self, name: [u8]) -> Bool {
-  digits = @digits_after_prefix(name)
-  not digits.is_empty() and name.size == @prefix.size + digits.size
-}
-
-// This is empty if the name doesn't begin with the prefix.
-fn Header.digits_after_prefix(self, name: [u8]) -> [u8] {
-  if not name.starts_with_no_case_ascii(@prefix) { return [] }
-  name[@prefix.size..name.skip(@prefix.size, decimal_digits)]
 }

@@ -54,6 +54,11 @@ test "the feelers are the later columns that are named by the prefix and then on
   expect header_of("~C\nD.\nR01.\n~W\n~C\nR02.\nR3.", "R0").is_feeler == [false, true, true, false]
 }
 
+test "the depth's column is never taken for a misnamed feeler" {
+  expect header_of("~C\nR1_X.\nR1.\n~A").is_feeler == [false, true]
+  expect header_of("~C\nR1_X.\n~A") fails :no_feelers(_)
+}
+
 test "a column needs its own dot" {
   expect header_of(
     "~C\nD.\nR1.\n{each("TENS : lb", "R2", "R2: no. 2", "R2 MM : no. 2")}"
