@@ -1,6 +1,7 @@
 // Reads the header of a LAS 2.0 log a line at a time, and keeps just what its rings need.
 import ./length { Bounded }
 import ./lines { is_blank }
+import ./problems { BadLine, Problem }
 
 const blanks = ascii_set_where(is_blank)
 const word_ends = ascii_set_where(byte => is_blank(byte) or byte is '.' | ':')
@@ -8,39 +9,6 @@ const decimal_digits = ascii_set("0123456789")
 
 // No ring could have a field for more. Without a limit, memory would grow with the header.
 const max_columns = lines.max_line_bytes
-
-// Feelers are counted from 1.
-pub type Problem =
-  | before_sections
-  | wrapped
-  | second_null
-  | bad_null
-  | null_without_dot
-  | no_dot
-  | too_many_columns
-  | out_of_order(expected: Int)
-  | no_feelers(prefix: Text)
-  | misnamed_feeler(line_number: Int, feeler: Int)
-
-pub Problem is Shown {
-  fn text(self) -> Text {
-    match self {
-      :before_sections => "there's text before the first section, which begins with ~"
-      :wrapped => "WRAP has to be NO"
-      :second_null => "NULL is repeated"
-      :bad_null => "NULL isn't a plain decimal with at most nine whole digits"
-      :null_without_dot => "NULL has no dot after it"
-      :no_dot => "this column has no dot after its name"
-      :too_many_columns => "there are more columns than a ring could have fields"
-      :out_of_order(expected) =>
-        "the feelers aren't in order, since this should be number {expected}"
-      :no_feelers(prefix) =>
-        "there are no feelers, since no column after the depth is named {prefix} and then digits"
-      :misnamed_feeler(_, feeler) =>
-        "this column looks like feeler {feeler}, but has no dot right after its number"
-    }
-  }
-}
 
 type Section = version | well | columns | rings | other
 
@@ -59,8 +27,9 @@ pub type Header {
   pub readonly is_feeler: List<Bool> = [],  // for each column, starting with the depth
   feelers: Size = 0,
 
-  // The line of the first column since the latest feeler that begins as the next one would.
-  lookalike_line: Int? = none,
+  // The refusal of the first column since the latest feeler that begins as the next one would.
+  // It has to wait for the header's end, since that feeler may still come.
+  lookalike: BadLine? = none,
 }
 
 pub fn Header.new(prefix: Str) -> Header { Header { prefix } }
@@ -93,12 +62,9 @@ pub fn Header.add_line(edit self, line: [u8], line_number: Int) {
   }
 }
 
-// Only at the header's end is it known that a lookalike isn't followed by the feeler itself.
 fn Header.check_feelers(self) {
   if @feelers == 0 { fail Problem.no_feelers(@prefix) }
-  if @lookalike_line is some(line_number) {
-    fail Problem.misnamed_feeler(line_number, @feelers + 1)
-  }
+  if @lookalike is some(refusal) { fail refusal }
 }
 
 // The value in `NAME.UNIT VALUE : remark`, if the line has this name.
@@ -131,10 +97,12 @@ fn Header.add_column(edit self, line: [u8], line_number: Int) {
   match column {
     :next_feeler => {
       @feelers += 1
-      @lookalike_line = none
+      @lookalike = none
     }
     :feeler_out_of_order => fail Problem.out_of_order(@feelers + 1)
-    :lookalike => if @lookalike_line is none { @lookalike_line = line_number }
+    :lookalike => if @lookalike is none {
+      @lookalike = BadLine { number: line_number, problem: :misnamed_feeler(@feelers + 1) }
+    }
     :other => {}
   }
 

@@ -1,5 +1,6 @@
 // Splits a log into lines as its chunks arrive. A line ends in LF, CR LF or CR alone. io's
 // `each_line` doesn't end one at CR alone, which would let a comment swallow the rings after it.
+import ./problems { BadLine }
 
 const line_ends = ascii_set("\r\n")
 const byte_order_mark = "\u{feff}"
@@ -11,14 +12,12 @@ pub const max_line_bytes = 1_000_000
 // What may separate a line's words. `trim` drops a few more kinds of byte, such as a form feed.
 pub fn is_blank(byte: u8) -> Bool { byte is ' ' | '\t' }
 
-pub type TooLong {}
-
 // `text` leaves out the line end. Only a log's last line can lack one.
-pub type Line { pub readonly text: [u8], pub readonly has_end: Bool, pub readonly number: Int }
+pub data Line { text: [u8], has_end: Bool, number: Int }
 
 pub type Splitter {
-  pub readonly line_number: Int = 1,  // of the line that's being read or handled
-  partial: List<u8> = [],             // the part of that line that was in earlier chunks
+  line_number: Int = 1,    // of the line that's being read or handled
+  partial: List<u8> = [],  // the part of that line that was in earlier chunks
   is_after_cr: Bool = false,
 }
   claim @partial.size <= max_line_bytes
@@ -35,7 +34,10 @@ pub fn Splitter.add<E>(edit self, chunk: [u8], handle: fn(Line) fails E) {
     }
 
     end = start + chunk[start..].find_in_or_end(line_ends)
-    if @partial.size + (end - start) > max_line_bytes { fail TooLong {} }
+    if @partial.size + (end - start) > max_line_bytes {
+      fail BadLine { number: @line_number, problem: :too_long(max_line_bytes) }
+    }
+
     if end == chunk.size {
       @partial.extend(chunk[start..])
       return

@@ -46,5 +46,8 @@ test "a line may be as long as the limit and no longer, wherever its chunks end"
   cut = each(0, 1, max_line_bytes)
   (end, shown) = each(("", ""), ("\r\n", "\n"))
   expect split([longest[..cut].bytes, "{longest[cut..]}{end}".bytes]) == [longest + shown]
-  expect split([longest[..cut].bytes, "{longest[cut..]}7{end}".bytes]) fails TooLong {}
+  expect split([longest[..cut].bytes, "{longest[cut..]}7{end}".bytes]) fails BadLine {
+    number: 1,
+    problem: :too_long(1_000_000),
+  }
 }

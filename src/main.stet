@@ -11,6 +11,7 @@ import ./lines { Line }
 import ./page { Page }
 import ./plotter { Extent, Plotter, Ring, Settings }
 import ./png
+import ./problems { BadLine }
 import ./profile { Relief }
 import ./rings
 
@@ -45,17 +46,7 @@ Options is cli.Cli {
 // way.
 data Output { folder: Path, damage_only: Bool }
 
-type BadLog = bad_line(number: Int, rings.Problem) | long_line(number: Int) | no_rings
-
-BadLog is Shown {
-  fn text(self) -> Text {
-    match self {
-      :bad_line(number, problem) => "line {number}: {problem}"
-      :long_line(number) => "line {number}: it's over {lines.max_line_bytes.with_commas()} bytes"
-      :no_rings => "the log has no rings"
-    }
-  }
-}
+type NoRings {}
 
 fn run(options: Options) {
   // A run only succeeds if no line was refused, and the last page was saved.
@@ -94,23 +85,14 @@ fn run(options: Options) {
   _lock = prepare_folder(output)
 
   header = options.las.map(prefix => las.Header(prefix))
-  var parser = rings.Parser(missing, header), splitter = lines.Splitter()
-  var plot: Plotter? = none
-  each_line(input, edit splitter, line => {
+  var parser = rings.Parser(missing, header), plot: Plotter? = none
+  each_line(input, line => {
     invariant is_in_step(parser, plot)
 
     plot_line(line, edit parser, edit plot, settings, output)
-  }) catch failure {
-    match failure {
-      rings.Problem(problem) =>
-        fail BadLog.bad_line(problem.line_number(splitter.line_number), problem)
-      lines.TooLong(_) => fail BadLog.long_line(splitter.line_number)
-      ignore.Misfit(reason) => fail reason
-      io.Error(reason) => fail reason
-    }
-  }
+  })
 
-  last = plot else fail BadLog.no_rings
+  last = plot else fail NoRings {}
   last.finish((page, extent) => save_or_skip(output, page, extent))
 }
 
@@ -165,7 +147,7 @@ fn plot_line(
   claim if succeeds { save_or_skip never failed }
   claim fails or Plotter.emit_page never called or save_or_skip returned _
 
-  if not parser.parse_line(line.text, line.number, line.has_end) { return }
+  if not parser.parse_line(line) { return }
   if edit plot is some(started) {
     started.add(parser.depth, parser.radii, (page, extent) => save_or_skip(output, page, extent))
   } else {
@@ -174,11 +156,8 @@ fn plot_line(
   }
 }
 
-fn each_line<E>(
-  take input: io.Reader,
-  edit splitter: lines.Splitter,
-  handle: fn(Line) fails E | io.Error,
-) {
+fn each_line<E>(take input: io.Reader, handle: fn(Line) fails E | io.Error) {
+  var splitter = lines.Splitter()
   while input.fill(1) > 0 {
     splitter.add(input.buffered(), handle)
     input.skip(input.buffered().size)
@@ -268,7 +247,8 @@ fn main() -> u8 {
   options = cli.read<Options>("ridge-plot") catch e { return cli.report(e) }
   run(options) catch failure {
     return match failure {
-      BadLog(reason) => report(1, "{reason}")
+      BadLine(reason) => report(1, "{reason}")
+      NoRings(_) => report(1, "the log has no rings")
       FolderInUse(used) => report(2, "the output folder already has {used.page}")
       ignore.Misfit(reason) => report(2, "{reason}")
       io.Error(reason) => report(2, "{reason}")

@@ -3,7 +3,8 @@
 // rings may have other columns too.
 import ./las { Header }
 import ./length { Bounded, Radius, Reading }
-import ./lines { is_blank }
+import ./lines { Line, is_blank }
+import ./problems { BadLine, Problem }
 
 // What a spreadsheet puts in a cell that it can't work out. Each would pass for a comment.
 const spreadsheet_errors: List<Text> = [
@@ -15,48 +16,6 @@ pub table Direction | sign: Int {
   down              | 1
   up                | -1
 }
-
-// Fields and feelers are counted from 1.
-pub type Problem =
-  | no_line_end
-  | empty_cell
-  | bad_number(field: Int)
-  | negative_radius(feeler: Int)
-  | no_radii
-  | wrong_count(found: Int, expected: Int)
-  | depth_turns_back
-  | names_dont_fit(fields: Int, names: Int)
-  | second_names
-  | bad_header(las.Problem)
-  | columns_dont_fit(fields: Int, columns: Int)
-
-pub Problem is Shown {
-  fn text(self) -> Text {
-    match self {
-      :no_line_end => "it has no line end, so the log may have been cut off"
-      :empty_cell =>
-        "two tabs between fields may be an empty cell, so use commas or add column names"
-      :bad_number(field) => "field {field} isn't a plain decimal with at most nine whole digits"
-      :negative_radius(feeler) => "feeler {feeler} has a negative radius"
-      :no_radii => "there's a depth but no radii"
-      :wrong_count(found, expected) => "this ring has {count(found)}, but the first had {expected}"
-      :depth_turns_back => "the depth turns back, but a log has to run one way"
-      :names_dont_fit(fields, names) =>
-        "this ring has {fields} fields, but the column names number {names}"
-      :second_names => "this is a second line of column names"
-      :bad_header(problem) => "{problem}"
-      :columns_dont_fit(fields, columns) =>
-        "this ring has {fields.with_noun("field", "fields")}, but ~C lists {columns} columns"
-    }
-  }
-}
-
-// The line to blame, for a problem that came to light on line `found_on`.
-pub fn Problem.line_number(self, found_on: Int) -> Int {
-  if self is :bad_header(:misnamed_feeler(earlier, _)) { earlier } else { found_on }
-}
-
-fn count(radii: Int) -> Text { radii.with_noun("radius", "radii") }
 
 // Which readings the user has said are missing.
 pub data Missing {
@@ -129,10 +88,12 @@ pub spec fn Parser.names_fit(self, radii: [Reading]) -> Bool {
 // Returns true if the line is a ring, which is then in `depth` and `radii`. Returns false for a
 // blank line, a comment, a line of a LAS header, or the one line of column names above the first
 // ring.
-pub fn Parser.parse_line(edit self, line: [u8], line_number: Int, has_end: Bool) -> Bool {
+pub fn Parser.parse_line(edit self, line: Line) -> Bool {
+  spec text = line.text.trim()
+
   // Any other line is a ring or is refused.
   claim ((succeeds and not result) or (fails and (old self).is_in_header()))
-    == (old self).skips(line.trim())
+    == (old self).skips(text)
   claim if succeeds and not result {
     identical(self, Parser { ..old self, name_count: @name_count, header: @header })
   }
@@ -148,11 +109,11 @@ pub fn Parser.parse_line(edit self, line: [u8], line_number: Int, has_end: Bool)
   }
 
   // A ring with no line end is refused for that, whatever else is wrong with it.
-  claim (fails Problem.no_line_end)
-    == (not has_end and not (old self).skips(line.trim()) and not (old self).is_names(line.trim()))
+  claim (fails BadLine { problem: :no_line_end, .. })
+    == (not line.has_end and not (old self).skips(text) and not (old self).is_names(text))
 
   // The names are counted and never forgotten, and the first ring has a field for each.
-  claim if succeeds { @name_count == (old self).name_count_after(line.trim()) }
+  claim if succeeds { @name_count == (old self).name_count_after(text) }
   claim if succeeds and result and old @ring_count == 0 { @names_fit(@radii) }
 
   // The depth never turns back.
@@ -165,11 +126,15 @@ pub fn Parser.parse_line(edit self, line: [u8], line_number: Int, has_end: Bool)
     }
   }
 
-  text = line.trim()
+  @read(line) catch Problem(problem) { fail BadLine { number: line.number, problem } }
+}
+
+fn Parser.read(edit self, line: Line) -> Bool {
+  text = line.text.trim()
   if text.is_empty() { return false }
   if edit @header is some(header) and not header.is_done() {
     if text[0] == '#' { return false }
-    header.add_line(text, line_number) catch problem { fail Problem.bad_header(problem) }
+    header.add_line(text, line.number)
     return false
   }
 
@@ -185,7 +150,7 @@ pub fn Parser.parse_line(edit self, line: [u8], line_number: Int, has_end: Bool)
   }
 
   // What's left of a number that was cut short is still a number.
-  if not has_end { fail Problem.no_line_end }
+  if not line.has_end { fail Problem.no_line_end }
 
   // An empty cell would renumber the later feelers, and only a list of columns would show that.
   if @header is none and @name_count is none and has_empty_cell(text) { fail Problem.empty_cell }

@@ -1,8 +1,13 @@
+fn whole_line(text: Str, index: Int) -> Line {
+  Line { text: text.bytes, has_end: true, number: index + 1 }
+}
+
 // Returns each ring as "depth: radius radius", with "?" for a missing one.
 fn parse(log: Str, missing: Missing = Missing {}, header: Header? = none) -> List<Text> {
   var parser = Parser(missing, header), found = List<Text>()
   for index, line in log.lines() {
-    if parser.parse_line(line, index + 1, has_end: true) {
+    is_ring = parser.parse_line(whole_line(line, index)) catch refusal { fail refusal.problem }
+    if is_ring {
       radii =
         parser.radii.map(reading => reading.map(radius => length.format(radius)) else "?").join(" ")
       found.push("{length.format(parser.depth)}: {radii}")
@@ -132,8 +137,8 @@ test "after any header, each spreadsheet error begins a ring, and a near miss be
 fn first_refusal(log: [Text]) -> (Int, Text)? {
   var parser = Parser()
   for index, line in log {
-    _ = parser.parse_line(line, index + 1, has_end: true) catch problem {
-      return (index, "{problem}")
+    _ = parser.parse_line(whole_line(line, index)) catch refusal {
+      return (refusal.number - 1, "{refusal.problem}")
     }
   }
 
@@ -272,7 +277,7 @@ test "every short line is read as the plain version reads it" {
 
 test "no bytes make the parser panic" (lines: List<(List<u8>, Bool)>) {
   var parser = Parser()
-  for index, (line, has_end) in lines {
-    _ = parser.parse_line(line, index + 1, has_end) catch _ { return }
+  for index, (text, has_end) in lines {
+    _ = parser.parse_line(Line { text, has_end, number: index + 1 }) catch _ { return }
   }
 }
