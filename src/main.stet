@@ -5,9 +5,9 @@ import io
 import system
 import ./canvas { Canvas }
 import ./ignore { FeelerList }
-import ./las
 import ./length { Bounded, Positive }
 import ./lines { Line }
+import ./missing { Missing }
 import ./page { Page }
 import ./plotter { Extent, Plotter, Ring, Settings }
 import ./png
@@ -75,7 +75,7 @@ fn run(options: Options) {
     ignored: ignore.union(options.ignore),
   }
 
-  missing = rings.Missing {
+  missing = Missing {
     stand_ins: options.missing,
     allows_empty: not options.missing.is_empty(),
     ignored: settings.ignored,
@@ -84,8 +84,7 @@ fn run(options: Options) {
   input = io.reader_or_stdin(options.log.path())
   _lock = prepare_folder(output)
 
-  header = options.las.map(prefix => las.Header(prefix))
-  var parser = rings.Parser(missing, header), plot: Plotter? = none
+  var parser = rings.Parser(missing, options.las), plot: Plotter? = none
   each_line(input, line => {
     invariant is_in_step(parser, plot)
 

@@ -4,6 +4,7 @@
 import ./las { Header }
 import ./length { Bounded, Radius, Reading }
 import ./lines { Line, is_blank }
+import ./missing { Missing }
 import ./problems { BadLine, Problem }
 
 // What a spreadsheet puts in a cell that it can't work out. Each would pass for a comment.
@@ -17,38 +18,6 @@ pub table Direction | sign: Int {
   up                | -1
 }
 
-// Which readings the user has said are missing.
-pub data Missing {
-  stand_ins: List<Bounded> = [],
-  allows_empty: Bool = false,
-  ignored: Set<Size> = Set(),
-}
-
-fn Missing.is_empty(self) -> Bool {
-  @stand_ins.is_empty() and not @allows_empty and @ignored.is_empty()
-}
-
-// Whether the readings leave out every ignored feeler and every stand-in.
-pub spec fn Missing.is_left_out(self, radii: [Reading], header: Header?) -> Bool {
-  opaque
-
-  every f in 0..radii.size {
-    if radii[f] is some(radius) {
-      not @ignored.has(f) and not @stand_ins.has(radius) and header?.null != radius
-    }
-  }
-}
-
-// Whether each reading that's missing has an option or a NULL to account for it.
-pub spec fn Missing.accounts_for(self, radii: [Reading], header: Header?) -> Bool {
-  opaque
-
-  @allows_empty
-    or not @stand_ins.is_empty()
-    or header?.null is not none
-    or every f in 0..radii.size { radii[f] is not none or @ignored.has(f) }
-}
-
 pub type Parser {
   pub readonly missing: Missing,
   pub readonly header: Header?,  // Only a LAS log has one.
@@ -59,9 +28,13 @@ pub type Parser {
   pub readonly name_count: Int? = none,       // Column names are optional.
 }
   claim @ring_count >= 0
+  claim if @header is some(header) and header.is_done() and header.null is some(null) {
+    @missing.stand_ins.has(null)
+  }
 
-pub fn Parser.new(missing: Missing = Missing {}, header: Header? = none) -> Parser {
-  Parser { missing, header }
+// The log is LAS if there's a prefix for its feelers' names.
+pub fn Parser.new(missing: Missing = Missing {}, las_prefix: Text? = none) -> Parser {
+  Parser { missing, header: las_prefix.map(prefix => Header(prefix)) }
 }
 
 pub spec fn Parser.is_in_header(self) -> Bool { @header is some(header) and not header.is_done() }
@@ -95,17 +68,29 @@ pub fn Parser.parse_line(edit self, line: Line) -> Bool {
   claim ((succeeds and not result) or (fails and (old self).is_in_header()))
     == (old self).skips(text)
   claim if succeeds and not result {
-    identical(self, Parser { ..old self, name_count: @name_count, header: @header })
+    identical(self, Parser {
+      ..old self,
+      name_count: @name_count,
+      header: @header,
+      missing: @missing,
+    })
   }
 
   claim (old self).is_in_header() or @header == old @header
 
   claim if succeeds and result { @ring_count == old @ring_count + 1 and not @radii.is_empty() }
 
+  // All that changes about what's missing is that a header's NULL becomes a stand-in at its end.
+  claim identical(@missing, Missing { ..old @missing, stand_ins: @missing.stand_ins })
+  claim if (old self).is_in_header() and not @is_in_header() and @header?.null is some(null) {
+    @missing.stand_ins == old @missing.stand_ins + [null]
+  } else {
+    @missing.stand_ins == old @missing.stand_ins
+  }
+
   // No stand-in or ignored field passes for a reading, and none goes missing unasked.
-  claim identical(@missing, old @missing)
   claim if succeeds and result {
-    @missing.is_left_out(@radii, @header) and @missing.accounts_for(@radii, @header)
+    @missing.is_left_out(@radii) and @missing.accounts_for(@radii)
   }
 
   // A ring with no line end is refused for that, whatever else is wrong with it.
@@ -135,6 +120,7 @@ fn Parser.read(edit self, line: Line) -> Bool {
   if edit @header is some(header) and not header.is_done() {
     if text[0] == '#' { return false }
     header.add_line(text, line.number)
+    if header.is_done() and header.null is some(null) { @missing.stand_ins.push(null) }
     return false
   }
 
@@ -210,9 +196,7 @@ inline fn parse_fields(
   header: Header?,
   edit radii: List<Reading>,
 ) -> Bounded {
-  claim if succeeds {
-    missing.is_left_out(radii, header) and missing.accounts_for(radii, header)
-  }
+  claim if succeeds { missing.is_left_out(radii) and missing.accounts_for(radii) }
 
   radii.clear()
 
@@ -222,7 +206,7 @@ inline fn parse_fields(
   depth = next_field(text, edit at, has_commas) else fail Problem.bad_number(1)
   var fields = 1
   while at <= text.size {
-    invariant missing.is_left_out(radii, header) and missing.accounts_for(radii, header)
+    invariant missing.is_left_out(radii) and missing.accounts_for(radii)
 
     fields += 1
     if header is some(listed) and listed.is_feeler.get(fields - 1) != true {
@@ -231,7 +215,7 @@ inline fn parse_fields(
       _ = next_word(text, edit at, has_commas)
       radii.push(none)
     } else if next_field(text, edit at, has_commas) is some(number) {
-      if missing.stand_ins.has(number) or header?.null == number {
+      if missing.stand_ins.has(number) {
         radii.push(none)
       } else {
         radius = Radius.of(number) else fail Problem.negative_radius(radii.size + 1)

@@ -3,8 +3,8 @@ fn whole_line(text: Str, index: Int) -> Line {
 }
 
 // Returns each ring as "depth: radius radius", with "?" for a missing one.
-fn parse(log: Str, missing: Missing = Missing {}, header: Header? = none) -> List<Text> {
-  var parser = Parser(missing, header), found = List<Text>()
+fn parse(log: Str, missing: Missing = Missing {}, las_prefix: Text? = none) -> List<Text> {
+  var parser = Parser(missing, las_prefix), found = List<Text>()
   for index, line in log.lines() {
     is_ring = parser.parse_line(whole_line(line, index)) catch refusal { fail refusal.problem }
     if is_ring {
@@ -80,7 +80,7 @@ test "an ignored feeler's field may hold anything, but has to be there" {
 
 fn parse_las(rings: Str, missing: Missing = Missing {}) -> List<Text> {
   header = "# well 7\n\n~W\nNULL. -9 :\n ~C\nD.\nA.\nR1.\n#R2.\nB.\nR2.\nC.\n~A\n"
-  parse("{header}{rings}", missing, Header("R"))
+  parse("{header}{rings}", missing, "R")
 }
 
 test "a LAS ring's other columns may hold any word" {
@@ -129,7 +129,7 @@ test "after any header, each spreadsheet error begins a ring, and a near miss be
     }
 
     expect parse_las(line) fails :bad_number(1)
-    expect parse("{line}\n~C\nD.\n{line}\nR1.\n~A\n1 7", header: Header("R")) == ["1: 7"]
+    expect parse("{line}\n~C\nD.\n{line}\nR1.\n~A\n1 7", las_prefix: "R") == ["1: 7"]
   }
 }
 
