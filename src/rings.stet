@@ -111,60 +111,97 @@ pub fn Parser.parse_line(edit self, line: Line) -> Bool {
     }
   }
 
-  @read(line) catch Problem(problem) { fail BadLine { number: line.number, problem } }
+  @add_line(line) catch Problem(problem) { fail BadLine { number: line.number, problem } }
 }
 
-fn Parser.read(edit self, line: Line) -> Bool {
+fn Parser.add_line(edit self, line: Line) -> Bool {
   text = line.text.trim()
-  if text.is_empty() { return false }
-  if edit @header is some(header) and not header.is_done() {
-    if text[0] == '#' { return false }
-    header.add_line(text, line.number)
-    if header.is_done() and header.null is some(null) { @missing.stand_ins.push(null) }
-    return false
+  kind = @kind_of(text)
+  match kind {
+    :blank | :comment => {}
+    :header => @add_to_header(text, line.number)
+    :names => @set_names(text)
+    :ring => @add_ring(text, line.has_end)
+  }
+
+  kind is :ring
+}
+
+type LineKind = blank | comment | header | names | ring
+
+fn Parser.kind_of(self, text: [u8]) -> LineKind {
+  if text.is_empty() { return :blank }
+  if @header is some(header) and not header.is_done() {
+    return if text[0] == '#' { :comment } else { :header }
   }
 
   if text[0] == '#' and not spreadsheet_errors.any(error => text.starts_with(error)) {
-    return false
+    return :comment
   }
 
   // If any line that isn't numbers counted as column names, a garbled first ring would be lost.
-  if @header is none and @ring_count == 0 and text.starts_with_no_case_ascii("dept") {
-    if @name_count is not none { fail Problem.second_names }
-    @name_count = count_names(text)
-    return false
-  }
+  may_be_names = @header is none and @ring_count == 0
+  if may_be_names and text.starts_with_no_case_ascii("dept") { :names } else { :ring }
+}
 
+fn Parser.add_to_header(edit self, text: [u8], line_number: Int) {
+  edit header = @header else panic("only a LAS log has lines of a header")
+  header.add_line(text, line_number)
+  if header.is_done() and header.null is some(null) { @missing.stand_ins.push(null) }
+}
+
+fn Parser.set_names(edit self, text: [u8]) {
+  if @name_count is not none { fail Problem.second_names }
+  @name_count = count_names(text)
+}
+
+// Only a ring's first fault is reported, so users see the order of these steps.
+fn Parser.add_ring(edit self, text: [u8], has_end: Bool) {
+  @check_text(text, has_end)
+  earlier_count = @radii.size
+  depth = @read_fields(text)
+  @check_count(earlier_count)
+  @move_to(depth)
+  @ring_count += 1
+}
+
+// Refuses a line whose fields could be read, but might not be the ones that were measured.
+fn Parser.check_text(self, text: [u8], has_end: Bool) {
   // What's left of a number that was cut short is still a number.
-  if not line.has_end { fail Problem.no_line_end }
+  if not has_end { fail Problem.no_line_end }
 
   // An empty cell would renumber the later feelers, and only a list of columns would show that.
   if @header is none and @name_count is none and has_empty_cell(text) { fail Problem.empty_cell }
+}
 
-  expected = @radii.size
-
+// Returns the depth, and replaces `radii`.
+fn Parser.read_fields(edit self, text: [u8]) -> Bounded {
   // With constants, a plain log gets its own copy of the loop, which tests for nothing else.
-  depth = if @header is none and @missing.is_empty() {
+  if @header is none and @missing.is_empty() {
     parse_fields(text, Missing {}, none, edit @radii)
   } else {
     parse_fields(text, @missing, @header, edit @radii)
   }
+}
 
+// The first ring has to fit any column names, and each later one has to fit the ring before.
+fn Parser.check_count(self, earlier_count: Size) {
   if @radii.is_empty() { fail Problem.no_radii }
   if @ring_count > 0 {
-    if @radii.size != expected { fail Problem.wrong_count(@radii.size, expected) }
-    if depth != @depth {
-      direction: Direction = if depth > @depth { :down } else { :up }
-      if @direction is some(before) and before != direction { fail Problem.depth_turns_back }
-      @direction = direction
-    }
+    if @radii.size != earlier_count { fail Problem.wrong_count(@radii.size, earlier_count) }
   } else if @name_count is some(names) and names != @radii.size + 1 {
     fail Problem.names_dont_fit(@radii.size + 1, names)
   }
+}
+
+fn Parser.move_to(edit self, depth: Bounded) {
+  if @ring_count > 0 and depth != @depth {
+    direction: Direction = if depth > @depth { :down } else { :up }
+    if @direction is some(before) and before != direction { fail Problem.depth_turns_back }
+    @direction = direction
+  }
 
   @depth = depth
-  @ring_count += 1
-  true
 }
 
 // Between commas, a name may have blanks in it or be empty.
