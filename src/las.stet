@@ -27,9 +27,8 @@ pub type Header {
   pub readonly is_feeler: List<Bool> = [],  // for each column, starting with the depth
   feelers: Size = 0,
 
-  // The refusal of the first column since the latest feeler that begins as the next one would.
-  // It has to wait for the header's end, since that feeler may still come.
-  lookalike: BadLine? = none,
+  // The line of the first column since the latest feeler that begins as the next one would.
+  lookalike_line: Int? = none,
 }
 
 pub fn Header.new(prefix: Str) -> Header { Header { prefix } }
@@ -62,9 +61,12 @@ pub fn Header.add_line(edit self, line: [u8], line_number: Int) {
   }
 }
 
+// Only at the header's end is it known that a lookalike isn't followed by the feeler itself.
 fn Header.check_feelers(self) {
   if @feelers == 0 { fail Problem.no_feelers(@prefix) }
-  if @lookalike is some(refusal) { fail refusal }
+  if @lookalike_line is some(number) {
+    fail BadLine { number, problem: :misnamed_feeler(@feelers + 1) }
+  }
 }
 
 // The value in `NAME.UNIT VALUE : remark`, if the line has this name.
@@ -97,12 +99,10 @@ fn Header.add_column(edit self, line: [u8], line_number: Int) {
   match column {
     :next_feeler => {
       @feelers += 1
-      @lookalike = none
+      @lookalike_line = none
     }
     :feeler_out_of_order => fail Problem.out_of_order(@feelers + 1)
-    :lookalike => if @lookalike is none {
-      @lookalike = BadLine { number: line_number, problem: :misnamed_feeler(@feelers + 1) }
-    }
+    :lookalike => if @lookalike_line is none { @lookalike_line = line_number }
     :other => {}
   }
 

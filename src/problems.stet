@@ -1,6 +1,7 @@
 // Why a line of a log is refused, in the words that the user sees.
 
-// Code that reads a line fails with a Problem, and `Parser.parse_line` blames that line for it.
+// Code that reads a line fails with a Problem, and `Parser.parse_line` blames that line for it. To
+// blame any other, fail with a BadLine.
 pub data BadLine { number: Int, problem: Problem }
 
 pub BadLine is Shown {
