@@ -7,6 +7,7 @@ import ./canvas { Canvas }
 import ./ignore { FeelerList }
 import ./length { Bounded, Positive }
 import ./lines { Line }
+import ./listing
 import ./missing { Missing }
 import ./page { Page }
 import ./plotter { Extent, Plotter, Ring, Settings }
@@ -197,16 +198,10 @@ fn save_or_skip(output: Output, page: Page, extent: Extent) {
   claim if succeeds { io.write_stdout returned _ }
 
   if output.damage_only and page.is_unmarked() and not extent.is_last {
-    rows = page.empty_row_count
-    empty = if rows > 0 { ", {rows.with_noun("empty row", "empty rows")}" } else { "" }
-    io.write_stdout("skipped: depth {depths_of(extent)}, no damage{empty}\n")
+    io.write_stdout(listing.skipped_line(page, extent))
   } else {
     save_page(output.folder, page, extent)
   }
-}
-
-fn depths_of(extent: Extent) -> Text {
-  "{length.format(extent.first_depth)} to {length.format(extent.last_depth)}"
 }
 
 fn save_page(folder: Path, page: Page, extent: Extent) {
@@ -214,10 +209,7 @@ fn save_page(folder: Path, page: Page, extent: Extent) {
 
   name = "page-{extent.page_number.zero_pad(4)}.png"
   save_picture(folder, name, page.canvas)
-  depths = depths_of(extent)
-  marks = page.mark_count.with_noun("mark", "marks")
-  incomplete = if page.incomplete_count > 0 { ", {page.incomplete_count} incomplete" } else { "" }
-  io.write_stdout("{name}: depth {depths}, {marks}, {page.hidden_count} hidden{incomplete}\n")
+  io.write_stdout(listing.saved_line(name, page, extent))
 }
 
 // `io.save_new` needs the whole file in memory, and `io.save_with` would replace one that's there.

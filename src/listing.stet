@@ -1,0 +1,21 @@
+// Words the listing, which has one line for each page.
+import ./length
+import ./page { Page }
+import ./plotter { Extent }
+
+pub fn saved_line(name: Str, page: Page, extent: Extent) -> Text {
+  marks = page.mark_count.with_noun("mark", "marks")
+  incomplete = if page.incomplete_count > 0 { ", {page.incomplete_count} incomplete" } else { "" }
+  line(name, extent, "{marks}, {page.hidden_count} hidden{incomplete}")
+}
+
+pub fn skipped_line(page: Page, extent: Extent) -> Text {
+  rows = page.empty_row_count
+  empty = if rows > 0 { ", {rows.with_noun("empty row", "empty rows")}" } else { "" }
+  line("skipped", extent, "no damage{empty}")
+}
+
+fn line(start: Str, extent: Extent, findings: Str) -> Text {
+  (first, last) = (length.format(extent.first_depth), length.format(extent.last_depth))
+  "{start}: depth {first} to {last}, {findings}\n"
+}
