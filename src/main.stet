@@ -1,17 +1,14 @@
 // The command line, and all of the program's input and output.
 import cli
-import codec
 import io
 import system
-import ./canvas { Canvas }
+import ./folder { FolderInUse }
 import ./ignore { FeelerList }
 import ./length { Bounded, Positive }
 import ./lines { Line }
-import ./listing
 import ./missing { Missing }
-import ./page { Page }
-import ./plotter { Extent, Plotter, Ring, Settings }
-import ./png
+import ./output { Output, save_or_skip }
+import ./plotter { Plotter, Ring, Settings }
 import ./problems { BadLine }
 import ./profile { Relief }
 import ./rings
@@ -43,10 +40,6 @@ Options is cli.Cli {
   ignore as "--ignore FEELERS"
 }
 
-// Where the pages go, and which of them. The plotter isn't told, so it draws them the same either
-// way.
-data Output { folder: Path, damage_only: Bool }
-
 type NoRings {}
 
 fn run(options: Options) {
@@ -54,10 +47,10 @@ fn run(options: Options) {
   claim if succeeds { plot_line never failed }
   claim if succeeds { Plotter.finish returned _ }
   claim if succeeds {
-    any save_page(_, _, extent) returned _ { extent.is_last }
+    any output.save_page(_, _, extent) returned _ { extent.is_last }
   }
 
-  claim never uses save_page except [save_or_skip]
+  claim never uses output.save_page except [save_or_skip]
 
   // A read that fails isn't taken for the end of the log.
   claim if succeeds { io.Reader.fill never failed }
@@ -83,7 +76,7 @@ fn run(options: Options) {
   }
 
   input = io.reader_or_stdin(options.log.path())
-  _lock = prepare_folder(output)
+  _lock = output.prepare()
 
   var parser = rings.Parser(missing, options.las), plot: Plotter? = none
   each_line(input, line => {
@@ -169,65 +162,6 @@ fn each_line<E>(take input: io.Reader, handle: fn(Line) fails E | io.Error) {
 fn default_title(log: cli.FileOrDash) -> Text {
   if log.file() is none { return "Standard input" }
   log.text().cut_last('/').1 else log.text()
-}
-
-type FolderInUse { page: Text }
-
-// Pages that were left by a longer log would pass for this one's.
-fn prepare_folder(output: Output) -> io.Lock? {
-  io.make_folders(output.folder)
-
-  // Of two runs that save every page, one fails at the first. Two that skip some may share no name.
-  lock = if output.damage_only { some(io.lock("{output.folder}/")) } else { none }
-  for name in io.list_names(output.folder) {
-    if name.starts_with("page-") and name.ends_with(".png") { fail FolderInUse { page: name } }
-  }
-
-  lock
-}
-
-fn save_or_skip(output: Output, page: Page, extent: Extent) {
-  // A page is saved exactly when all were asked for, or it's the last, or it has a mark.
-  spec is_wanted =
-    not output.damage_only or extent.is_last or page.mark_count != 0 or page.incomplete_count != 0
-  claim if succeeds and is_wanted { save_picture(picture: page.canvas) returned _ }
-  claim if not is_wanted { save_picture never called }
-
-  // Saved or not, it gets one line of the listing.
-  claim io.write_stdout.calls.size <= 1
-  claim if succeeds { io.write_stdout returned _ }
-
-  if output.damage_only and page.is_unmarked() and not extent.is_last {
-    io.write_stdout(listing.skipped_line(page, extent))
-  } else {
-    save_page(output.folder, page, extent)
-  }
-}
-
-fn save_page(folder: Path, page: Page, extent: Extent) {
-  claim if succeeds { save_picture(picture: page.canvas) returned _ }
-
-  name = "page-{extent.page_number.zero_pad(4)}.png"
-  save_picture(folder, name, page.canvas)
-  io.write_stdout(listing.saved_line(name, page, extent))
-}
-
-// `io.save_new` needs the whole file in memory, and `io.save_with` would replace one that's there.
-// So this writes a draft that no other run will name, and then renames it if the name is free.
-fn save_picture(folder: Path, name: Str, picture: Canvas) {
-  // The page gets its name only once it's whole, and a failure is never hidden.
-  claim before io.rename_new(from, _, _) { io.save_with(path: from) returned _ }
-  claim if succeeds { io.rename_new returned _ }
-
-  path: Path = "{folder}/{name}"
-  draft: Path = "{folder}/.{name}.{codec.hex(Random.bytes(8))}"
-  {
-    io.save_with(draft, durable: false, add => png.write(picture, add))  // The rename syncs it.
-    io.rename_new(draft, path)
-  } catch failure {
-    io.remove(draft) catch _ {}  // The first failure is the one to report.
-    fail io.error(path, failure.reason)
-  }
 }
 
 fn report(exit_code: u8, message: Str) -> u8 {
