@@ -2,11 +2,12 @@
 // where it would seem to show through the ground.
 import ./band { Damage }
 import ./canvas { Canvas }
+import ./extent { Extent }
 import ./font
 import ./layout { Layout, frame, gap }
 import ./length
-import ./plotter { Extent, Settings }
 import ./profile { Projection }
+import ./settings { Settings }
 
 const large = 2
 const line_height = 12

@@ -1,7 +1,7 @@
 // Words the listing, which has one line for each page.
+import ./extent { Extent }
 import ./length
 import ./page { Page }
-import ./plotter { Extent }
 
 pub fn saved_line(name: Str, page: Page, extent: Extent) -> Text {
   marks = page.mark_count.with_noun("mark", "marks")

@@ -2,16 +2,18 @@
 import cli
 import io
 import system
+import ./extent { Ring }
 import ./folder { FolderInUse }
 import ./ignore { FeelerList }
 import ./length { Bounded, Positive }
 import ./lines { Line }
 import ./missing { Missing }
 import ./output { Output, save_or_skip }
-import ./plotter { Plotter, Ring, Settings }
+import ./plotter { Plotter }
 import ./problems { BadLine }
 import ./profile { Relief }
 import ./rings
+import ./settings { Settings }
 
 // Draws a well pipe's inner wall as stacked profiles, and marks its damage in the margin.
 data Options {

@@ -1,9 +1,9 @@
 // Decides whether each finished page is saved or skipped, and lists it.
 import io
+import ./extent { Extent }
 import ./folder { page_name, save_picture }
 import ./listing
 import ./page { Page }
-import ./plotter { Extent }
 
 // Where the pages go, and which of them. The plotter isn't told, so it draws them the same either
 // way.

@@ -1,14 +1,15 @@
 // A page of profiles, with their marks in the margin.
 import ./band { Band, Damage }
 import ./canvas { Canvas, Ink }
+import ./extent { Extent }
 import ./font
 import ./horizon { Horizon, Stroke }
 import ./labels
 import ./layout { Layout, Row, frame, rows_per_page }
 import ./length { Reading }
 import ./marks { Mark, NoData }
-import ./plotter { Extent, Settings }
 import ./profile { Projection }
+import ./settings { Settings }
 
 pub type Page {
   pub readonly projection: Projection,

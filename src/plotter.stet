@@ -3,116 +3,17 @@
 // Band n has the depths from n steps up to n + 1 steps. A page starts with the first band that
 // didn't fit on the one before. A band with no rings leaves its row empty, so depths stay to scale.
 import ./band { Band }
+import ./extent { Extent, Ring, one_more_ring }
 import ./layout { Row, rows_per_page }
-import ./length { Bounded, Positive, Reading }
-import ./marks
+import ./length { Bounded, Reading }
 import ./page { Page }
-import ./profile { Projection, Relief }
-import ./rings { Direction }
-
-pub data Settings {
-  title: Text,
-  normal: Positive,
-  limit: Positive,
-  step: Positive,
-  relief: Relief,
-  allows_dropouts: Bool = false,  // whether the pages have room for NO DATA marks
-  ignored: Set<Size> = Set(),     // feelers that the heading names, and those marks leave out
-}
-
-pub fn Settings.band_at(self, depth: Bounded) -> Int {
-  claim result * @step.units <= depth.units < (result + 1) * @step.units
-
-  depth.units.floor_div(@step.units)
-}
-
-pub fn Settings.depth_label(self, band: Int) -> Text { length.format_like(@step * band, @step) }
-
-pub spec fn Settings.is_sound(self, radii: [Reading]) -> Bool {
-  marks.is_sound(radii, @normal, @limit, @ignored)
-}
-
-// The part of the log that's on a page. Its depths are those of its first and last rings.
-pub data Extent {
-  page_number: Int,
-  first_depth: Bounded,
-  last_depth: Bounded,
-  direction: Direction = :down,
-  is_last: Bool = false,
-}
-
-// The band that a row of this page stands for. The depth axis is labeled by this.
-pub fn Extent.band_on(self, row: Row, settings: Settings) -> Int {
-  settings.band_at(@first_depth) + row * @direction.sign
-}
-
-// Whether the log can go on to this depth without turning back.
-pub spec fn Extent.can_reach(self, depth: Bounded) -> Bool {
-  match @direction {
-    :down => depth >= @last_depth or @first_depth == @last_depth
-    :up => depth <= @last_depth
-  }
-}
-
-// The row that stands for a depth, which may be beyond the page.
-pub spec fn Extent.row_of(self, depth: Bounded, settings: Settings) -> Int {
-  claim every row: Row {
-    (row == result) == (@band_on(row, settings) == settings.band_at(depth))
-  }
-
-  steps = settings.band_at(depth) - settings.band_at(@first_depth)
-  if @direction is :down { steps } else { -steps }
-}
-
-pub data Ring { depth: Bounded, radii: List<Reading> }
-
-// The radii of the rings whose depths belong on a row.
-pub spec fn Extent.rings_on(self, row: Int, rings: [Ring], settings: Settings) -> [List<Reading>] {
-  opaque
-
-  claim result.is_empty() == every ring in rings { @row_of(ring.depth, settings) != row }
-
-  rings.filter(ring => @row_of(ring.depth, settings) == row).map(ring => ring.radii)
-}
-
-proof fn one_more_ring(
-  before: Extent,
-  after: Extent,
-  rings: [Ring],
-  ring: Ring,
-  settings: Settings,
-) {
-  require every earlier in rings {
-    before.row_of(earlier.depth, settings) == after.row_of(earlier.depth, settings)
-  }
-
-  claim every row in 0..rows_per_page {
-    gained = if row == after.row_of(ring.depth, settings) { [ring.radii] } else { [] }
-    after.rings_on(row, rings + [ring], settings) == before.rings_on(row, rings, settings) + gained
-  } by {
-    prove after.rings_on(row, rings, settings) == before.rings_on(row, rings, settings) by {
-      prove rings.filter(each => after.row_of(each.depth, settings) == row)
-        == rings.filter(each => before.row_of(each.depth, settings) == row)
-    }
-
-    prove (rings + [ring]).filter(each => after.row_of(each.depth, settings) == row)
-      == rings.filter(each => after.row_of(each.depth, settings) == row)
-        + (if row == after.row_of(ring.depth, settings) { [ring] } else { [] })
-  }
-}
+import ./profile { Projection }
+import ./settings { Settings }
 
 // Whether each of the rings is drawn on the row for its depth, and nothing else is.
 pub spec fn is_plotted(rings: [Ring], page: Page, extent: Extent, settings: Settings) -> Bool {
   (every ring in rings { 0 <= extent.row_of(ring.depth, settings) < rows_per_page })
     and every row, drawn in page.rows { drawn == extent.rings_on(row, rings, settings) }
-}
-
-// How many rows have none of the rings, from the page's first depth to its last.
-spec fn Extent.empty_rows(self, rings: [Ring], settings: Settings) -> Int {
-  opaque
-
-  range_list(0, @row_of(@last_depth, settings) + 1)
-    .count(row => every ring in rings { @row_of(ring.depth, settings) != row })
 }
 
 proof fn empty_rows_agree(rings: [Ring], page: Page, extent: Extent, settings: Settings) {

@@ -3,7 +3,7 @@ import ./layout { Layout }
 import ./length { Length, Radius }
 import ./pictures { read_text }
 
-const settings = Settings {
+const half_steps = Settings {
   title: "",
   normal: 50,
   limit: 2,
@@ -13,7 +13,7 @@ const settings = Settings {
 }
 
 fn plot(log: [Ring], emit: fn(Page, Extent)) {
-  var plotter = Plotter(settings, log[0].depth, log[0].radii)
+  var plotter = Plotter(half_steps, log[0].depth, log[0].radii)
   for ring in log[1..] { plotter.add(ring.depth, ring.radii, emit) }
   plotter.finish(emit)
 }
@@ -149,7 +149,7 @@ test "the margins agree with a model" (
 test "a long log needs less memory than two pages would" {
   pages = tasks.isolated(limits: tasks.Limits { memory: 1_000_000 }, () => {
     ring = List.filled(60, some(Radius(53)))
-    var plotter = Plotter(settings, 0, ring), count = 0
+    var plotter = Plotter(half_steps, 0, ring), count = 0
     for index in 1..10_000 {
       plotter.add(Length.units(index * 20_000), ring, (_, _) => { count += 1 })
     }
