@@ -26,7 +26,7 @@ pub fn draw(edit canvas: Canvas, projection: Projection, settings: Settings, ext
   draw_heading(edit canvas, settings, extent)
   draw_depth_axis(edit canvas, settings, extent)
   draw_feeler_axis(edit canvas, projection)
-  draw_key(edit canvas, projection, settings.allows_dropouts)
+  draw_key(edit canvas, projection, settings.allows_dropouts())
 }
 
 fn draw_heading(edit canvas: Canvas, settings: Settings, extent: Extent) {
@@ -49,9 +49,14 @@ fn draw_heading(edit canvas: Canvas, settings: Settings, extent: Extent) {
     + "one profile for each {length.format(settings.step)} of depth"
   font.draw(edit canvas, frame.left, 78, sizes)
 
-  if not settings.ignored.is_empty() {
+  if not settings.missing.ignored.is_empty() {
     room = (canvas.width - gap - frame.left) / font.advance
-    font.draw(edit canvas, frame.left, 78 + line_height, list_ignored(settings.ignored, room))
+    font.draw(
+      edit canvas,
+      frame.left,
+      78 + line_height,
+      list_ignored(settings.missing.ignored, room),
+    )
   }
 }
 

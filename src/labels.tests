@@ -1,10 +1,11 @@
 import ./length { Bounded, Positive, Radius, Reading }
+import ./missing { Missing }
 import ./pictures { has_text }
 import ./plotter { Plotter }
 import ./rings { Direction }
 
 const plain_settings = Settings { title: "", normal: 50, limit: 2, step: 1, relief: 20 }
-const field_settings = Settings { ..plain_settings, allows_dropouts: true }
+const field_settings = Settings { ..plain_settings, missing: Missing { allows_empty: true } }
 
 // Plots the same ring at each depth.
 fn pages_for(
@@ -20,6 +21,10 @@ fn pages_for(
 }
 
 fn with_step(step: Positive) -> Settings { Settings { ..plain_settings, step } }
+
+fn ignoring(ignored: Set<Size>) -> Settings {
+  Settings { ..field_settings, missing: Missing { ..field_settings.missing, ignored } }
+}
 
 // A ring that's sound but for a pit at this feeler, counting from 1.
 fn ring_with_pit(feelers: Int, pitted: Int) -> List<Reading> {
@@ -155,7 +160,7 @@ test "NO DATA marks are black, and have a heading and a key only if there may be
 }
 
 test "every page's heading names the ignored feelers in order" {
-  settings = Settings { ..field_settings, ignored: Set.of([2, 0]) }
+  settings = ignoring(Set.of([2, 0]))
   pages = pages_for([0, 100], [none, 50, none], settings)
   expect pages.size == 2
   for page in pages {
@@ -171,7 +176,7 @@ test "the heading counts the ignored feelers that don't fit" {
   expect list_ignored(ignored, each(31, 34)) == "Ignored feelers: F7 F12 +2 more"
   expect list_ignored(ignored, 30) == "Ignored feelers: F7 +3 more"
 
-  settings = Settings { ..field_settings, ignored: Set.of(List.filled_by(199, f => Size(f))) }
+  settings = ignoring(Set.of(List.filled_by(199, f => Size(f))))
   var ring: List<Reading> = List.filled(200, none)
   ring[199] = 50
   page = pages_for([0], ring, settings)[0]
@@ -189,13 +194,13 @@ test "the longest labels stay on the page and out of the frame" {
     limit: size,
     step: size,
     relief: 1000,
-    allows_dropouts: each(false, true),
+    missing: Missing { allows_empty: each(false, true) },
   }
 
   depth: Bounded = -999_999_999.999999
   direction = each(Direction.all)
   extent = Extent { page_number: Int.max_value(), first_depth: depth, last_depth: depth, direction }
-  var canvas = Canvas(Layout(projection).page_width(settings.allows_dropouts), layout.page_height)
+  var canvas = Canvas(Layout(projection).page_width(settings.allows_dropouts()), layout.page_height)
   draw(edit canvas, projection, settings, extent)
   expect every y in frame.top..frame.bottom + 1 {
     every column in 0..projection.columns() { canvas.get(frame.left + column, y) == 0 }

@@ -42,6 +42,29 @@ Options is cli.Cli {
   ignore as "--ignore FEELERS"
 }
 
+fn Options.settings(self) -> Settings {
+  Settings {
+    title: @title else default_title(@log),
+    normal: @normal,
+    limit: @warn,
+    step: @step,
+    relief: @relief,
+    missing: Missing {
+      stand_ins: @missing,
+      allows_empty: not @missing.is_empty(),
+      ignored: ignore.union(@ignore),
+    },
+    las_prefix: @las,
+  }
+}
+
+fn default_title(log: cli.FileOrDash) -> Text {
+  if log.file() is none { return "Standard input" }
+  log.text().cut_last('/').1 else log.text()
+}
+
+fn Options.output(self) -> Output { Output { folder: @out.path(), damage_only: @damage_only } }
+
 type NoRings {}
 
 fn run(options: Options) {
@@ -60,27 +83,11 @@ fn run(options: Options) {
   // No page is headed "last" until what came after the last line end has been accepted.
   claim before Plotter.finish(_, _) { lines.Splitter.finish returned _ and plot_line never failed }
 
-  output = Output { folder: options.out.path(), damage_only: options.damage_only }
-  settings = Settings {
-    title: options.title else default_title(options.log),
-    normal: options.normal,
-    limit: options.warn,
-    step: options.step,
-    relief: options.relief,
-    allows_dropouts: options.las is not none or not options.missing.is_empty(),
-    ignored: ignore.union(options.ignore),
-  }
-
-  missing = Missing {
-    stand_ins: options.missing,
-    allows_empty: not options.missing.is_empty(),
-    ignored: settings.ignored,
-  }
-
+  (settings, output) = (options.settings(), options.output())
   input = io.reader_or_stdin(options.log.path())
   _lock = output.prepare()
 
-  var parser = rings.Parser(missing, options.las), plot: Plotter? = none
+  var parser = rings.Parser(settings.missing, settings.las_prefix), plot: Plotter? = none
   each_line(input, line => {
     invariant is_in_step(parser, plot)
 
@@ -136,7 +143,9 @@ fn plot_line(
   claim before Plotter.new(_, _, ring) { (old parser).names_fit(ring) }
 
   // Nor is there one unless the ignored feelers fit that ring.
-  claim before Plotter.new(given, _, ring) { ignore.check(given.ignored, ring.size) returned _ }
+  claim before Plotter.new(given, _, ring) {
+    ignore.check(given.missing.ignored, ring.size) returned _
+  }
 
   // A page that the plotter is done with gets saved, or listed as skipped.
   claim if succeeds { save_or_skip never failed }
@@ -146,7 +155,7 @@ fn plot_line(
   if edit plot is some(started) {
     started.add(parser.depth, parser.radii, (page, extent) => save_or_skip(output, page, extent))
   } else {
-    ignore.check(settings.ignored, parser.radii.size)
+    ignore.check(settings.missing.ignored, parser.radii.size)
     plot = Plotter(settings, parser.depth, parser.radii)
   }
 }
@@ -159,11 +168,6 @@ fn each_line<E>(take input: io.Reader, handle: fn(Line) fails E | io.Error) {
   }
 
   splitter.finish(handle)
-}
-
-fn default_title(log: cli.FileOrDash) -> Text {
-  if log.file() is none { return "Standard input" }
-  log.text().cut_last('/').1 else log.text()
 }
 
 fn report(exit_code: u8, message: Str) -> u8 {

@@ -89,7 +89,7 @@ pub fn Plotter.new(settings: Settings, depth: Bounded, ring: [Reading]) -> Plott
     band,
     page: Page(
       Projection { feelers: ring.size, limit: settings.limit, relief: settings.relief },
-      settings.allows_dropouts,
+      settings.allows_dropouts(),
     ),
     rings: proof_only([Ring { depth, radii: copy ring }]),
   }
@@ -190,14 +190,14 @@ fn Plotter.draw_band(edit self) {
   }
 
   // The only feelers that a NO DATA mark leaves out are those that the heading is given.
-  claim before Page.add(_, _, _, _, ignored) { ignored == (old @settings).ignored }
+  claim before Page.add(_, _, _, _, ignored) { ignored == (old @settings).missing.ignored }
 
   row = @row_at(@extent.last_depth) else panic("a page's last ring is on that page")
   @page.add(
     @band,
     row,
     @settings.depth_label(@settings.band_at(@extent.last_depth)),
-    @settings.ignored,
+    @settings.missing.ignored,
   )
   @band = Band(@band.feelers(), @settings.normal)
 }

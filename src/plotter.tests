@@ -1,6 +1,7 @@
 import tasks
 import ./layout { Layout }
 import ./length { Length, Radius }
+import ./missing { Missing }
 import ./pictures { read_text }
 
 const half_steps = Settings {
@@ -9,7 +10,7 @@ const half_steps = Settings {
   limit: 2,
   step: 0.5,
   relief: 20,
-  allows_dropouts: true,
+  missing: Missing { allows_empty: true },
 }
 
 fn plot(log: [Ring], emit: fn(Page, Extent)) {

@@ -1,6 +1,7 @@
 // How the user has asked for a log to be plotted.
 import ./length { Bounded, Positive, Reading }
 import ./marks
+import ./missing { Missing }
 import ./profile { Relief }
 
 pub data Settings {
@@ -9,8 +10,13 @@ pub data Settings {
   limit: Positive,
   step: Positive,
   relief: Relief,
-  allows_dropouts: Bool = false,  // whether the pages have room for NO DATA marks
-  ignored: Set<Size> = Set(),     // feelers that the heading names, and those marks leave out
+  missing: Missing = Missing {},
+  las_prefix: Text? = none,  // how a LAS log's feelers are named, or none for a plain log
+}
+
+// Whether the pages need room for NO DATA marks. Any LAS log might have a NULL.
+pub fn Settings.allows_dropouts(self) -> Bool {
+  @las_prefix is not none or @missing.allows_empty or not @missing.stand_ins.is_empty()
 }
 
 pub fn Settings.band_at(self, depth: Bounded) -> Int {
@@ -22,5 +28,5 @@ pub fn Settings.band_at(self, depth: Bounded) -> Int {
 pub fn Settings.depth_label(self, band: Int) -> Text { length.format_like(@step * band, @step) }
 
 pub spec fn Settings.is_sound(self, radii: [Reading]) -> Bool {
-  marks.is_sound(radii, @normal, @limit, @ignored)
+  marks.is_sound(radii, @normal, @limit, @missing.ignored)
 }
