@@ -33,7 +33,7 @@ pub fn save_or_skip(output: Output, page: Page, extent: Extent) {
   }
 }
 
-fn save_page(folder: Path, page: Page, extent: Extent) {
+pub fn save_page(folder: Path, page: Page, extent: Extent) {
   claim if succeeds { save_picture(picture: page.canvas) returned _ }
 
   name = page_name(extent.page_number)
