@@ -1,16 +1,16 @@
 // Words the listing, which has one line for each page.
 import ./extent { Extent }
 import ./length
-import ./page { Page }
+import ./tally { Tally }
 
-pub fn saved_line(name: Str, page: Page, extent: Extent) -> Text {
-  marks = page.mark_count.with_noun("mark", "marks")
-  incomplete = if page.incomplete_count > 0 { ", {page.incomplete_count} incomplete" } else { "" }
-  line(name, extent, "{marks}, {page.hidden_count} hidden{incomplete}")
+pub fn saved_line(name: Str, tally: Tally, extent: Extent) -> Text {
+  marks = tally.mark_count.with_noun("mark", "marks")
+  incomplete = if tally.incomplete_count > 0 { ", {tally.incomplete_count} incomplete" } else { "" }
+  line(name, extent, "{marks}, {tally.hidden_count} hidden{incomplete}")
 }
 
-pub fn skipped_line(page: Page, extent: Extent) -> Text {
-  rows = page.empty_row_count
+pub fn skipped_line(tally: Tally, extent: Extent) -> Text {
+  rows = tally.empty_row_count
   empty = if rows > 0 { ", {rows.with_noun("empty row", "empty rows")}" } else { "" }
   line("skipped", extent, "no damage{empty}")
 }

@@ -17,8 +17,10 @@ pub fn Output.prepare(self) -> io.Lock? {
 
 pub fn save_or_skip(output: Output, page: Page, extent: Extent) {
   // A page is saved exactly when all were asked for, or it's the last, or it has a mark.
-  spec is_wanted =
-    not output.damage_only or extent.is_last or page.mark_count != 0 or page.incomplete_count != 0
+  spec is_wanted = not output.damage_only
+    or extent.is_last
+    or page.tally.mark_count != 0
+    or page.tally.incomplete_count != 0
   claim if succeeds and is_wanted { save_picture(picture: page.canvas) returned _ }
   claim if not is_wanted { save_picture never called }
 
@@ -26,8 +28,8 @@ pub fn save_or_skip(output: Output, page: Page, extent: Extent) {
   claim io.write_stdout.calls.size <= 1
   claim if succeeds { io.write_stdout returned _ }
 
-  if output.damage_only and page.is_unmarked() and not extent.is_last {
-    io.write_stdout(listing.skipped_line(page, extent))
+  if output.damage_only and page.tally.is_unmarked() and not extent.is_last {
+    io.write_stdout(listing.skipped_line(page.tally, extent))
   } else {
     save_page(output.folder, page, extent)
   }
@@ -38,5 +40,5 @@ pub fn save_page(folder: Path, page: Page, extent: Extent) {
 
   name = page_name(extent.page_number)
   save_picture(folder, name, page.canvas)
-  io.write_stdout(listing.saved_line(name, page, extent))
+  io.write_stdout(listing.saved_line(name, page.tally, extent))
 }

@@ -10,25 +10,21 @@ import ./length { Reading }
 import ./marks { Mark, NoData }
 import ./profile { Projection }
 import ./settings { Settings }
+import ./tally { Tally }
 
 pub type Page {
   pub readonly projection: Projection,
   pub readonly canvas: Canvas,
   horizon: Horizon,
-  pub readonly mark_count: Int = 0,
-  pub readonly hidden_count: Int = 0,      // how many of the marks say that damage is hidden
-  pub readonly incomplete_count: Int = 0,  // how many rows say NO DATA
-  pub readonly empty_row_count: Int = 0,   // how many rows in front of the last profile have none
-  pub readonly next_row: Int = 0,          // the one just behind the last profile
+  pub readonly tally: Tally = Tally(),
 
   // For each row, the rings that share its profile.
   pub readonly rows: ProofOnly<List<List<List<Reading>>>> = proof_only(empty_rows()),
 }
   claim @rows.size == rows_per_page
-  claim @mark_count >= 0 and @incomplete_count >= 0
   claim @horizon.frame == frame and @horizon.columns() == @projection.columns()
   claim @canvas.width >= frame.left + @projection.columns() and @canvas.height() > frame.bottom
-  claim is_tally_of(@rows, @next_row, @empty_row_count)
+  claim is_tally_of(@rows, @tally.next_row, @tally.empty_row_count)
 
   // Nothing has been drawn beyond the ground.
   claim every column in 0..@projection.columns() {
@@ -72,15 +68,12 @@ pub fn Page.new(projection: Projection, allows_dropouts: Bool) -> Page {
 }
 
 pub spec fn Page.is_empty(self) -> Bool {
-  @canvas.is_blank() and @horizon.drawn.is_empty() and @is_free_from(0) and @is_unmarked()
+  @canvas.is_blank() and @horizon.drawn.is_empty() and @is_free_from(0) and @tally.is_unmarked()
 }
 
 pub spec fn Page.is_free_from(self, first: Int) -> Bool {
   every row, rings in @rows { row < first or rings.is_empty() }
 }
-
-// A NO DATA mark counts too, since pipe that wasn't measured mustn't pass for sound.
-pub fn Page.is_unmarked(self) -> Bool { @mark_count == 0 and @incomplete_count == 0 }
 
 // Starts again with the same canvas, so that two are never held at once.
 pub fn Page.clear(edit self) {
@@ -88,11 +81,7 @@ pub fn Page.clear(edit self) {
 
   @canvas.clear()
   @horizon = Horizon(frame, @projection.columns())
-  @mark_count = 0
-  @hidden_count = 0
-  @incomplete_count = 0
-  @empty_row_count = 0
-  @next_row = 0
+  @tally = Tally()
   @rows = proof_only(empty_rows())
 }
 
@@ -162,8 +151,8 @@ pub fn Page.add(edit self, band: Band, row: Row, depth: Str, ignored: Set<Size>)
   }
 
   // The page stays unmarked exactly when the band has no damage and no dropout.
-  claim @is_unmarked()
-    == ((old self).is_unmarked()
+  claim @tally.is_unmarked()
+    == ((old @tally).is_unmarked()
       and every ring in band.rings { marks.is_sound(ring, band.normal, projection.limit, ignored) })
 
   // Each mark that's drawn is the one that the readings call for, beside this row's depth.
@@ -206,9 +195,8 @@ pub fn Page.add(edit self, band: Band, row: Row, depth: Str, ignored: Set<Size>)
   }
 
   if marks.no_data_for(band, ignored) is some(mark) { @draw_no_data(row, mark, depth) }
-  proof one_more_row(@rows, @next_row, @empty_row_count, row, band.rings)
-  @empty_row_count += row - @next_row
-  @next_row = row + 1
+  proof one_more_row(@rows, @tally.next_row, @tally.empty_row_count, row, band.rings)
+  @tally.add_profile(row)
   @rows = proof_only(@rows.with_item_at(row, band.rings))
 }
 
@@ -251,7 +239,7 @@ fn Page.draw_profile(edit self, band: Band, row: Row) {
 pub fn Page.label(edit self, settings: Settings, extent: Extent) {
   claim layout.has_same_plot(@canvas, old @canvas, @projection) and @rows == old @rows
   claim layout.has_same_marks(@canvas, old @canvas, 0, rows_per_page - 1)
-  claim @is_unmarked() == (old self).is_unmarked() and @empty_row_count == old @empty_row_count
+  claim @tally == old @tally
 
   labels.draw(edit @canvas, @projection, settings, extent)
 }
@@ -262,7 +250,8 @@ table symbol_for(damage: Damage) -> Str {
 }
 
 fn Page.draw_mark(edit self, row: Row, damage: Damage, mark: Mark, depth: Str) {
-  claim @mark_count == old @mark_count + 1 and @incomplete_count == old @incomplete_count
+  claim @tally.mark_count == old @tally.mark_count + 1
+    and @tally.incomplete_count == old @tally.incomplete_count
   claim layout.has_same_plot(@canvas, old @canvas, @projection)
   claim every other: Row {
     other == row or layout.has_same_marks(@canvas, old @canvas, other, other)
@@ -274,7 +263,7 @@ fn Page.draw_mark(edit self, row: Row, damage: Damage, mark: Mark, depth: Str) {
   label = "{symbol_for(damage)} {amount.first_bytes(layout.max_amount_size)} F{mark.feeler + 1}"
   font.draw(edit @canvas, places.margin_left, top, depth)
   font.draw(edit @canvas, left, top, label, ink)
-  @mark_count += 1
+  @tally.add_mark(mark)
 
   // This is white on a solid tag, so that it stands out on a black and white print too.
   if mark.hidden is some(feeler) {
@@ -282,12 +271,12 @@ fn Page.draw_mark(edit self, row: Row, damage: Damage, mark: Mark, depth: Str) {
     tag_left = left + places.tag_offset
     @canvas.fill(tag_left - 2, top - 1, font.width(tag) + 3, font.glyph_height + 2, ink)
     font.draw(edit @canvas, tag_left, top, tag, :paper)
-    @hidden_count += 1
   }
 }
 
 fn Page.draw_no_data(edit self, row: Row, mark: NoData, depth: Str) {
-  claim @incomplete_count == old @incomplete_count + 1 and @mark_count == old @mark_count
+  claim @tally.incomplete_count == old @tally.incomplete_count + 1
+    and @tally.mark_count == old @tally.mark_count
   claim layout.has_same_plot(@canvas, old @canvas, @projection)
   claim every other: Row {
     other == row or layout.has_same_marks(@canvas, old @canvas, other, other)
@@ -297,7 +286,7 @@ fn Page.draw_no_data(edit self, row: Row, mark: NoData, depth: Str) {
   label = "NO DATA {name_and_count(mark.feeler, mark.feelers)}"
   font.draw(edit @canvas, places.margin_left, top, depth)
   font.draw(edit @canvas, places.no_data_left(), top, label)
-  @incomplete_count += 1
+  @tally.add_no_data()
 }
 
 // Names one of `total` feelers, and counts any others.

@@ -23,15 +23,16 @@ proof fn empty_rows_agree(rings: [Ring], page: Page, extent: Extent, settings: S
   require not rings.is_empty() and rings[rings.size - 1].depth == extent.last_depth
   require every ring in rings { extent.row_of(ring.depth, settings) <= last_row }
 
-  claim page.empty_row_count == extent.empty_rows(rings, settings)
+  claim page.tally.empty_row_count == extent.empty_rows(rings, settings)
 
   prove not page.rows[last_row].is_empty()
-  prove page.next_row == last_row + 1
+  prove page.tally.next_row == last_row + 1
   prove every row in 0..last_row + 1 {
     page.rows[row].is_empty() == every ring in rings { extent.row_of(ring.depth, settings) != row }
   }
 
-  prove page.empty_row_count == range_list(0, last_row + 1).count(row => page.rows[row].is_empty())
+  prove page.tally.empty_row_count
+    == range_list(0, last_row + 1).count(row => page.rows[row].is_empty())
 }
 
 pub type Plotter {
@@ -71,7 +72,7 @@ pub type Plotter {
 
   // Any damage or dropout has a mark, or is in the band that's waiting. There are no other marks.
   claim (every ring in @rings { @settings.is_sound(ring.radii) })
-    == (@page.is_unmarked() and every radii in @band.rings { @settings.is_sound(radii) })
+    == (@page.tally.is_unmarked() and every radii in @band.rings { @settings.is_sound(radii) })
 
 // This is false once `add` has failed, since the band for the last depth has then been drawn.
 pub spec fn Plotter.is_open(self) -> Bool { not @band.rings.is_empty() }
@@ -114,12 +115,13 @@ pub fn Plotter.add<E>(edit self, depth: Bounded, ring: [Reading], emit: fn(Page,
 
   // A page leaves unmarked exactly when none of its rings has damage or a dropout.
   claim before Plotter.emit_page(full, _) {
-    full.page.is_unmarked() == every each in old @rings { (old @settings).is_sound(each.radii) }
+    full.page.tally.is_unmarked()
+      == every each in old @rings { (old @settings).is_sound(each.radii) }
   }
 
   // It leaves with a count of all the rows between its depths where nothing was measured.
   claim before Plotter.emit_page(full, _) {
-    full.page.empty_row_count == full.extent.empty_rows(old @rings, old @settings)
+    full.page.tally.empty_row_count == full.extent.empty_rows(old @rings, old @settings)
   }
 
   if depth < @extent.last_depth { @turn_up() }

@@ -23,7 +23,7 @@ fn pages_for(depths: [Bounded]) -> List<Text> {
   var pages = List<Text>()
   plot(depths.map(depth => Ring { depth, radii: [53] }), (page, extent) => {
     (first, last) = (length.format(extent.first_depth), length.format(extent.last_depth))
-    pages.push("{extent.page_number}: {first} to {last}, {page.mark_count} marked")
+    pages.push("{extent.page_number}: {first} to {last}, {page.tally.mark_count} marked")
   })
 
   pages
