@@ -1,11 +1,12 @@
-// Draws what's around the plot: the heading, the two axes and the key. None of it is in the frame,
-// where it would seem to show through the ground.
+// Letters what's around the plot: the heading, the two axes, the key and the margin's marks. None
+// of it is in the frame, where it would seem to show through the ground.
 import ./band { Damage }
-import ./canvas { Canvas }
+import ./canvas { Canvas, Ink }
 import ./extent { Extent }
 import ./font
-import ./layout { Layout, frame, gap }
+import ./layout { Layout, Row, frame, gap }
 import ./length
+import ./marks { Mark, NoData }
 import ./profile { Projection }
 import ./settings { Settings }
 
@@ -20,6 +21,7 @@ pub spec fn keeps_plot_and_marks(canvas: Canvas, before: Canvas, projection: Pro
     and layout.has_same_marks(canvas, before, 0, layout.rows_per_page - 1)
 }
 
+// Draws all but the marks, which are drawn with their rows.
 pub fn draw(edit canvas: Canvas, projection: Projection, settings: Settings, extent: Extent) {
   claim keeps_plot_and_marks(canvas, old canvas, projection)
 
@@ -170,4 +172,79 @@ fn draw_key(edit canvas: Canvas, projection: Projection, allows_dropouts: Bool) 
     font.draw(edit canvas, places.no_data_left(), top, "No data", scale: large)
     font.draw(edit canvas, places.margin_left, key_top + (key.size + 1) * line_height, no_data_key)
   }
+}
+
+table symbol_for(damage: Damage) -> Str {
+  :pit  => "▲"
+  :dent => "▼"
+}
+
+spec fn keeps_plot_and_other_marks(
+  canvas: Canvas,
+  before: Canvas,
+  projection: Projection,
+  row: Row,
+) -> Bool {
+  layout.has_same_plot(canvas, before, projection) and every other: Row {
+    other == row or layout.has_same_marks(canvas, before, other, other)
+  }
+}
+
+pub fn draw_mark(
+  edit canvas: Canvas,
+  projection: Projection,
+  row: Row,
+  damage: Damage,
+  mark: Mark,
+  depth: Str,
+) {
+  claim keeps_plot_and_other_marks(canvas, old canvas, projection, row)
+
+  places = Layout(projection)
+  (left, top, ink) = (places.mark_left(damage), layout.text_top(row), profile.ink_for(damage))
+  amount = length.format(mark.amount)
+  label = "{symbol_for(damage)} {amount.first_bytes(layout.max_amount_size)} F{mark.feeler + 1}"
+  draw_beside_depth(edit canvas, places, row, depth, left, label, ink)
+
+  // This is white on a solid tag, so that it stands out on a black and white print too.
+  if mark.hidden is some(feeler) {
+    tag = "HIDDEN {name_and_count(feeler, mark.hidden_feelers)}"
+    tag_left = left + places.tag_offset
+    canvas.fill(tag_left - 2, top - 1, font.width(tag) + 3, font.glyph_height + 2, ink)
+    font.draw(edit canvas, tag_left, top, tag, :paper)
+  }
+}
+
+pub fn draw_no_data(
+  edit canvas: Canvas,
+  projection: Projection,
+  row: Row,
+  mark: NoData,
+  depth: Str,
+) {
+  claim keeps_plot_and_other_marks(canvas, old canvas, projection, row)
+
+  places = Layout(projection)
+  label = "NO DATA {name_and_count(mark.feeler, mark.feelers)}"
+  draw_beside_depth(edit canvas, places, row, depth, places.no_data_left(), label, :black)
+}
+
+// Every kind of mark has its row's depth at the start of the margin.
+fn draw_beside_depth(
+  edit canvas: Canvas,
+  places: Layout,
+  row: Row,
+  depth: Str,
+  left: Int,
+  label: Str,
+  ink: Ink,
+) {
+  top = layout.text_top(row)
+  font.draw(edit canvas, places.margin_left, top, depth)
+  font.draw(edit canvas, left, top, label, ink)
+}
+
+// Names one of `total` feelers, and counts any others.
+fn name_and_count(feeler: Size, total: Size) -> Text {
+  if total > 1 { "F{feeler + 1} +{total - 1}" } else { "F{feeler + 1}" }
 }

@@ -2,12 +2,11 @@
 import ./band { Band, Damage }
 import ./canvas { Canvas, Ink }
 import ./extent { Extent }
-import ./font
 import ./horizon { Horizon, Stroke }
 import ./labels
 import ./layout { Layout, Row, frame, rows_per_page }
 import ./length { Reading }
-import ./marks { Mark, NoData }
+import ./marks
 import ./profile { Projection }
 import ./settings { Settings }
 import ./tally { Tally }
@@ -101,11 +100,11 @@ pub spec fn Page.has_gained(self, before: Page, strokes: [Stroke?]) -> Bool {
     }
 }
 
-// Whether the pixel at a feeler's point is in the plot, and has gone from paper to the damage's
-// ink.
+// Whether the pixel at a feeler's point is in the plot, and has gone from paper on this page to the
+// damage's ink on `after`.
 pub spec fn Page.has_inked(
   self,
-  before: Page,
+  after: Canvas,
   band: Band,
   row: Row,
   feeler: Int,
@@ -116,20 +115,20 @@ pub spec fn Page.has_inked(
   x = frame.left + @projection.column_of(feeler)
   y = @projection.tip(band, layout.baseline(row), feeler) else return false
   frame.top <= y <= frame.bottom
-    and before.canvas.has(x, y)
     and @canvas.has(x, y)
-    and before.canvas.get(x, y) == Ink.paper.code
-    and @canvas.get(x, y) == profile.ink_for(damage).code
+    and after.has(x, y)
+    and @canvas.get(x, y) == Ink.paper.code
+    and after.get(x, y) == profile.ink_for(damage).code
 }
 
 // Whether a person can see a feeler's damage. Between two gaps it's one pixel, with no line to it.
-spec fn Page.shows(self, before: Page, band: Band, row: Row, feeler: Int, damage: Damage) -> Bool {
+spec fn Page.shows(self, after: Canvas, band: Band, row: Row, feeler: Int, damage: Damage) -> Bool {
   require 0 <= feeler < band.feelers()
 
   last = band.feelers() - 1
   left = if feeler == 0 { last } else { feeler - 1 }
   right = if feeler == last { 0 } else { feeler + 1 }
-  @has_inked(before, band, row, feeler, damage)
+  @has_inked(after, band, row, feeler, damage)
     and not (profile.is_gap(band, left) and profile.is_gap(band, right))
 }
 
@@ -141,11 +140,15 @@ pub fn Page.add(edit self, band: Band, row: Row, depth: Str, ignored: Set<Size>)
   claim @has_gained(old self, projection.trace(band, layout.baseline(row)))
   claim @rows == (old @rows).with_item_at(row, band.rings)
 
+  // Each mark that's drawn is counted.
+  claim @tally.mark_count == old @tally.mark_count + labels.draw_mark.calls.size
+  claim @tally.incomplete_count == old @tally.incomplete_count + labels.draw_no_data.calls.size
+
   // A reading past the limit has a mark of its kind drawn on this row.
   claim every kind: Damage {
     every f in 0..band.feelers() {
       if marks.is_damaged(band, kind, f, old @projection.limit) {
-        Page.draw_mark(row: row, damage: kind) called
+        labels.draw_mark(row: row, damage: kind) called
       }
     }
   }
@@ -156,21 +159,21 @@ pub fn Page.add(edit self, band: Band, row: Row, depth: Str, ignored: Set<Size>)
       and every ring in band.rings { marks.is_sound(ring, band.normal, projection.limit, ignored) })
 
   // Each mark that's drawn is the one that the readings call for, beside this row's depth.
-  claim before Page.draw_mark(_, mark_row, kind, mark, mark_depth) {
+  claim before labels.draw_mark(_, _, mark_row, kind, mark, mark_depth) {
     mark_row == row
       and mark_depth == depth
       and marks.mark_for(band, kind, projection.limit, (old self).in_view(band, row)) == mark
   }
 
   // A mark says HIDDEN exactly when the plot doesn't show some feeler's damage.
-  claim before Page.draw_mark(page, _, kind, mark, _) {
+  claim before labels.draw_mark(canvas, _, _, kind, mark, _) {
     match mark.hidden {
       some(f) => f < band.feelers()
         and marks.is_damaged(band, kind, f, projection.limit)
-        and not page.shows(old self, band, row, f, kind)
+        and not (old self).shows(canvas, band, row, f, kind)
       none => every f in 0..band.feelers() {
         if marks.is_damaged(band, kind, f, projection.limit) {
-          page.shows(old self, band, row, f, kind)
+          (old self).shows(canvas, band, row, f, kind)
         }
       }
     }
@@ -178,10 +181,10 @@ pub fn Page.add(edit self, band: Band, row: Row, depth: Str, ignored: Set<Size>)
 
   // A row that lacks a reading gets the NO DATA mark that its readings call for.
   claim every f in 0..band.feelers() {
-    if marks.is_dropout(band, f, ignored) { Page.draw_no_data(row: row) called }
+    if marks.is_dropout(band, f, ignored) { labels.draw_no_data(row: row) called }
   }
 
-  claim before Page.draw_no_data(_, mark_row, mark, mark_depth) {
+  claim before labels.draw_no_data(_, _, mark_row, mark, mark_depth) {
     mark_row == row and mark_depth == depth and marks.no_data_for(band, ignored) == mark
   }
 
@@ -190,11 +193,16 @@ pub fn Page.add(edit self, band: Band, row: Row, depth: Str, ignored: Set<Size>)
   @draw_profile(band, row)
   for damage in Damage.all {
     if marks.mark_for(band, damage, @projection.limit, in_view) is some(mark) {
-      @draw_mark(row, damage, mark, depth)
+      labels.draw_mark(edit @canvas, @projection, row, damage, mark, depth)
+      @tally.add_mark(mark)
     }
   }
 
-  if marks.no_data_for(band, ignored) is some(mark) { @draw_no_data(row, mark, depth) }
+  if marks.no_data_for(band, ignored) is some(mark) {
+    labels.draw_no_data(edit @canvas, @projection, row, mark, depth)
+    @tally.add_no_data()
+  }
+
   proof one_more_row(@rows, @tally.next_row, @tally.empty_row_count, row, band.rings)
   @tally.add_profile(row)
   @rows = proof_only(@rows.with_item_at(row, band.rings))
@@ -227,7 +235,7 @@ fn Page.draw_profile(edit self, band: Band, row: Row) {
   claim every kind: Damage {
     every f in 0..band.feelers() {
       if marks.is_damaged(band, kind, f, projection.limit) {
-        @shows(old self, band, row, f, kind)
+        (old self).shows(@canvas, band, row, f, kind)
           != marks.is_hidden(band, kind, f, projection.limit, (old self).in_view(band, row))
       }
     }
@@ -242,54 +250,4 @@ pub fn Page.label(edit self, settings: Settings, extent: Extent) {
   claim @tally == old @tally
 
   labels.draw(edit @canvas, @projection, settings, extent)
-}
-
-table symbol_for(damage: Damage) -> Str {
-  :pit  => "▲"
-  :dent => "▼"
-}
-
-fn Page.draw_mark(edit self, row: Row, damage: Damage, mark: Mark, depth: Str) {
-  claim @tally.mark_count == old @tally.mark_count + 1
-    and @tally.incomplete_count == old @tally.incomplete_count
-  claim layout.has_same_plot(@canvas, old @canvas, @projection)
-  claim every other: Row {
-    other == row or layout.has_same_marks(@canvas, old @canvas, other, other)
-  }
-
-  places = Layout(@projection)
-  (left, top, ink) = (places.mark_left(damage), layout.text_top(row), profile.ink_for(damage))
-  amount = length.format(mark.amount)
-  label = "{symbol_for(damage)} {amount.first_bytes(layout.max_amount_size)} F{mark.feeler + 1}"
-  font.draw(edit @canvas, places.margin_left, top, depth)
-  font.draw(edit @canvas, left, top, label, ink)
-  @tally.add_mark(mark)
-
-  // This is white on a solid tag, so that it stands out on a black and white print too.
-  if mark.hidden is some(feeler) {
-    tag = "HIDDEN {name_and_count(feeler, mark.hidden_feelers)}"
-    tag_left = left + places.tag_offset
-    @canvas.fill(tag_left - 2, top - 1, font.width(tag) + 3, font.glyph_height + 2, ink)
-    font.draw(edit @canvas, tag_left, top, tag, :paper)
-  }
-}
-
-fn Page.draw_no_data(edit self, row: Row, mark: NoData, depth: Str) {
-  claim @tally.incomplete_count == old @tally.incomplete_count + 1
-    and @tally.mark_count == old @tally.mark_count
-  claim layout.has_same_plot(@canvas, old @canvas, @projection)
-  claim every other: Row {
-    other == row or layout.has_same_marks(@canvas, old @canvas, other, other)
-  }
-
-  (places, top) = (Layout(@projection), layout.text_top(row))
-  label = "NO DATA {name_and_count(mark.feeler, mark.feelers)}"
-  font.draw(edit @canvas, places.margin_left, top, depth)
-  font.draw(edit @canvas, places.no_data_left(), top, label)
-  @tally.add_no_data()
-}
-
-// Names one of `total` feelers, and counts any others.
-fn name_and_count(feeler: Size, total: Size) -> Text {
-  if total > 1 { "F{feeler + 1} +{total - 1}" } else { "F{feeler + 1}" }
 }
