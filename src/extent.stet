@@ -74,7 +74,7 @@ pub proof fn one_more_ring(
 }
 
 // How many rows have none of the rings, from the page's first depth to its last.
-pub spec fn Extent.empty_rows(self, rings: [Ring], settings: Settings) -> Int {
+pub spec fn Extent.count_empty_rows(self, rings: [Ring], settings: Settings) -> Int {
   opaque
 
   range_list(0, @row_of(@last_depth, settings) + 1)

@@ -54,8 +54,8 @@ pub spec fn Horizon.is_behind_ground(self, column: Int, y: Int) -> Bool {
     and (any profile in @drawn { profile[column] is some(stroke) and stroke.bottom >= y })
 }
 
-// Whether the next profile would be seen at this point.
-pub fn Horizon.shows(self, column: Int, y: Int) -> Bool {
+// Whether this pixel is in the frame and not behind ground, so that the next profile could ink it.
+pub fn Horizon.is_exposed(self, column: Int, y: Int) -> Bool {
   require 0 <= column < @columns()
   claim result == (@frame.top <= y <= @frame.bottom and not @is_behind_ground(column, y))
 
@@ -69,7 +69,7 @@ pub fn Horizon.draw(edit self, profile: [Stroke?], edit canvas: Canvas) {
   claim @drawn == old @drawn + [profile] and @frame == old @frame
   claim canvas.width == old canvas.width and canvas.height() == (old canvas).height()
 
-  // The profile is inked wherever it shows, and no other pixel changes.
+  // The profile is inked wherever it's exposed, and no other pixel changes.
   claim every x in 0..canvas.width {
     every y in 0..canvas.height() {
       canvas.get(x, y) == (old self).painted(profile, x - @frame.left, y, (old canvas).get(x, y))
@@ -93,7 +93,7 @@ pub spec fn Horizon.painted(self, profile: [Stroke?], column: Int, y: Int, befor
   require profile.size <= @columns()
 
   some(some(stroke)) = profile.get(column) else return before
-  if stroke.top <= y <= stroke.bottom and @shows(column, y) { stroke.ink.code } else { before }
+  if stroke.top <= y <= stroke.bottom and @is_exposed(column, y) { stroke.ink.code } else { before }
 }
 
 fn Horizon.paint(self, profile: [Stroke?], edit canvas: Canvas) {
@@ -123,11 +123,13 @@ fn Horizon.paint_stroke(self, column: Size, stroke: Stroke, edit canvas: Canvas)
   claim every x in 0..canvas.width {
     every y in 0..canvas.height() {
       canvas.get(x, y)
-        == if x == @frame.left + column and stroke.top <= y <= stroke.bottom and @shows(column, y) {
-          stroke.ink.code
-        } else {
-          (old canvas).get(x, y)
-        }
+        == if x == @frame.left + column
+            and stroke.top <= y <= stroke.bottom
+            and @is_exposed(column, y) {
+              stroke.ink.code
+            } else {
+              (old canvas).get(x, y)
+            }
     }
   }
 
@@ -135,7 +137,7 @@ fn Horizon.paint_stroke(self, column: Size, stroke: Stroke, edit canvas: Canvas)
     invariant every x in 0..canvas.width {
       every y in 0..canvas.height() {
         canvas.get(x, y)
-          == if x == @frame.left + column and stroke.top <= y < row and @shows(column, y) {
+          == if x == @frame.left + column and stroke.top <= y < row and @is_exposed(column, y) {
             stroke.ink.code
           } else {
             (old canvas).get(x, y)
@@ -143,6 +145,6 @@ fn Horizon.paint_stroke(self, column: Size, stroke: Stroke, edit canvas: Canvas)
       }
     }
 
-    if @shows(column, row) { canvas.set(@frame.left + column, row, stroke.ink) }
+    if @is_exposed(column, row) { canvas.set(@frame.left + column, row, stroke.ink) }
   }
 }

@@ -4,7 +4,7 @@ import ./band { Damage }
 import ./canvas { Canvas, Ink }
 import ./extent { Extent }
 import ./font
-import ./layout { Layout, Row, frame, gap }
+import ./layout { Layout, Row, frame, padding }
 import ./length
 import ./marks { Mark, NoData }
 import ./profile { Projection }
@@ -37,10 +37,10 @@ fn draw_heading(edit canvas: Canvas, settings: Settings, extent: Extent) {
   // A run that stops early leaves no page that says "last", so its pages can't pass for a whole
   // log.
   number = "Page {extent.page_number} {if extent.is_last { "(last)" } else { "(more follow)" }}"
-  number_left = canvas.width - gap - font.width(number, large)
+  number_left = canvas.width - padding - font.width(number, large)
   font.draw(edit canvas, number_left, 30, number, scale: large)
 
-  title_room = (number_left - gap - frame.left) / (font.advance * large)
+  title_room = (number_left - padding - frame.left) / (font.advance * large)
   font.draw(edit canvas, frame.left, 30, shorten(settings.title, title_room), scale: large)
 
   depths = "Depth {length.format(extent.first_depth)} to {length.format(extent.last_depth)}"
@@ -52,7 +52,7 @@ fn draw_heading(edit canvas: Canvas, settings: Settings, extent: Extent) {
   font.draw(edit canvas, frame.left, 78, sizes)
 
   if not settings.missing.ignored.is_empty() {
-    room = (canvas.width - gap - frame.left) / font.advance
+    room = (canvas.width - padding - frame.left) / font.advance
     font.draw(
       edit canvas,
       frame.left,
@@ -158,9 +158,15 @@ fn draw_key(edit canvas: Canvas, projection: Projection, allows_dropouts: Bool) 
     font.draw(edit canvas, left, top, heading_for(damage), profile.ink_for(damage), large)
   }
 
-  canvas.fill(places.margin_left, top + 19, canvas.width - gap - places.margin_left, 1, :black)
+  canvas.fill(places.margin_left, top + 19, canvas.width - padding - places.margin_left, 1, :black)
   key_top = layout.baseline(0) + 2 * line_height
-  canvas.fill(places.margin_left, key_top - 10, canvas.width - gap - places.margin_left, 1, :black)
+  canvas.fill(
+    places.margin_left,
+    key_top - 10,
+    canvas.width - padding - places.margin_left,
+    1,
+    :black,
+  )
   scale = "The warning limit is drawn {projection.relief} pixels high, and rows are {layout.row_pitch} apart."
   for index, line in key + [scale] {
     invariant keeps_plot_and_marks(canvas, old canvas, projection)

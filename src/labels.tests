@@ -60,7 +60,7 @@ test "a long depth is written small, and not cut" {
 test "only the last page says that it's the last" {
   pages = pages_for([0, 10], settings: with_step(0.1))
   for index, number in ["Page 1 (more follow)", "Page 2 (last)"] {
-    left = pages[index].width - gap - font.width(number, large)
+    left = pages[index].width - padding - font.width(number, large)
     expect has_text(pages[index], left, 30, number, large)
   }
 }
@@ -182,7 +182,7 @@ test "the heading counts the ignored feelers that don't fit" {
   page = pages_for([0], ring, settings)[0]
   line = "Ignored feelers: {List.filled_by(63, f => "F{f + 1}").join(" ")} +136 more"
   expect has_text(page, frame.left, 90, line, 1)
-  expect 0 <= page.width - gap - (frame.left + font.width(line)) < font.width(" F64")
+  expect 0 <= page.width - padding - (frame.left + font.width(line)) < font.width(" F64")
 }
 
 test "the longest labels stay on the page and out of the frame" {

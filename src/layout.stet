@@ -31,7 +31,9 @@ pub const page_height = frame.bottom + 70
 // A mark's amount is cut to this many characters, which always includes its whole part.
 pub const max_amount_size = 9
 const max_depth_size = "-1999999999.999999".size
-pub const gap = 12
+
+// The space beside each column of the margin, and at the page's right edge.
+pub const padding = 12
 
 pub fn baseline(row: Row) -> Int { frame.bottom - headroom - row * row_pitch }
 
@@ -76,7 +78,7 @@ pub fn Layout.new(projection: Projection) -> Layout {
   feeler = "F{projection.feelers}"
   tag_offset = font.width("▲ {"9".repeat(max_amount_size)} {feeler} ")
   Layout {
-    margin_left: frame.left + max(projection.columns(), profile.usual_width + 1) + gap,
+    margin_left: frame.left + max(projection.columns(), profile.usual_width + 1) + padding,
     tag_offset,
     mark_width: tag_offset + font.width("HIDDEN {feeler} +{projection.feelers - 1}"),
     no_data_width: font.width("NO DATA {feeler} +{projection.feelers - 1} "),
@@ -87,12 +89,12 @@ pub fn Layout.mark_left(self, damage: Damage) -> Int {
   pits_left = @margin_left + (max_depth_size + 1) * font.advance
   match damage {
     :pit => pits_left
-    :dent => pits_left + @mark_width + gap
+    :dent => pits_left + @mark_width + padding
   }
 }
 
-pub fn Layout.no_data_left(self) -> Int { @mark_left(:dent) + @mark_width + gap }
+pub fn Layout.no_data_left(self) -> Int { @mark_left(:dent) + @mark_width + padding }
 
 pub fn Layout.page_width(self, allows_dropouts: Bool) -> Size {
-  @no_data_left() + if allows_dropouts { @no_data_width + gap } else { 0 }
+  @no_data_left() + if allows_dropouts { @no_data_width + padding } else { 0 }
 }

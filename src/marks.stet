@@ -32,8 +32,8 @@ spec fn is_kept(band: Band, damage: Damage, feeler: Int) -> Bool {
   band.departure(feeler) is some(kept) and amount_of(damage, kept, 0) == band.amount(damage, feeler)
 }
 
-// Whether a feeler has damage that can't be seen. Either its point is out of view, or the profile
-// keeps a departure the other way.
+// Whether a feeler has damage that can't be seen. Either its point is out of view, as one between
+// two gaps always is, or the profile keeps a departure the other way.
 pub spec fn is_hidden(
   band: Band,
   damage: Damage,
@@ -47,7 +47,8 @@ pub spec fn is_hidden(
     and not (in_view[feeler] and is_kept(band, damage, feeler))
 }
 
-// `in_view` says whether each feeler's point on the profile can be seen.
+// `in_view` says whether each feeler's point on the profile can be seen. It's false for one that's
+// behind ground, off the plot or between two gaps.
 pub fn mark_for(band: Band, damage: Damage, limit: Positive, in_view: [Bool]) -> Mark? {
   require in_view.size == band.feelers()
 

@@ -18,7 +18,7 @@ pub type Page {
   pub readonly tally: Tally = Tally(),
 
   // For each row, the rings that share its profile.
-  pub readonly rows: ProofOnly<List<List<List<Reading>>>> = proof_only(empty_rows()),
+  pub readonly rows: ProofOnly<List<List<List<Reading>>>> = proof_only(fresh_rows()),
 }
   claim @rows.size == rows_per_page
   claim @horizon.frame == frame and @horizon.columns() == @projection.columns()
@@ -32,7 +32,8 @@ pub type Page {
     }
   }
 
-spec fn empty_rows() -> [List<List<Reading>>] { range_list(0, rows_per_page).map(_ => []) }
+// The rows of a page that has no profiles yet.
+spec fn fresh_rows() -> [List<List<Reading>>] { range_list(0, rows_per_page).map(_ => []) }
 
 // Whether the last profile is just in front of `next_row`, and has this many empty rows before it.
 spec fn is_tally_of(rows: [List<List<Reading>>], next_row: Int, empty: Int) -> Bool {
@@ -81,7 +82,7 @@ pub fn Page.clear(edit self) {
   @canvas.clear()
   @horizon = Horizon(frame, @projection.columns())
   @tally = Tally()
-  @rows = proof_only(empty_rows())
+  @rows = proof_only(fresh_rows())
 }
 
 // Whether the plot has gained a profile wherever that shows, and nothing that was inked has
@@ -122,7 +123,14 @@ pub spec fn Page.has_inked(
 }
 
 // Whether a person can see a feeler's damage. Between two gaps it's one pixel, with no line to it.
-spec fn Page.shows(self, after: Canvas, band: Band, row: Row, feeler: Int, damage: Damage) -> Bool {
+spec fn Page.shows_damage(
+  self,
+  after: Canvas,
+  band: Band,
+  row: Row,
+  feeler: Int,
+  damage: Damage,
+) -> Bool {
   require 0 <= feeler < band.feelers()
 
   last = band.feelers() - 1
@@ -170,10 +178,10 @@ pub fn Page.add(edit self, band: Band, row: Row, depth: Str, ignored: Set<Size>)
     match mark.hidden {
       some(f) => f < band.feelers()
         and marks.is_damaged(band, kind, f, projection.limit)
-        and not (old self).shows(canvas, band, row, f, kind)
+        and not (old self).shows_damage(canvas, band, row, f, kind)
       none => every f in 0..band.feelers() {
         if marks.is_damaged(band, kind, f, projection.limit) {
-          (old self).shows(canvas, band, row, f, kind)
+          (old self).shows_damage(canvas, band, row, f, kind)
         }
       }
     }
@@ -208,21 +216,23 @@ pub fn Page.add(edit self, band: Band, row: Row, depth: Str, ignored: Set<Size>)
   @rows = proof_only(@rows.with_item_at(row, band.rings))
 }
 
-// Whether each feeler's point would be seen, if the band's profile were drawn next.
+// Whether each feeler's point would be in view, if the band's profile were drawn next. A point
+// between two gaps counts as out of view even if it's exposed, since it's just one pixel.
 fn Page.in_view(self, band: Band, row: Row) -> List<Bool> {
   require band.feelers() == @projection.feelers
   claim result.size == band.feelers() and every f in 0..band.feelers() {
     tip = @projection.tip(band, layout.baseline(row), f)
     result[f]
       == (tip is some(y)
-        and @horizon.shows(@projection.column_of(f), y)
+        and @horizon.is_exposed(@projection.column_of(f), y)
         and not profile.is_between_gaps(band, f))
   }
 
   List.filled_by(band.feelers(), feeler => {
     departure = band.departure(feeler) else return false
     y = layout.baseline(row) - @projection.rise(departure)
-    @horizon.shows(@projection.column_of(feeler), y) and not profile.is_between_gaps(band, feeler)
+    @horizon.is_exposed(@projection.column_of(feeler), y)
+      and not profile.is_between_gaps(band, feeler)
   })
 }
 
@@ -235,7 +245,7 @@ fn Page.draw_profile(edit self, band: Band, row: Row) {
   claim every kind: Damage {
     every f in 0..band.feelers() {
       if marks.is_damaged(band, kind, f, projection.limit) {
-        (old self).shows(@canvas, band, row, f, kind)
+        (old self).shows_damage(@canvas, band, row, f, kind)
           != marks.is_hidden(band, kind, f, projection.limit, (old self).in_view(band, row))
       }
     }

@@ -14,7 +14,7 @@ pub fn picture(canvas: Canvas) -> Text {
 }
 
 // Reads the small text whose top is at `top`, from `left` to `right`, whether it's ink on paper or
-// paper on ink. Any gap between characters is read as one space.
+// paper on ink. Any room between characters is read as one space.
 pub fn read_text(canvas: Canvas, left: Int, right: Int, top: Int) -> Text {
   var text = "", x = left, last_end = left
   while x + font.advance <= right {

@@ -23,7 +23,7 @@ proof fn empty_rows_agree(rings: [Ring], page: Page, extent: Extent, settings: S
   require not rings.is_empty() and rings[rings.size - 1].depth == extent.last_depth
   require every ring in rings { extent.row_of(ring.depth, settings) <= last_row }
 
-  claim page.tally.empty_row_count == extent.empty_rows(rings, settings)
+  claim page.tally.empty_row_count == extent.count_empty_rows(rings, settings)
 
   prove not page.rows[last_row].is_empty()
   prove page.tally.next_row == last_row + 1
@@ -121,7 +121,7 @@ pub fn Plotter.add<E>(edit self, depth: Bounded, ring: [Reading], emit: fn(Page,
 
   // It leaves with a count of all the rows between its depths where nothing was measured.
   claim before Plotter.emit_page(full, _) {
-    full.page.tally.empty_row_count == full.extent.empty_rows(old @rings, old @settings)
+    full.page.tally.empty_row_count == full.extent.count_empty_rows(old @rings, old @settings)
   }
 
   if depth < @extent.last_depth { @turn_up() }

@@ -35,7 +35,9 @@ test "a page holds a hundred steps" {
   expect pages_for([0, -49.5, -49.6]) == ["1: 0 to -49.5, 2 marked", "2: -49.6 to -49.6, 1 marked"]
 }
 
-test "a long gap makes no empty pages" { expect pages_for([-999_999_999, 999_999_999]).size == 2 }
+test "a long stretch with no rings makes no empty pages" {
+  expect pages_for([-999_999_999, 999_999_999]).size == 2
+}
 
 // Reads every line of the margins back from the pixels.
 fn margins(log: [Ring]) -> List<Text> {
