@@ -74,7 +74,7 @@ pub fn Band.add(edit self, ring: [Reading]) {
 }
 
 // Whether a feeler's reading is missing from even one ring.
-pub fn Band.lacks(self, feeler: Size) -> Bool {
+pub fn Band.has_missing(self, feeler: Size) -> Bool {
   require feeler < @feelers()
   claim result == any ring in @rings { ring[feeler] is none }
 

@@ -6,7 +6,7 @@ import ./extent { Extent }
 import ./font
 import ./layout { Layout, Row, frame, padding }
 import ./length
-import ./marks { Mark, NoData }
+import ./marks { Mark, MissingMark }
 import ./profile { Projection }
 import ./settings { Settings }
 
@@ -28,7 +28,7 @@ pub fn draw(edit canvas: Canvas, projection: Projection, settings: Settings, ext
   draw_heading(edit canvas, settings, extent)
   draw_depth_axis(edit canvas, settings, extent)
   draw_feeler_axis(edit canvas, projection)
-  draw_key(edit canvas, projection, settings.allows_dropouts())
+  draw_key(edit canvas, projection, settings.allows_missing_marks())
 }
 
 fn draw_heading(edit canvas: Canvas, settings: Settings, extent: Extent) {
@@ -145,9 +145,9 @@ const key: List<Text> = [
   "Hidden F9 +2: this view doesn't show the damage at F9 and 2 more feelers.",
 ]
 
-const no_data_key = "No data F7 +2: this row lacks a reading from F7 and 2 more feelers."
+const missing_mark_key = "No data F7 +2: this row lacks a reading from F7 and 2 more feelers."
 
-fn draw_key(edit canvas: Canvas, projection: Projection, allows_dropouts: Bool) {
+fn draw_key(edit canvas: Canvas, projection: Projection, allows_missing_marks: Bool) {
   claim keeps_plot_and_marks(canvas, old canvas, projection)
 
   places = Layout(projection)
@@ -158,15 +158,10 @@ fn draw_key(edit canvas: Canvas, projection: Projection, allows_dropouts: Bool) 
     font.draw(edit canvas, left, top, heading_for(damage), profile.ink_for(damage), large)
   }
 
-  canvas.fill(places.margin_left, top + 19, canvas.width - padding - places.margin_left, 1, :black)
+  rule_width = canvas.width - padding - places.margin_left
+  canvas.fill(places.margin_left, top + 19, rule_width, 1, :black)
   key_top = layout.baseline(0) + 2 * line_height
-  canvas.fill(
-    places.margin_left,
-    key_top - 10,
-    canvas.width - padding - places.margin_left,
-    1,
-    :black,
-  )
+  canvas.fill(places.margin_left, key_top - 10, rule_width, 1, :black)
   scale = "The warning limit is drawn {projection.relief} pixels high, and rows are {layout.row_pitch} apart."
   for index, line in key + [scale] {
     invariant keeps_plot_and_marks(canvas, old canvas, projection)
@@ -174,9 +169,14 @@ fn draw_key(edit canvas: Canvas, projection: Projection, allows_dropouts: Bool) 
     font.draw(edit canvas, places.margin_left, key_top + index * line_height, line)
   }
 
-  if allows_dropouts {
-    font.draw(edit canvas, places.no_data_left(), top, "No data", scale: large)
-    font.draw(edit canvas, places.margin_left, key_top + (key.size + 1) * line_height, no_data_key)
+  if allows_missing_marks {
+    font.draw(edit canvas, places.missing_mark_left(), top, "No data", scale: large)
+    font.draw(
+      edit canvas,
+      places.margin_left,
+      key_top + (key.size + 1) * line_height,
+      missing_mark_key,
+    )
   }
 }
 
@@ -221,18 +221,18 @@ pub fn draw_mark(
   }
 }
 
-pub fn draw_no_data(
+pub fn draw_missing_mark(
   edit canvas: Canvas,
   projection: Projection,
   row: Row,
-  mark: NoData,
+  mark: MissingMark,
   depth: Str,
 ) {
   claim keeps_plot_and_other_marks(canvas, old canvas, projection, row)
 
   places = Layout(projection)
   label = "NO DATA {name_and_count(mark.feeler, mark.feelers)}"
-  draw_beside_depth(edit canvas, places, row, depth, places.no_data_left(), label, :black)
+  draw_beside_depth(edit canvas, places, row, depth, places.missing_mark_left(), label, :black)
 }
 
 // Every kind of mark has its row's depth at the start of the margin.

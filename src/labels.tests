@@ -149,13 +149,13 @@ test "each column of marks is under its own heading, in its own ink" {
 test "NO DATA marks are black, and have a heading and a key only if there may be some" {
   places = Layout(Projection { feelers: 1, limit: 2, relief: 20 })
   page = pages_for([0], [none], field_settings)[0]
-  expect has_text(page, places.no_data_left(), layout.baseline(99) - 32, "No data", large)
-  expect has_text(page, places.no_data_left(), layout.text_top(0), "NO DATA F1  ", 1)
+  expect has_text(page, places.missing_mark_left(), layout.baseline(99) - 32, "No data", large)
+  expect has_text(page, places.missing_mark_left(), layout.text_top(0), "NO DATA F1  ", 1)
   line = "No data F7 +2: this row lacks a reading from F7 and 2 more feelers."
   expect has_text(page, places.margin_left, layout.baseline(0) + 60, line, 1)
 
   plain = pages_for([0], [56])[0]
-  expect plain.width == places.no_data_left()
+  expect plain.width == places.missing_mark_left()
   expect has_text(plain, places.margin_left, layout.baseline(0) + 60, " ".repeat(line.size), 1)
 }
 
@@ -200,7 +200,8 @@ test "the longest labels stay on the page and out of the frame" {
   depth: Bounded = -999_999_999.999999
   direction = each(Direction.all)
   extent = Extent { page_number: Int.max_value(), first_depth: depth, last_depth: depth, direction }
-  var canvas = Canvas(Layout(projection).page_width(settings.allows_dropouts()), layout.page_height)
+  var canvas =
+    Canvas(Layout(projection).page_width(settings.allows_missing_marks()), layout.page_height)
   draw(edit canvas, projection, settings, extent)
   expect every y in frame.top..frame.bottom + 1 {
     every column in 0..projection.columns() { canvas.get(frame.left + column, y) == 0 }

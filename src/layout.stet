@@ -1,6 +1,6 @@
 // Where things go on a page, in pixels. From the left, a page has the depth axis, the plot, and a
 // margin with three columns: a marked profile's depth, its pit mark and its dent mark. If the log
-// may have dropouts, there's a fourth for NO DATA marks.
+// may have missing readings, there's a fourth for NO DATA marks.
 import ./band { Damage }
 import ./canvas { Canvas }
 import ./font
@@ -71,7 +71,7 @@ pub type Layout {
   pub readonly margin_left: Int,
   pub readonly tag_offset: Int,  // from the left of a mark to its HIDDEN tag
   pub readonly mark_width: Int,
-  no_data_width: Int,
+  missing_mark_width: Int,
 }
 
 pub fn Layout.new(projection: Projection) -> Layout {
@@ -81,7 +81,7 @@ pub fn Layout.new(projection: Projection) -> Layout {
     margin_left: frame.left + max(projection.columns(), profile.usual_width + 1) + padding,
     tag_offset,
     mark_width: tag_offset + font.width("HIDDEN {feeler} +{projection.feelers - 1}"),
-    no_data_width: font.width("NO DATA {feeler} +{projection.feelers - 1} "),
+    missing_mark_width: font.width("NO DATA {feeler} +{projection.feelers - 1} "),
   }
 }
 
@@ -93,8 +93,8 @@ pub fn Layout.mark_left(self, damage: Damage) -> Int {
   }
 }
 
-pub fn Layout.no_data_left(self) -> Int { @mark_left(:dent) + @mark_width + padding }
+pub fn Layout.missing_mark_left(self) -> Int { @mark_left(:dent) + @mark_width + padding }
 
-pub fn Layout.page_width(self, allows_dropouts: Bool) -> Size {
-  @no_data_left() + if allows_dropouts { @no_data_width + padding } else { 0 }
+pub fn Layout.page_width(self, allows_missing_marks: Bool) -> Size {
+  @missing_mark_left() + if allows_missing_marks { @missing_mark_width + padding } else { 0 }
 }

@@ -5,8 +5,9 @@ import ./tally { Tally }
 
 pub fn saved_line(name: Str, tally: Tally, extent: Extent) -> Text {
   marks = tally.mark_count.with_noun("mark", "marks")
-  incomplete = if tally.incomplete_count > 0 { ", {tally.incomplete_count} incomplete" } else { "" }
-  line(name, extent, "{marks}, {tally.hidden_count} hidden{incomplete}")
+  rows = tally.missing_mark_count
+  missing = if rows > 0 { ", {rows} incomplete" } else { "" }
+  line(name, extent, "{marks}, {tally.hidden_count} hidden{missing}")
 }
 
 pub fn skipped_line(tally: Tally, extent: Extent) -> Text {

@@ -699,7 +699,7 @@ test "a run that stops early has listed just the pages that it finished, saved o
   })
 }
 
-test "a page with a dropout isn't said to have no damage" with scenarios {
+test "a page with a missing reading isn't said to have no damage" with scenarios {
   with_tool(() => {
     (header, option) = each(("", "--missing 0"), ("~W\nNULL. 0\n~C\nD.\nR1.\nR2.\n~A\n", "--las R"))
     input = "{header}0 50 0\n0.05 50 50\n10 50 50\n20 0 0\n30 50 50\n"

@@ -134,27 +134,31 @@ pub spec fn is_sound(ring: [Reading], normal: Radius, limit: Positive, ignored: 
   }
 }
 
-pub data NoData {
-  feeler: Size,   // the first that has a dropout, counting from 0
+// The mark for a row's missing readings. Users see it as NO DATA on the page, and its row as
+// "incomplete" in the listing.
+pub data MissingMark {
+  feeler: Size,   // the first that has a missing reading, counting from 0
   feelers: Size,  // how many do, including that one
 }
 
-// Whether a feeler that isn't ignored lacks a reading in any of the band's rings.
-pub spec fn is_dropout(band: Band, feeler: Int, ignored: Set<Size>) -> Bool {
+// Whether a feeler that isn't ignored has a missing reading in any of the band's rings.
+pub spec fn needs_missing_mark(band: Band, feeler: Int, ignored: Set<Size>) -> Bool {
   require 0 <= feeler < band.feelers()
 
   not ignored.has(feeler) and any ring in band.rings { ring[feeler] is none }
 }
 
-pub fn no_data_for(band: Band, ignored: Set<Size>) -> NoData? {
-  claim (result is none) == every f in 0..band.feelers() { not is_dropout(band, f, ignored) }
+pub fn missing_mark_for(band: Band, ignored: Set<Size>) -> MissingMark? {
+  claim (result is none)
+    == every f in 0..band.feelers() { not needs_missing_mark(band, f, ignored) }
   claim if result is some(mark) {
     mark.feeler < band.feelers()
-      and band.lacks(mark.feeler)
-      and (every f in 0..mark.feeler { not is_dropout(band, f, ignored) })
-      and mark.feelers == range_list(0, band.feelers()).count(f => is_dropout(band, f, ignored))
+      and band.has_missing(mark.feeler)
+      and (every f in 0..mark.feeler { not needs_missing_mark(band, f, ignored) })
+      and mark.feelers
+        == range_list(0, band.feelers()).count(f => needs_missing_mark(band, f, ignored))
   }
 
-  dropouts = List.filled_by(band.feelers(), f => band.lacks(f) and not ignored.has(f))
-  NoData { feeler: try dropouts.find(true), feelers: dropouts.count(is_dropout => is_dropout) }
+  due = List.filled_by(band.feelers(), f => band.has_missing(f) and not ignored.has(f))
+  MissingMark { feeler: try due.find(true), feelers: due.count(is_due => is_due) }
 }

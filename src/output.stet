@@ -20,7 +20,7 @@ pub fn save_or_skip(output: Output, page: Page, extent: Extent) {
   spec is_wanted = not output.damage_only
     or extent.is_last
     or page.tally.mark_count != 0
-    or page.tally.incomplete_count != 0
+    or page.tally.missing_mark_count != 0
   claim if succeeds and is_wanted { save_picture(picture: page.canvas) returned _ }
   claim if not is_wanted { save_picture never called }
 

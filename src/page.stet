@@ -57,12 +57,12 @@ proof fn one_more_row(
   claim is_tally_of(rows.with_item_at(row, added), row + 1, empty + row - next_row)
 }
 
-pub fn Page.new(projection: Projection, allows_dropouts: Bool) -> Page {
+pub fn Page.new(projection: Projection, allows_missing_marks: Bool) -> Page {
   claim result.projection == projection and result.is_empty()
 
   Page {
     projection,
-    canvas: Canvas(Layout(projection).page_width(allows_dropouts), layout.page_height),
+    canvas: Canvas(Layout(projection).page_width(allows_missing_marks), layout.page_height),
     horizon: Horizon(frame, projection.columns()),
   }
 }
@@ -150,7 +150,8 @@ pub fn Page.add(edit self, band: Band, row: Row, depth: Str, ignored: Set<Size>)
 
   // Each mark that's drawn is counted.
   claim @tally.mark_count == old @tally.mark_count + labels.draw_mark.calls.size
-  claim @tally.incomplete_count == old @tally.incomplete_count + labels.draw_no_data.calls.size
+  claim @tally.missing_mark_count
+    == old @tally.missing_mark_count + labels.draw_missing_mark.calls.size
 
   // A reading past the limit has a mark of its kind drawn on this row.
   claim every kind: Damage {
@@ -161,7 +162,7 @@ pub fn Page.add(edit self, band: Band, row: Row, depth: Str, ignored: Set<Size>)
     }
   }
 
-  // The page stays unmarked exactly when the band has no damage and no dropout.
+  // The page stays unmarked exactly when all of the band's rings are sound.
   claim @tally.is_unmarked()
     == ((old @tally).is_unmarked()
       and every ring in band.rings { marks.is_sound(ring, band.normal, projection.limit, ignored) })
@@ -187,13 +188,13 @@ pub fn Page.add(edit self, band: Band, row: Row, depth: Str, ignored: Set<Size>)
     }
   }
 
-  // A row that lacks a reading gets the NO DATA mark that its readings call for.
+  // A row with a missing reading gets the NO DATA mark that its readings call for.
   claim every f in 0..band.feelers() {
-    if marks.is_dropout(band, f, ignored) { labels.draw_no_data(row: row) called }
+    if marks.needs_missing_mark(band, f, ignored) { labels.draw_missing_mark(row: row) called }
   }
 
-  claim before labels.draw_no_data(_, _, mark_row, mark, mark_depth) {
-    mark_row == row and mark_depth == depth and marks.no_data_for(band, ignored) == mark
+  claim before labels.draw_missing_mark(_, _, mark_row, mark, mark_depth) {
+    mark_row == row and mark_depth == depth and marks.missing_mark_for(band, ignored) == mark
   }
 
   // This has to be asked before the profile is drawn and becomes part of the ground.
@@ -206,9 +207,9 @@ pub fn Page.add(edit self, band: Band, row: Row, depth: Str, ignored: Set<Size>)
     }
   }
 
-  if marks.no_data_for(band, ignored) is some(mark) {
-    labels.draw_no_data(edit @canvas, @projection, row, mark, depth)
-    @tally.add_no_data()
+  if marks.missing_mark_for(band, ignored) is some(mark) {
+    labels.draw_missing_mark(edit @canvas, @projection, row, mark, depth)
+    @tally.add_missing_mark()
   }
 
   proof one_more_row(@rows, @tally.next_row, @tally.empty_row_count, row, band.rings)

@@ -5,7 +5,7 @@ import ./pictures { read_text }
 // the limit is 2. A departure of 1 is as high as a row.
 fn margin(rings: [List<Reading>], depth: Str = "7.5", ignored: [Size] = []) -> List<Text> {
   projection = Projection { feelers: rings[0].size, limit: 2, relief: 20 }
-  var page = Page(projection, allows_dropouts: rings.any(ring => ring.has(none)))
+  var page = Page(projection, allows_missing_marks: rings.any(ring => ring.has(none)))
   for row, ring in rings {
     var band = Band(ring.size, 50)
     band.add(ring)
@@ -58,7 +58,7 @@ test "the longest marks fit in the margin" {
   expect margin([ring]) == ["7.5 ▼ 49.999999 F1001 HIDDEN F1001 +1000"]
 }
 
-test "a row that lacks readings names the first such feeler, and counts the others" {
+test "a row with missing readings names the first such feeler, and counts the others" {
   expect margin([[50, none, 50], [50, 50, 50], [none, 53, none], [none, none, none]])
     == ["7.5 NO DATA F2", "", "7.5 ▲ 3 F2 HIDDEN F2 NO DATA F1 +1", "7.5 NO DATA F1 +2"]
 }
@@ -75,7 +75,7 @@ test "the longest NO DATA mark fits beside the longest dent mark" {
   band.add(ring)
   ring[1..].fill(none)
   band.add(ring)
-  var page = Page(Projection { feelers: 1001, limit: 2, relief: 20 }, allows_dropouts: true)
+  var page = Page(Projection { feelers: 1001, limit: 2, relief: 20 }, allows_missing_marks: true)
   page.add(band, 0, "7.5", Set())
   left = Layout(page.projection).margin_left
   expect read_text(page.canvas, left, page.canvas.width, layout.text_top(0))
@@ -100,7 +100,7 @@ type Profiles = List<[[Departure?; 4]; 2]> where it.size <= 8
 test "every damaged feeler is either seen in the plot or owned up to in the margin" (
   profiles: Profiles,
 ) {
-  var page = Page(Projection { feelers: 4, limit: 2, relief: 20 }, allows_dropouts: true)
+  var page = Page(Projection { feelers: 4, limit: 2, relief: 20 }, allows_missing_marks: true)
   for row, rings in profiles {
     var band = Band(4, 50)
     for ring in rings {

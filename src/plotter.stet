@@ -70,7 +70,8 @@ pub type Plotter {
     }
   }
 
-  // Any damage or dropout has a mark, or is in the band that's waiting. There are no other marks.
+  // Each ring that isn't sound has a mark, or is in the band that's waiting. There are no other
+  // marks.
   claim (every ring in @rings { @settings.is_sound(ring.radii) })
     == (@page.tally.is_unmarked() and every radii in @band.rings { @settings.is_sound(radii) })
 
@@ -90,7 +91,7 @@ pub fn Plotter.new(settings: Settings, depth: Bounded, ring: [Reading]) -> Plott
     band,
     page: Page(
       Projection { feelers: ring.size, limit: settings.limit, relief: settings.relief },
-      settings.allows_dropouts(),
+      settings.allows_missing_marks(),
     ),
     rings: proof_only([Ring { depth, radii: copy ring }]),
   }
@@ -113,7 +114,7 @@ pub fn Plotter.add<E>(edit self, depth: Bounded, ring: [Reading], emit: fn(Page,
     is_plotted(old @rings, full.page, full.extent, old @settings)
   }
 
-  // A page leaves unmarked exactly when none of its rings has damage or a dropout.
+  // A page leaves unmarked exactly when all of its rings are sound.
   claim before Plotter.emit_page(full, _) {
     full.page.tally.is_unmarked()
       == every each in old @rings { (old @settings).is_sound(each.radii) }

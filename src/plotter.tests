@@ -98,9 +98,9 @@ fn model_margins(readings: [Sample]) -> List<Text> {
       if others > 0 { line.add(" +{others}") }
     }
 
-    lacking = Set.of(on_row.filter(each => each.is_missing).map(each => each.feeler)).keys()
-    if lacking.min() is some(feeler) { line.add(" NO DATA F{feeler + 1}") }
-    if lacking.size > 1 { line.add(" +{lacking.size - 1}") }
+    missing_feelers = Set.of(on_row.filter(each => each.is_missing).map(each => each.feeler)).keys()
+    if missing_feelers.min() is some(feeler) { line.add(" NO DATA F{feeler + 1}") }
+    if missing_feelers.size > 1 { line.add(" +{missing_feelers.size - 1}") }
 
     if not line.is_empty() {
       lines.push("{page}/{row} {(F64(index) / 2.0).to_fixed(1)}{line}")

@@ -15,7 +15,7 @@ pub data Settings {
 }
 
 // Whether the pages need room for NO DATA marks. Any LAS log might have a NULL.
-pub fn Settings.allows_dropouts(self) -> Bool {
+pub fn Settings.allows_missing_marks(self) -> Bool {
   @las_prefix is not none or @missing.allows_empty or not @missing.stand_ins.is_empty()
 }
 
@@ -27,6 +27,7 @@ pub fn Settings.band_at(self, depth: Bounded) -> Int {
 
 pub fn Settings.depth_label(self, band: Int) -> Text { length.format_like(@step * band, @step) }
 
+// Whether a ring has no damage, and no missing reading but an ignored feeler's.
 pub spec fn Settings.is_sound(self, radii: [Reading]) -> Bool {
   marks.is_sound(radii, @normal, @limit, @missing.ignored)
 }

@@ -3,30 +3,30 @@ import ./layout { Row }
 import ./marks { Mark }
 
 pub type Tally {
-  pub readonly mark_count: Int = 0,        // how many pit and dent marks there are
-  pub readonly hidden_count: Int = 0,      // how many of those say that damage is hidden
-  pub readonly incomplete_count: Int = 0,  // how many rows say NO DATA
-  pub readonly empty_row_count: Int = 0,   // how many rows in front of the last profile have none
-  pub readonly next_row: Int = 0,          // the one just behind the last profile
+  pub readonly mark_count: Int = 0,          // how many pit and dent marks there are
+  pub readonly hidden_count: Int = 0,        // how many of those say that damage is hidden
+  pub readonly missing_mark_count: Int = 0,  // how many rows say NO DATA
+  pub readonly empty_row_count: Int = 0,     // how many rows in front of the last profile have none
+  pub readonly next_row: Int = 0,            // the one just behind the last profile
 }
-  claim @mark_count >= 0 and @incomplete_count >= 0
+  claim @mark_count >= 0 and @missing_mark_count >= 0
 
 pub fn Tally.new() -> Tally { Tally {} }
 
 // A NO DATA mark counts too, since pipe that wasn't measured mustn't pass for sound.
-pub fn Tally.is_unmarked(self) -> Bool { @mark_count == 0 and @incomplete_count == 0 }
+pub fn Tally.is_unmarked(self) -> Bool { @mark_count == 0 and @missing_mark_count == 0 }
 
 pub fn Tally.add_mark(edit self, mark: Mark) {
-  claim @mark_count == old @mark_count + 1 and @incomplete_count == old @incomplete_count
+  claim @mark_count == old @mark_count + 1 and @missing_mark_count == old @missing_mark_count
 
   @mark_count += 1
   if mark.hidden is not none { @hidden_count += 1 }
 }
 
-pub fn Tally.add_no_data(edit self) {
-  claim @incomplete_count == old @incomplete_count + 1 and @mark_count == old @mark_count
+pub fn Tally.add_missing_mark(edit self) {
+  claim @missing_mark_count == old @missing_mark_count + 1 and @mark_count == old @mark_count
 
-  @incomplete_count += 1
+  @missing_mark_count += 1
 }
 
 // Profiles have to be added from front to back.

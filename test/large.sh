@@ -35,7 +35,7 @@ awk 'BEGIN {
 
 echo 'page-0001.png: depth 0 to 99, 99 marks, 0 hidden' | diff - listing
 
-# The same as LAS, with a dropout after each pit, and the first half of the feelers ignored.
+# The same as LAS, with a missing reading after each pit, and half of the feelers ignored.
 awk 'BEGIN {
   print "~W\nNULL. -1 :\n~C\nDEPT.M :"
   for (feeler = 1; feeler <= 20000; feeler++) print "R" feeler ".MM :"

@@ -61,7 +61,8 @@ long_header() {
 }
 
 { long_header '~W\nNULL. 40'; printf '~C\nD.\nR1.\nR2.\nR3.\n~A\n'; cat long; } |
-  expect_peak "a long LAS log with dropouts" $((short + slack)) 0 - --las R --missing 41 --ignore 1
+  expect_peak "a long LAS log with missing readings" $((short + slack)) 0 - \
+    --las R --missing 41 --ignore 1
 grep -q '100 incomplete' listing
 
 # Like a line, the list of columns stops growing at 1 MB.

@@ -89,7 +89,7 @@ def paint(strokes):
 
 
 def field_log(rings, rng):
-    """Returns a LAS log with dropouts and two stuck feelers, and sets those readings to None."""
+    """Returns a LAS log with missing readings and two stuck feelers, and sets those readings to None."""
     names = "".join(f"R{feeler + 1}.MM :\n" for feeler in range(len(rings[0])))
     log = f"~W\nNULL. -999.25 :\n~C\nDEPT.M :\nTIME. :\n{names}~A\n"
     for index, ring in enumerate(rings):
