@@ -114,7 +114,8 @@ pub fn Parser.parse_line(edit self, line: Line) -> Bool {
   @add_line(line) catch Problem(problem) { fail BadLine { number: line.number, problem } }
 }
 
-fn Parser.add_line(edit self, line: Line) -> Bool {
+// This, `add_ring` and `read_fields` are inline because a log is read up to 4% slower otherwise.
+inline fn Parser.add_line(edit self, line: Line) -> Bool {
   text = line.text.trim()
   kind = @kind_of(text)
   match kind {
@@ -156,7 +157,7 @@ fn Parser.set_names(edit self, text: [u8]) {
 }
 
 // Only a ring's first fault is reported, so users see the order of these steps.
-fn Parser.add_ring(edit self, text: [u8], has_end: Bool) {
+inline fn Parser.add_ring(edit self, text: [u8], has_end: Bool) {
   @check_text(text, has_end)
   earlier_count = @radii.size
   depth = @read_fields(text)
@@ -175,7 +176,7 @@ fn Parser.check_text(self, text: [u8], has_end: Bool) {
 }
 
 // Returns the depth, and replaces `radii`.
-fn Parser.read_fields(edit self, text: [u8]) -> Bounded {
+inline fn Parser.read_fields(edit self, text: [u8]) -> Bounded {
   // With constants, a plain log gets its own copy of the loop, which tests for nothing else.
   if @header is none and @missing.is_empty() {
     parse_fields(text, Missing {}, none, edit @radii)
