@@ -162,3 +162,13 @@ pub fn missing_mark_for(band: Band, ignored: Set<Size>) -> MissingMark? {
   due = List.filled_by(band.feelers(), f => band.has_missing(f) and not ignored.has(f))
   MissingMark { feeler: try due.find(true), feelers: due.count(is_due => is_due) }
 }
+
+// A band's rings are all sound exactly when no feeler calls for a mark of any kind.
+pub proof fn sound_means_unmarked(band: Band, limit: Positive, ignored: Set<Size>) {
+  claim (every ring in band.rings { is_sound(ring, band.normal, limit, ignored) })
+    == every f in 0..band.feelers() {
+      not is_damaged(band, :pit, f, limit)
+        and not is_damaged(band, :dent, f, limit)
+        and not needs_missing_mark(band, f, ignored)
+    }
+}

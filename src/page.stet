@@ -164,8 +164,11 @@ pub fn Page.add(edit self, band: Band, row: Row, depth: Str, ignored: Set<Size>)
 
   // The page stays unmarked exactly when all of the band's rings are sound.
   claim @tally.is_unmarked()
-    == ((old @tally).is_unmarked()
-      and every ring in band.rings { marks.is_sound(ring, band.normal, projection.limit, ignored) })
+      == ((old @tally).is_unmarked() and every ring in band.rings {
+        marks.is_sound(ring, band.normal, projection.limit, ignored)
+      }) by {
+    marks.sound_means_unmarked(band, projection.limit, ignored)
+  }
 
   // Each mark that's drawn is the one that the readings call for, beside this row's depth.
   claim before labels.draw_mark(_, _, mark_row, kind, mark, mark_depth) {
@@ -200,7 +203,10 @@ pub fn Page.add(edit self, band: Band, row: Row, depth: Str, ignored: Set<Size>)
   // This has to be asked before the profile is drawn and becomes part of the ground.
   in_view = @in_view(band, row)
   @draw_profile(band, row)
+  spec plotted = @canvas
   for damage in Damage.all {
+    invariant layout.has_same_plot(@canvas, plotted, @projection)
+
     if marks.mark_for(band, damage, @projection.limit, in_view) is some(mark) {
       labels.draw_mark(edit @canvas, @projection, row, damage, mark, depth)
       @tally.add_mark(mark)
@@ -212,6 +218,7 @@ pub fn Page.add(edit self, band: Band, row: Row, depth: Str, ignored: Set<Size>)
     @tally.add_missing_mark()
   }
 
+  prove layout.has_same_plot(@canvas, plotted, @projection)
   proof one_more_row(@rows, @tally.next_row, @tally.empty_row_count, row, band.rings)
   @tally.add_profile(row)
   @rows = proof_only(@rows.with_item_at(row, band.rings))
